@@ -8,7 +8,11 @@ pub const turn_count = 12
 pub type Turn = Int where 1 <= it <= turn_count
 pub const all_turns: List<Turn> = [1, 2, 3, 4, 5, 6, 7, 8, 9, 10, 11, 12]
 
-pub type Price = Int where it >= 1
+// No purse comes near this. It only keeps sums of money far from overflowing.
+pub const most_coins = 999
+
+pub type Coins = Int where 0 <= it <= most_coins
+pub type Price = Int where 1 <= it <= most_coins
 pub data Bid { turn: Turn, trader: Trader, coins: Price }
 
 pub type Stall {
@@ -41,7 +45,7 @@ pub fn Stall.leader_at(self, turn: Int) -> Bid? {
 }
 
 // What the trader would pay if the stall closed at this turn.
-pub fn Stall.owed_at(self, turn: Int, trader: Trader) -> Int {
+pub fn Stall.owed_at(self, turn: Int, trader: Trader) -> Coins {
   leader = @leader_at(turn) else return 0
   if leader.trader == trader { leader.coins } else { 0 }
 }
@@ -58,7 +62,7 @@ pub fn Stall.dearest_turn(self, trader: Trader) -> Turn {
   dearest
 }
 
-pub fn Stall.most_owed(self, trader: Trader) -> Int { @owed_at(@dearest_turn(trader), trader) }
+pub fn Stall.most_owed(self, trader: Trader) -> Coins { @owed_at(@dearest_turn(trader), trader) }
 
 // How many of the first `turns` turns the trader led. Each is one face of the die.
 pub fn Stall.turns_led(self, trader: Trader, turns: Int) -> Int {
@@ -67,24 +71,43 @@ pub fn Stall.turns_led(self, trader: Trader, turns: Int) -> Int {
 
 pub fn Stall.raise(edit self, bid: Bid) {
   require bid.coins > @top_price()
-  require @bids.all(earlier => earlier.turn <= bid.turn)
+  proved require every earlier in @bids { earlier.turn <= bid.turn }
 
   // A raise takes this turn and those after it, and never changes who led an earlier one.
   claim every turn: Turn {
     @leader_at(turn) == if turn < bid.turn { old @leader_at(turn) } else { some(bid) }
   }
 
+  claim @most_owed(bid.trader) == bid.coins
+  claim every other: Trader {
+    other == bid.trader or @most_owed(other) <= old @most_owed(other)
+  }
+
+  claim @bids == old @bids + [bid] and @closed_at == old @closed_at and @goods == old @goods
+
   @bids.push(bid)
 }
 
 pub fn Stall.close(edit self, turn: Turn) {
   require @closed_at is none
+  claim identical(self, Stall { ..old self, closed_at: turn })
+  claim every trader: Trader { @most_owed(trader) == old @most_owed(trader) }
 
   @closed_at = turn
 }
 
 // The bid that bought the goods. It's none while the stall is open, and if it closed before anyone
 // had bid.
-pub fn Stall.sale(self) -> Bid? { @leader_at(try @closed_at) }
+pub fn Stall.sale(self) -> Bid? {
+  claim result == if @closed_at is some(turn) { @leader_at(turn) } else { none }
 
-pub fn Stall.paid_by(self, trader: Trader) -> Int { @owed_at(@closed_at else return 0, trader) }
+  @leader_at(try @closed_at)
+}
+
+pub fn Stall.paid_by(self, trader: Trader) -> Coins {
+  // The buyer pays exactly the bid that bought the stall, and nobody else pays anything.
+  claim result == if @sale() is some(sale) and sale.trader == trader { sale.coins } else { 0 }
+  claim result <= @most_owed(trader)
+
+  @owed_at(@closed_at else return 0, trader)
+}

@@ -1,0 +1,135 @@
+// One market: twelve turns of bidding on five stalls, and then a closing turn for each.
+import ./goods { Good }
+import ./stall { Bid, Coins, Stall, Turn, turn_count }
+import ./traders { Trader, speaker_at, trader_count }
+
+pub const stall_count = 5
+
+const move_count = turn_count * trader_count
+
+pub type StallIndex = Int where 0 <= it < stall_count
+pub type Move = hold | raise(stall: StallIndex, coins: Int)
+pub type Refusal = out_of_turn | too_low | too_dear
+
+pub type Market {
+  pub readonly stalls: List<Stall> where it.size == stall_count,
+  // What each trader came with, by seat.
+  purses: [Coins; trader_count],
+  pub readonly moves_made: Int where 0 <= it <= move_count,
+}
+  // Everyone can pay for the dearest way in which the stalls could close.
+  claim every trader: Trader { @at_stake(trader) <= @purse(trader) }
+  // No closing turn exists while anyone can still bid, so nobody can know one.
+  claim every stall in @stalls { @moves_made == move_count or stall.closed_at is none }
+  // Nobody raises before their time to speak, or on two stalls in one turn.
+  claim every stall in @stalls {
+    every bid in stall.bids { @has_spoken(bid.trader, bid.turn) }
+  }
+  claim every at, stall in @stalls {
+    every other_at, other in @stalls { at == other_at or share_no_move(stall, other) }
+  }
+
+fn share_no_move(first: Stall, second: Stall) -> Bool {
+  first.bids.all(a => second.bids.all(b => a.trader != b.trader or a.turn != b.turn))
+}
+
+pub fn Market.new(wares: [List<Good>], purses: [Coins; trader_count]) -> Market {
+  require wares.size == stall_count
+
+  Market { stalls: wares.map(goods => Stall(goods)), purses, moves_made: 0 }
+}
+
+pub fn Market.turns_ended(self) -> Int { @moves_made / trader_count }
+pub fn Market.turn(self) -> Turn { min(@turns_ended() + 1, turn_count) }
+
+// Whose move it is, or none once the bidding is over.
+pub fn Market.speaker(self) -> Trader? {
+  if @moves_made == move_count { return none }
+  speaker_at(@turn(), @moves_made % trader_count)
+}
+
+pub fn Market.has_spoken(self, trader: Trader, turn: Turn) -> Bool {
+  place = (Int(trader) - (turn - 1)).floor_mod(trader_count)
+  (turn - 1) * trader_count + place < @moves_made
+}
+
+pub fn Market.purse(self, trader: Trader) -> Int { @purses[Int(trader)] }
+
+// The most that any combination of closings could cost the trader. Each stall has its own die, so
+// that's the sum of the most that each could cost.
+pub fn Market.at_stake(self, trader: Trader) -> Int {
+  @stalls.sum(stall => stall.most_owed(trader))
+}
+
+// The highest bid that the trader's purse covers at this stall. A stall is only bought once, so a
+// new bid there takes the place of the trader's earlier ones.
+pub fn Market.bid_limit(self, trader: Trader, at: StallIndex) -> Int {
+  @purse(trader) - @at_stake(trader) + @stalls[at].most_owed(trader)
+}
+
+pub fn Market.refusal(self, trader: Trader, move: Move) -> Refusal? {
+  if @speaker() != trader { return :out_of_turn }
+  :raise(at, coins) = move else return none
+  if coins <= @stalls[at].top_price() { return :too_low }
+  if coins > @bid_limit(trader, at) { return :too_dear }
+  none
+}
+
+pub fn Market.play(edit self, trader: Trader, move: Move) {
+  claim succeeds == (old @refusal(trader, move) is none)
+  claim if fails { identical(self, old self) } else { @moves_made == old @moves_made + 1 }
+
+  // An accepted raise is added to its stall as it was made, and no other bid changes.
+  claim every at, stall in old @stalls {
+    @stalls[at].bids
+      == if succeeds and move is :raise(chosen, coins) and chosen == at {
+        stall.bids + [Bid { turn: old @turn(), trader, coins }]
+      } else {
+        stall.bids
+      }
+  }
+
+  claim @purses == old @purses
+
+  if @refusal(trader, move) is some(refusal) { fail refusal }
+  if move is :raise(at, coins) {
+    turn = @turn()
+    @stalls[at].raise(Bid { turn, trader, coins })
+  }
+
+  @moves_made += 1
+}
+
+// The stall whose die is rolled next. It's none during the bidding, and once all have closed.
+pub fn Market.next_to_close(self) -> StallIndex? {
+  if @speaker() is not none { return none }
+  StallIndex.of(try @stalls.find_where(stall => stall.closed_at is none))
+}
+
+pub fn Market.close_next(edit self, die: Turn) {
+  // The die closes one open stall, and changes nothing else.
+  claim every at, stall in old @stalls {
+    @stalls[at].bids == stall.bids
+      and @stalls[at].goods == stall.goods
+      and @stalls[at].closed_at
+        == if old @next_to_close() == at { some(die) } else { stall.closed_at }
+  }
+
+  claim @purses == old @purses
+
+  at = @next_to_close() else return
+  @stalls[at].close(die)
+}
+
+pub fn Market.is_settled(self) -> Bool { @stalls.all(stall => stall.closed_at is not none) }
+
+pub fn Market.coins_left(self, trader: Trader) -> Coins {
+  // Nobody ever ends up in debt, or this couldn't be Coins.
+  claim never panics
+
+  @purse(trader) - @stalls.sum(stall => stall.paid_by(trader))
+}
+
+pub fn Market.bought_by(self, trader: Trader) -> List<Good> {
+  @stalls.filter(stall => stall.sale()?.trader == trader).flat_map(stall => stall.goods)
+}
