@@ -6,10 +6,10 @@ import ./stall { Coins, Turn }
 import ./traders { Trader, trader_count }
 
 pub const market_count = 3
-pub const starting_purse = 20
+pub const starting_purse = 30
 
 // Every trader gets this before the second and third markets, so that nobody has to sit one out.
-pub const allowance = 10
+pub const allowance = 15
 
 const stall_sizes = [1, 2, 2, 2, 3]
 

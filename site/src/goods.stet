@@ -8,10 +8,10 @@ pub table Good | label: Str {
   gem          | "Gem"
 }
 
-pub const coins_per_good = 4
+pub const coins_per_good = 6
 pub const matched_set_size = 3
-pub const matched_set_bonus = 12
-pub const mixed_set_bonus = 16
+pub const matched_set_bonus = 15
+pub const mixed_set_bonus = 20
 
 pub fn how_many(goods: [Good], kind: Good) -> Int { goods.count(good => good == kind) }
 
