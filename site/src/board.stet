@@ -1,0 +1,37 @@
+// The canvas, and the loop that paints it.
+import browser
+import ./play
+import ./scene/layout { Layout }
+import ./scene/scene { draw_scene }
+
+pub view Board() {
+  <div class="board">
+    <canvas
+      role="img"
+      aria-label="Five stalls in the desert"
+      on.mount={await animate(element)}
+    ></canvas>
+  </div>
+}
+
+fn animate(canvas: HTMLCanvasElement) {
+  pen = canvas.get_context("2d") else return
+  loop {
+    now = await Window.next_frame()
+    layout = Layout { width: F64(canvas.client_width), height: F64(canvas.client_height) }
+    if layout.width < 100.0 or layout.height < 200.0 { continue }
+    sharpness = fit(canvas, layout)
+    pen.set_transform(sharpness, 0, 0, sharpness, 0, 0)
+    draw_scene(pen, layout, play.game, now / 1000.0)
+  }
+}
+
+// Gives the canvas a pixel for each of the screen's, and returns how many those are to a CSS pixel.
+fn fit(canvas: HTMLCanvasElement, layout: Layout) -> F64 {
+  sharpness = window.device_pixel_ratio.clamp(1.0, 2.5)
+  width = (layout.width * sharpness).to_int_clamped(1, 16_000)
+  height = (layout.height * sharpness).to_int_clamped(1, 16_000)
+  if canvas.width != width { canvas.width = width }
+  if canvas.height != height { canvas.height = height }
+  sharpness
+}

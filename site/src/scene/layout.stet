@@ -1,0 +1,44 @@
+// Where things go on a canvas of any size, in CSS pixels.
+import ../rules/market { stall_count }
+import ../rules/stall { turn_count }
+import ./paint { Box }
+
+// The buttons that lie over the stalls use these margins too.
+pub const left_margin_percent = 7.0
+pub const right_margin_percent = 2.0
+
+// The room below the rugs, for those buttons' captions.
+const caption_height = 58.0
+
+pub data Layout { width: F64, height: F64 }
+
+pub fn Layout.horizon(self) -> F64 { @height * 0.27 }
+pub fn Layout.booth_floor(self) -> F64 { @height * 0.335 }
+pub fn Layout.rug_top(self) -> F64 { @height * 0.4 }
+
+pub fn Layout.column_width(self) -> F64 {
+  @width * (100.0 - left_margin_percent - right_margin_percent) / 100.0 / F64(stall_count)
+}
+
+// The middle of a stall's column. A fraction is somewhere between two.
+pub fn Layout.column_x(self, column: F64) -> F64 {
+  @width * left_margin_percent / 100.0 + (column + 0.5) * @column_width()
+}
+
+// A booth is drawn 100 wide and 100 high, and then scaled by this.
+pub fn Layout.booth_scale(self) -> F64 { min(@column_width() * 0.94, @height * 0.225) / 100.0 }
+
+pub fn Layout.row_height(self) -> F64 { (@height - caption_height - @rug_top()) / F64(turn_count) }
+
+// How far down the rugs this many turns reach.
+pub fn Layout.below_turn(self, turns: F64) -> F64 { @rug_top() + turns * @row_height() }
+
+pub fn Layout.rug(self, at: Int) -> Box {
+  width = min(@column_width() * 0.76, 136.0)
+  x = @column_x(F64(at)) - width / 2.0
+  Box { x, y: @rug_top(), width, height: F64(turn_count) * @row_height() }
+}
+
+pub fn Layout.stripe(self, at: Int, turn: Int) -> Box {
+  Box { ..@rug(at), y: @below_turn(F64(turn - 1)), height: @row_height() }
+}
