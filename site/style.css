@@ -38,3 +38,82 @@ body { background: var(--night); color: var(--cream) }
 
 .board { position: relative; border-radius: 14px; overflow: hidden }
 .board canvas { position: absolute; inset: 0; width: 100%; height: 100% }
+
+/* The buttons that lie over the stalls */
+
+.stalls { position: absolute; inset-block: 0; display: grid; grid-template-columns: repeat(5, minmax(0, 1fr)) }
+
+.stalls button {
+  display: flex;
+  align-items: end;
+  justify-content: center;
+  height: 100%;
+  padding: 0 1px 6px;
+  border-radius: 12px;
+  background: none;
+  cursor: pointer;
+  outline-offset: -3px;
+  -webkit-tap-highlight-color: transparent;
+}
+
+.caption {
+  display: grid;
+  width: min(100%, 136px);
+  padding: 3px 0 4px;
+  border-radius: 8px;
+  color: #44260f;
+  line-height: 1.2;
+  text-align: center;
+  white-space: nowrap;
+  transition: background-color 0.2s, color 0.2s;
+}
+
+.caption strong { font: 700 1rem var(--font-heading) }
+.caption small { color: inherit; font-size: 0.78rem }
+.stalls button:hover .caption { background: rgb(255 246 230 / 0.55) }
+.stalls button[aria-pressed="true"] .caption { background: var(--night); color: var(--cream) }
+
+/* The bar below the canvas */
+
+.controls {
+  display: grid;
+  grid-template: "turn choice moves" auto "note note note" auto / auto minmax(0, 1fr) auto;
+  align-content: center;
+  align-items: center;
+  gap: 6px 18px;
+  box-sizing: border-box;
+  min-height: 108px;
+  padding: 8px 16px;
+  border-radius: 14px;
+  background: var(--panel);
+}
+
+.controls h2 { margin: 0; font-size: 1.25rem }
+.turn { grid-area: turn; display: grid; gap: 4px }
+.order { display: flex; gap: 4px; margin: 0; padding: 0; list-style: none }
+
+.order li {
+  margin: 0;
+  padding: 1px 9px;
+  border: 2px solid var(--cloth);
+  border-radius: 99px;
+  font-size: 0.8rem;
+  font-weight: 600;
+  transition: opacity 0.2s, background-color 0.2s;
+}
+
+.order .speaking { background: var(--cloth); color: var(--ink) }
+.order .spoken { opacity: 0.45 }
+
+.choice { grid-area: choice; display: grid; text-align: end; color: var(--faded); white-space: nowrap }
+.choice strong { font: 700 1.25rem var(--font-heading); color: var(--cream) }
+
+.moves { grid-area: moves; display: flex; gap: 8px }
+.moves button { height: 46px; min-width: 46px; font-size: 1.05rem; touch-action: manipulation }
+.moves .primary { min-width: 104px; font-weight: 700 }
+.moves [aria-disabled="true"] { opacity: 0.4; cursor: default }
+.stepper { display: flex; gap: 4px }
+.stepper button { padding: 0 }
+
+.note { grid-area: note; margin: 0; color: var(--faded); font-size: 0.88rem; text-align: end }
+.note.refused { color: #ffa596 }

@@ -1,4 +1,5 @@
 // Before the Sand Returns: an auction whose true ending is drawn afterward.
+import ./bidding { Bidding }
 import ./board { Board }
 import ./look { market_names }
 import ./play
@@ -13,6 +14,11 @@ view Page() {
         <small>"{play.game.market_number()} of {market_count}"</small>
       </p>
     </header>
-    <main><Board/></main>
+    <main>
+      <Board/>
+      <section class="controls" aria-label="Controls">
+        if play.market.speaker() is some(speaker) { <Bidding speaker={speaker}/> }
+      </section>
+    </main>
   </div>
 }

@@ -3,6 +3,7 @@ import browser
 import ./play
 import ./scene/layout { Layout }
 import ./scene/scene { draw_scene }
+import ./stall_buttons { StallButtons }
 
 pub view Board() {
   <div class="board">
@@ -11,6 +12,7 @@ pub view Board() {
       aria-label="Five stalls in the desert"
       on.mount={await animate(element)}
     ></canvas>
+    <StallButtons/>
   </div>
 }
 

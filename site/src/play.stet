@@ -1,6 +1,46 @@
 // The game that's being played, and everything that changes it.
 import ./rules/game { Game }
+import ./rules/market { Move, StallIndex }
+import ./rules/rivals { choose_move }
+import ./rules/traders { Trader }
+
+const rival_pause = 750ms
 
 pub var game = Game(new_seed())
+pub live market = @game.market
+pub live is_your_move = @market.speaker() == Trader.you
+
+// The player can line up a bid while the rivals speak. It's kept above the stall's top price.
+pub var chosen: StallIndex = 2
+var wanted_price = 0
+pub live lowest_offer = @market.stalls[@chosen].top_price() + 1
+pub live highest_offer = max(@market.purse(:you), @lowest_offer)
+pub live offer = @wanted_price.clamp(@lowest_offer, @highest_offer)
+pub live is_too_dear = @offer > @market.bid_limit(:you, @chosen)
 
 fn new_seed() -> Int { Random.below(1_000_000_000) }
+
+pub fn choose(stall: StallIndex) {
+  if stall != @chosen { @wanted_price = 0 }
+  @chosen = stall
+}
+
+pub fn change_offer(step: Int) { @wanted_price = @offer + step }
+
+pub fn bid() { make_move(:you, :raise(@chosen, @offer)) }
+pub fn hold() { make_move(:you, :hold) }
+
+// A move that's refused changes nothing, and the page already says why.
+fn make_move(trader: Trader, move: Move) {
+  @game.play(trader, move) catch _ { return }
+  if trader == :you { @wanted_price = 0 }
+}
+
+task play_rivals {
+  run while @market.speaker() is not none and not @is_your_move
+  restart on @market.moves_made
+
+  await sleep(rival_pause)
+  rival = @market.speaker() else return
+  make_move(rival, choose_move(@game, rival, new_seed()))
+}

@@ -67,6 +67,13 @@ pub fn Market.bid_limit(self, trader: Trader, at: StallIndex) -> Int {
   @purse(trader) - @at_stake(trader) + @stalls[at].most_owed(trader)
 }
 
+// What the trader would have at stake after making this bid.
+pub fn Market.stake_with_bid(self, trader: Trader, at: StallIndex, coins: Int) -> Int {
+  claim (result > @purse(trader)) == (coins > @bid_limit(trader, at))
+
+  @at_stake(trader) - @stalls[at].most_owed(trader) + coins
+}
+
 pub fn Market.refusal(self, trader: Trader, move: Move) -> Refusal? {
   if @speaker() != trader { return :out_of_turn }
   :raise(at, coins) = move else return none

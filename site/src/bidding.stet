@@ -1,0 +1,68 @@
+// The controls for the twelve turns of bidding.
+import icons { Icon }
+import ./look { cloth, ink, stall_names }
+import ./play
+import ./rules/stall { turn_count }
+import ./rules/traders { Trader, speaking_order }
+import ./wording { bid_note, lead_text }
+
+// These buttons are never really disabled, or they'd lose the keyboard's focus after every move.
+pub view Bidding(speaker: Trader) {
+  <div class="turn">
+    <h2>"Turn {play.market.turn()} of {turn_count}"</h2>
+    <SpeakingOrder speaker={speaker}/>
+  </div>
+  <div class="choice">
+    <strong>"{stall_names[play.chosen]} stall"</strong>
+    <span>{lead_text(play.market.stalls[play.chosen])}</span>
+  </div>
+  <div class="moves">
+    <Stepper/>
+    <button
+      class="primary"
+      id="bid"
+      aria-disabled={not play.is_your_move or play.is_too_dear}
+      on.click={play.bid()}
+    >
+      "Bid {play.offer}"
+    </button>
+    <button aria-disabled={not play.is_your_move} on.click={play.hold()}>"Hold"</button>
+  </div>
+  <p class="note" class.refused={play.is_too_dear}>
+    {bid_note(play.market, play.chosen, play.offer)}
+  </p>
+}
+
+view SpeakingOrder(speaker: Trader) {
+  <ol class="order" aria-label="Order of speaking">
+    for trader in speaking_order(play.market.turn()) key trader.name {
+      <li
+        class.speaking={trader == speaker}
+        class.spoken={play.market.has_spoken(trader, play.market.turn())}
+        style.--cloth={cloth(trader)}
+        style.--ink={ink(trader)}
+      >
+        {trader.label}
+      </li>
+    }
+  </ol>
+}
+
+view Stepper() {
+  <div class="stepper">
+    <button
+      aria-label="Offer less"
+      aria-disabled={play.offer == play.lowest_offer}
+      on.click={play.change_offer(-1)}
+    >
+      <Icon name={icons.minus}/>
+    </button>
+    <button
+      aria-label="Offer more"
+      aria-disabled={play.offer == play.highest_offer}
+      on.click={play.change_offer(1)}
+    >
+      <Icon name={icons.plus}/>
+    </button>
+  </div>
+}

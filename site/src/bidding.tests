@@ -1,0 +1,53 @@
+import test_tabs { BrowserTab, css, open_tab, wait }
+
+with test_tabs
+
+fn speaking(tab: BrowserTab) -> List<Text> { tab.texts(css(".order .speaking")) }
+
+test "after the player's bid the rivals speak in order, and the next turn starts one seat along" {
+  tab = open_tab("/")
+  expect tab.texts(css(".order li")) == ["You", "Nadira", "Basim", "Zuri"]
+  tab.click("Owl stall")
+  tab.click("Offer more")
+  tab.click("Bid 2")
+  expect tab.texts(css(".choice > *")) == ["Owl stall", "You lead at 2"]
+  expect speaking(tab) == ["Nadira"]
+  wait(800ms)
+  expect speaking(tab) == ["Basim"]
+  wait(5s)
+  expect tab.is_visible("Turn 2 of 12") and speaking(tab) == ["You"]
+  expect tab.texts(css(".order li")) == ["Nadira", "Basim", "Zuri", "You"]
+}
+
+test "a double click makes one bid, and Hold does nothing out of turn" {
+  tab = open_tab("/")
+  tab.double_click("Bid 1")
+  tab.press_in("Hold", "enter")
+  expect tab.is_visible("You lead at 1") and speaking(tab) == ["Nadira"]
+}
+
+test "the offer stays between the lowest raise and the purse, and starts over at another stall" {
+  tab = open_tab("/")
+  tab.press_in("Offer less", "enter")
+  expect tab.is_visible("Bid 1")
+  for _ in 0..35 { tab.press_in("Offer more", "enter") }
+  expect tab.is_visible("Bid 30")
+  tab.click("Offer less")
+  tab.click("Camel stall")
+  expect tab.is_visible("Bid 29")
+  tab.click("Fox stall")
+  expect tab.is_visible("Bid 1")
+}
+
+test "a bid that the dice could make too dear is refused, and the page says how" {
+  tab = open_tab("/")
+  for _ in 1..29 { tab.click("Offer more") }
+  expect tab.is_visible("With this bid, the dice could cost you up to 29 of your 30 coins.")
+  tab.click("Bid 29")
+  wait(5s)
+  tab.click("Gecko stall")
+  tab.click("Offer more")
+  expect tab.has_text(css(".refused"), "Too dear. If Camel closed on turn 1 and Gecko on turn 2,")
+  tab.press_in(css("#bid"), "enter")
+  expect speaking(tab) == ["You"]
+}

@@ -1,0 +1,40 @@
+// A clear button lies over each stall and its rug, so that keys and screen readers can choose one.
+import ./look { stall_names }
+import ./play
+import ./rules/goods { added_worth }
+import ./rules/market { StallIndex, stall_count }
+import ./rules/stall { Stall, turn_count }
+import ./scene/layout { left_margin_percent, right_margin_percent }
+import ./wording { goods_text, lead_text }
+
+pub view StallButtons() {
+  <div class="stalls" style.left="{left_margin_percent}%" style.right="{right_margin_percent}%">
+    for at in 0..stall_count { <StallButton at={at} stall={play.market.stalls[at]}/> }
+  </div>
+}
+
+view StallButton(at: StallIndex, stall: Stall) {
+  <button
+    class="plain"
+    aria-label="{stall_names[at]} stall"
+    aria-describedby="goods-{at} caption-{at}"
+    aria-pressed={at == play.chosen}
+    on.click={play.choose(at)}
+  >
+    <span id="goods-{at}" class="sr-only">
+      "Sells {goods_text(stall.goods)}. {lead_text(stall)}."
+    </span>
+    <span id="caption-{at}" class="caption"><Prospects stall={stall}/></span>
+  </button>
+}
+
+view Prospects(stall: Stall) {
+  <strong>
+    "Worth {added_worth(play.game.goods(:you), stall.goods)}"
+    <span class="wide-only">" to you"</span>
+  </strong>
+  <small>
+    <span class="wide-only">"You "</span>
+    "led {stall.turns_led(:you, play.market.turns_ended())} of {turn_count}"
+  </small>
+}

@@ -1,0 +1,46 @@
+// The sentences that the page makes out of the state of a game.
+import ./look { stall_names }
+import ./rules/goods { Good }
+import ./rules/market { Market, StallIndex }
+import ./rules/stall { Stall }
+import ./rules/traders { Trader }
+
+// Joins parts as in "a, b and c".
+pub fn listed(parts: [Text]) -> Text {
+  last = parts.last() else return ""
+  if parts.size == 1 { last } else { "{parts[..parts.size - 1].join(", ")} and {last}" }
+}
+
+pub fn goods_text(goods: [Good]) -> Text { listed(goods.map(good => good.name)) }
+
+pub fn lead_text(stall: Stall) -> Text {
+  top = stall.bids.last() else return "No bids yet"
+  "{subject(top.trader, "lead", "leads")} at {top.coins}"
+}
+
+// A trader's name and a verb that agrees with it, as in "You lead" and "Zuri leads".
+pub fn subject(trader: Trader, yours: Str, theirs: Str) -> Text {
+  "{trader.label} {if trader == :you { yours } else { theirs }}"
+}
+
+// What this bid could cost the player, or else the closings for which it's refused.
+pub fn bid_note(market: Market, chosen: StallIndex, coins: Int) -> Text {
+  stake = market.stake_with_bid(:you, chosen, coins)
+  purse = market.purse(:you)
+  if stake <= purse {
+    return "With this bid, the dice could cost you up to {stake} of your {purse} coins."
+  }
+
+  "Too dear. If {worst_closings(market, chosen)}, you'd owe {stake} and have only {purse}."
+}
+
+fn worst_closings(market: Market, chosen: StallIndex) -> Text {
+  var parts = List<Text>()
+  for at, stall in market.stalls {
+    if at != chosen and stall.most_owed(:you) == 0 { continue }
+    turn = if at == chosen { market.turn() } else { stall.dearest_turn(:you) }
+    parts.push("{stall_names[at]}{if parts.is_empty() { " closed" } else { "" }} on turn {turn}")
+  }
+
+  listed(parts)
+}
