@@ -1,4 +1,5 @@
 // The game that's being played, and everything that changes it.
+import storage
 import ./rules/game { Game }
 import ./rules/market { Move, StallIndex }
 import ./rules/rivals { choose_move }
@@ -6,7 +7,10 @@ import ./rules/traders { Trader }
 
 const rival_pause = 750ms
 
-pub var game = Game(new_seed())
+// Every move is saved as it's made, so a reload can't take one back.
+var first_game = Game(new_seed())
+live saved = storage.slot("game", @first_game)
+pub live game = @saved.value
 pub live market = @game.market
 pub live is_your_move = @market.speaker() == Trader.you
 
@@ -32,7 +36,7 @@ pub fn hold() { make_move(:you, :hold) }
 
 // A move that's refused changes nothing, and the page already says why.
 fn make_move(trader: Trader, move: Move) {
-  @game.play(trader, move) catch _ { return }
+  @saved.change(it => it.play(trader, move)) catch _ { return }
   if trader == :you { @wanted_price = 0 }
 }
 

@@ -1,4 +1,5 @@
 // A whole game: three markets in a row, and who has done best out of them.
+import json { Json }
 import random
 import ./goods { Good, worth }
 import ./market { Market, Move, stall_count }
@@ -17,6 +18,8 @@ pub type Game {
   pub readonly past: List<Market> where it.size < market_count,
   pub readonly market: Market,
 }
+
+pub Game is Json
 
 // The seed only lays out the goods. The dice come from elsewhere, after the bidding.
 pub fn Game.new(seed: Int) -> Game {

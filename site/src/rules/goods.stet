@@ -1,4 +1,5 @@
 // The goods that the stalls sell, and what a collection of them is worth at the end of the game.
+import json { Json }
 
 pub table Good | label: Str {
   spice        | "Spice"
@@ -7,6 +8,8 @@ pub table Good | label: Str {
   jar          | "Jar"
   gem          | "Gem"
 }
+
+pub Good is Json
 
 pub const coins_per_good = 6
 pub const matched_set_size = 3

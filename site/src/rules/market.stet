@@ -1,4 +1,5 @@
 // One market: twelve turns of bidding on five stalls, and then a closing turn for each.
+import json { Json }
 import ./goods { Good }
 import ./stall { Bid, Coins, Stall, Turn, turn_count }
 import ./traders { Trader, speaker_at, trader_count }
@@ -11,6 +12,7 @@ pub type StallIndex = Int where 0 <= it < stall_count
 pub type Move = hold | raise(stall: StallIndex, coins: Int)
 pub type Refusal = out_of_turn | too_low | too_dear
 
+// A saved market is tested against these claims as it's read, so they only call plain functions.
 pub type Market {
   pub readonly stalls: List<Stall> where it.size == stall_count,
   // What each trader came with, by seat.
@@ -18,16 +20,18 @@ pub type Market {
   pub readonly moves_made: Int where 0 <= it <= move_count,
 }
   // Everyone can pay for the dearest way in which the stalls could close.
-  claim every trader: Trader { @at_stake(trader) <= @purse(trader) }
+  claim every seat, purse in @purses { stake_in(@stalls, Trader.all[seat]) <= purse }
   // No closing turn exists while anyone can still bid, so nobody can know one.
   claim every stall in @stalls { @moves_made == move_count or stall.closed_at is none }
   // Nobody raises before their time to speak, or on two stalls in one turn.
   claim every stall in @stalls {
-    every bid in stall.bids { @has_spoken(bid.trader, bid.turn) }
+    every bid in stall.bids { moves_before(bid.trader, bid.turn) < @moves_made }
   }
   claim every at, stall in @stalls {
     every other_at, other in @stalls { at == other_at or share_no_move(stall, other) }
   }
+
+pub Market is Json
 
 fn share_no_move(first: Stall, second: Stall) -> Bool {
   first.bids.all(a => second.bids.all(b => a.trader != b.trader or a.turn != b.turn))
@@ -49,17 +53,21 @@ pub fn Market.speaker(self) -> Trader? {
 }
 
 pub fn Market.has_spoken(self, trader: Trader, turn: Turn) -> Bool {
-  place = (Int(trader) - (turn - 1)).floor_mod(trader_count)
-  (turn - 1) * trader_count + place < @moves_made
+  moves_before(trader, turn) < @moves_made
+}
+
+// How many moves are made in a market before this trader speaks in this turn.
+fn moves_before(trader: Trader, turn: Turn) -> Int {
+  (turn - 1) * trader_count + (Int(trader) - (turn - 1)).floor_mod(trader_count)
 }
 
 pub fn Market.purse(self, trader: Trader) -> Int { @purses[Int(trader)] }
 
 // The most that any combination of closings could cost the trader. Each stall has its own die, so
 // that's the sum of the most that each could cost.
-pub fn Market.at_stake(self, trader: Trader) -> Int {
-  @stalls.sum(stall => stall.most_owed(trader))
-}
+pub fn Market.at_stake(self, trader: Trader) -> Int { stake_in(@stalls, trader) }
+
+fn stake_in(stalls: [Stall], trader: Trader) -> Int { stalls.sum(stall => stall.most_owed(trader)) }
 
 // The highest bid that the trader's purse covers at this stall. A stall is only bought once, so a
 // new bid there takes the place of the trader's earlier ones.

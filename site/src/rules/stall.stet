@@ -1,5 +1,6 @@
 // One stall's auction. It keeps every bid, because any of the twelve turns may turn out to be the
 // one at which it closed.
+import json { Json }
 import ./goods { Good }
 import ./traders { Trader }
 
@@ -14,6 +15,7 @@ pub const most_coins = 999
 pub type Coins = Int where 0 <= it <= most_coins
 pub type Price = Int where 1 <= it <= most_coins
 pub data Bid { turn: Turn, trader: Trader, coins: Price }
+pub Bid is Json
 
 pub type Stall {
   pub readonly goods: List<Good>,
@@ -21,11 +23,14 @@ pub type Stall {
   pub readonly closed_at: Turn?,
 }
   // Each bid beats all those before it.
+  // allow(slow-guard): A saved game is checked for this as it is read, and has few bids.
   claim every later in 0..@bids.size {
     every earlier in 0..later {
       @bids[earlier].coins < @bids[later].coins and @bids[earlier].turn <= @bids[later].turn
     }
   }
+
+pub Stall is Json
 
 pub fn Stall.new(take goods: List<Good>) -> Stall { Stall { goods, bids: [], closed_at: none } }
 

@@ -1,4 +1,5 @@
 // The four traders, in the order of their seats.
+import json { Json }
 
 pub table Trader | label: Str {
   you            | "You"
@@ -6,6 +7,8 @@ pub table Trader | label: Str {
   basim          | "Basim"
   zuri           | "Zuri"
 }
+
+pub Trader is Json
 
 pub const trader_count = 4
 

@@ -1,0 +1,56 @@
+// Games with known bids, for page tests to start from.
+import json
+import test_tabs { BrowserTab, open_blank_tab }
+import ./rules/game { Game }
+import ./rules/market { Move, StallIndex }
+import ./rules/traders { Trader }
+
+pub data Raise { turn: Int, trader: Trader, stall: StallIndex, coins: Int }
+
+// Plays on until this many moves have been made in the market. Whoever has no raise listed holds.
+pub fn play_until(edit game: Game, moves: Int, raises: [Raise]) {
+  while game.market.moves_made < moves and game.market.speaker() is some(trader) {
+    turn = game.market.turn()
+    found = raises.first_where(raise => raise.turn == turn and raise.trader == trader)
+    game.play(
+      trader,
+      if found is some(raise) { :raise(raise.stall, raise.coins) } else { Move.hold },
+    )
+  }
+}
+
+// Who leads which turns, and at what price:
+//
+//     Fox    you 1-2 at 4, Nadira 3-12 at 6
+//     Ibis   Basim 1-3 at 2, and 4-12 at 9. Your 8 is beaten within turn 4.
+//     Camel  nobody 1, you 2-12 at 11
+//     Owl    nobody 1-2, Zuri 3-12 at 3
+//     Gecko  nobody
+pub const skirmish: List<Raise> = [
+  Raise { turn: 1, trader: :you, stall: 0, coins: 4 },
+  Raise { turn: 1, trader: :basim, stall: 1, coins: 2 },
+  Raise { turn: 2, trader: :you, stall: 2, coins: 11 },
+  Raise { turn: 3, trader: :zuri, stall: 3, coins: 3 },
+  Raise { turn: 3, trader: :nadira, stall: 0, coins: 6 },
+  Raise { turn: 4, trader: :you, stall: 1, coins: 8 },
+  Raise { turn: 4, trader: :basim, stall: 1, coins: 9 },
+]
+
+// After 16 moves it's the player's move in turn 5, and after 48 the bidding is over.
+pub fn skirmish_after(moves: Int) -> Game {
+  var game = Game(1)
+  play_until(edit game, moves, skirmish)
+  game
+}
+
+pub fn open_game(game: Game) -> BrowserTab {
+  tab = open_blank_tab()
+  tab.set_frame_rate(10)
+  tab.store(:local, "game", json.encode(game))
+  tab.visit("/")
+  tab
+}
+
+pub fn saved_game(tab: BrowserTab) -> Game {
+  json.try_decode<Game>(tab.stored(:local, "game") else "") else panic("no game is saved")
+}
