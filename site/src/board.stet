@@ -2,8 +2,11 @@
 import browser
 import ./play
 import ./scene/layout { Layout }
+import ./scene/motion { Motion, Scene }
 import ./scene/scene { draw_scene }
 import ./stall_buttons { StallButtons }
+
+live scene = Scene { game: play.game, chosen: play.market.speaker().map(_ => play.chosen) }
 
 pub view Board() {
   <div class="board">
@@ -18,13 +21,16 @@ pub view Board() {
 
 fn animate(canvas: HTMLCanvasElement) {
   pen = canvas.get_context("2d") else return
+  var motion = Motion(@scene), last_frame = await Window.next_frame()
   loop {
     now = await Window.next_frame()
+    motion.advance(@scene, (now - last_frame) / 1000.0)
+    last_frame = now
     layout = Layout { width: F64(canvas.client_width), height: F64(canvas.client_height) }
     if layout.width < 100.0 or layout.height < 200.0 { continue }
     sharpness = fit(canvas, layout)
     pen.set_transform(sharpness, 0, 0, sharpness, 0, 0)
-    draw_scene(pen, layout, play.game, now / 1000.0)
+    draw_scene(pen, layout, @scene, motion)
   }
 }
 

@@ -1,11 +1,33 @@
 // The whole picture, from the back to the front.
-import ../rules/game { Game }
+import browser
 import ./booths { draw_booth }
 import ./desert { draw_desert, lights }
+import ./dune { draw_blown_sand, draw_dune, draw_turn_numbers }
 import ./layout { Layout }
-import ./paint { Pen }
+import ./motion { Motion, Scene }
+import ./paint { Pen, glow }
+import ./rugs { draw_rug, outline_stripe }
 
-pub fn draw_scene(pen: Pen, layout: Layout, game: Game, seconds: F64) {
-  draw_desert(pen, layout, lights[game.market_number() - 1], 0.0, seconds)
-  for at, stall in game.market.stalls { draw_booth(pen, layout, at, stall.goods, seconds) }
+pub fn draw_scene(pen: Pen, layout: Layout, scene: Scene, motion: Motion) {
+  market = scene.game.market
+  light = lights[scene.game.market_number() - 1]
+  draw_desert(pen, layout, light, motion.progress, motion.seconds)
+  if scene.chosen is some(at) { light_up(pen, layout, at) }
+  for at, stall in market.stalls {
+    draw_booth(pen, layout, at, stall.goods, motion.seconds)
+    draw_rug(pen, layout, at, stall, market.turn())
+  }
+
+  draw_dune(pen, layout, light, motion)
+  draw_turn_numbers(pen, layout, motion, market.speaker().map(_ => market.turn()))
+  if scene.chosen is some(at) {
+    outline_stripe(pen, layout.stripe(at, market.turn()), "white")
+  }
+
+  draw_blown_sand(pen, layout, motion.seconds)
+}
+
+fn light_up(pen: Pen, layout: Layout, at: Int) {
+  y = layout.booth_floor() - 30.0 * layout.booth_scale()
+  glow(pen, "255 248 214", 0.95, layout.column_x(F64(at)), y, 105.0 * layout.booth_scale())
 }

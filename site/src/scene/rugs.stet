@@ -1,0 +1,66 @@
+// The rug in front of each stall is the record of its auction. It has a stripe for each turn, in
+// the color of whoever led when that turn ended.
+import browser
+import ../look { cloth, ink }
+import ../rules/stall { Bid, Stall, all_turns }
+import ./layout { Layout }
+import ./paint { Box, Pen, fill_box, fill_path, placed, write }
+
+const border_color = "#2e1a1c"
+const bare_color = "#5d4038"
+
+pub fn draw_rug(pen: Pen, layout: Layout, at: Int, stall: Stall, current_turn: Int) {
+  rug = layout.rug(at)
+  draw_fringe(pen, rug)
+  fill_box(pen, border_color, rug.grown(3.0), radius: 3.0)
+  for turn in all_turns {
+    stripe = layout.stripe(at, turn)
+    leader = stall.leader_at(turn)
+    weave(pen, stripe, leader)
+    if turn <= current_turn and leader is some(bid) { label(pen, stripe, bid) }
+  }
+}
+
+fn draw_fringe(pen: Pen, rug: Box) {
+  pen.stroke_style = "#f1d9ae"
+  pen.line_width = 1.5
+  pen.begin_path()
+  for tassel in 0..=16 {
+    x = rug.x + rug.width * F64(tassel) / 16.0
+    pen.move_to(x, rug.y)
+    pen.line_to(x + 1.0, rug.y - 8.0)
+  }
+
+  pen.stroke()
+}
+
+fn weave(pen: Pen, stripe: Box, leader: Bid?) {
+  color = if leader is some(bid) { cloth(bid.trader) } else { bare_color }
+  fill_box(pen, color, Box { ..stripe, y: stripe.y + 0.6, height: stripe.height - 1.2 })
+  thread = if leader is some(bid) { ink(bid.trader) } else { "#fff6e6" }
+  pen.global_alpha = if leader is none { 0.08 } else { 0.25 }
+  inset = min(stripe.width * 0.075, stripe.height * 0.4)
+  for x in [stripe.x + inset, stripe.right() - inset] {
+    placed(pen, x, stripe.center_y(), inset / 10.0, () => {
+      fill_path(pen, thread, "M0-10l7 10-7 10-7-10zM0-4l-3 4 3 4 3-4z")
+    })
+  }
+
+  pen.global_alpha = 1
+}
+
+// The name is there for those who can't tell the colors apart. A narrow rug has just its initial.
+fn label(pen: Pen, stripe: Box, bid: Bid) {
+  name = if stripe.width < 100.0 { bid.trader.label[..1] } else { bid.trader.label[..] }
+  size = min(stripe.height * 0.66, 16.0)
+  write(pen, ink(bid.trader), "{name} {bid.coins}", stripe.center_x(), stripe.center_y(), size)
+}
+
+pub fn outline_stripe(pen: Pen, stripe: Box, color: Str) {
+  frame = stripe.grown(1.5)
+  pen.stroke_style = color
+  pen.line_width = 3
+  pen.begin_path()
+  pen.round_rect(frame.x, frame.y, frame.width, frame.height, 4.0)
+  pen.stroke()
+}
