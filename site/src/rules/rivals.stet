@@ -19,8 +19,8 @@ data Temper {
 
 table temper(trader: Trader) -> Temper {
   :nadira => Temper { largest_raise: 4, nerves: 1.2, thrift: 0.03, spite: 0.0 }
-  :basim  => Temper { largest_raise: 2, nerves: 0.8, thrift: 0.06, spite: 0.0 }
-  :zuri   => Temper { largest_raise: 3, nerves: 1.0, thrift: 0.04, spite: 0.3 }
+  :basim  => Temper { largest_raise: 2, nerves: 1.0, thrift: 0.05, spite: 0.0 }
+  :zuri   => Temper { largest_raise: 3, nerves: 1.0, thrift: 0.04, spite: 0.1 }
   :you    => Temper { largest_raise: 3, nerves: 1.0, thrift: 0.04, spite: 0.0 }
 }
 
@@ -102,9 +102,10 @@ fn Outlook.chance_to_buy(self, market: Market, coins: Int) -> F64 {
   turns_led / F64(turn_count)
 }
 
-// A guess at how likely another trader is to beat this price on one of their moves.
+// A guess at how likely another trader is to beat this price on one of their moves. It levels off
+// however large the profit is, since they have four other stalls to watch.
 fn Outlook.chance_of_raise(self, market: Market, other: Trader, coins: Int) -> F64 {
   if coins >= market.bid_limit(other, @at) { return 0.0 }
-  profit = @values[Int(other)] - F64(coins + 1)
-  (temper(@trader).nerves * profit / 36.0).clamp(0.0, 0.7)
+  profit = max(@values[Int(other)] - F64(coins + 1), 0.0)
+  0.3 * temper(@trader).nerves * profit / (profit + 3.0)
 }
