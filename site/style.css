@@ -17,7 +17,7 @@ body { background: var(--night); color: var(--cream) }
 
 .game {
   display: grid;
-  grid-template: "header" auto "main" minmax(0, 1fr) / minmax(0, 1fr);
+  grid-template: "header header" auto "main roster" minmax(0, 1fr) / minmax(0, 1fr) 288px;
   gap: 10px 12px;
   box-sizing: border-box;
   height: 100dvh;
@@ -117,3 +117,50 @@ body { background: var(--night); color: var(--cream) }
 
 .note { grid-area: note; margin: 0; color: var(--faded); font-size: 0.88rem; text-align: end }
 .note.refused { color: #ffa596 }
+
+/* The traders' cards */
+
+.roster { grid-area: roster; display: flex; flex-direction: column; gap: 8px; overflow-y: auto }
+
+.trader {
+  flex: 1;
+  display: grid;
+  grid-template-columns: auto minmax(0, 1fr) auto;
+  align-content: space-evenly;
+  align-items: center;
+  gap: 3px 9px;
+  padding: 4px 12px;
+  border: 2px solid transparent;
+  border-radius: 14px;
+  background: var(--panel);
+  transition: border-color 0.2s;
+}
+
+.trader.on-the-move { border-color: var(--cloth) }
+.trader p, .trader h2 { margin: 0 }
+.trader h2 { font: 700 1.1rem/1.2 var(--font-heading); white-space: nowrap }
+.trader h2 small { color: var(--faded); font-size: 0.85rem; font-style: italic; font-weight: 400 }
+.portrait { width: 42px; height: 42px; border-radius: 50%; background: color-mix(in srgb, var(--cloth) 30%, #45323a) }
+.latest { color: var(--faded); font-size: 0.8rem; line-height: 1.25 }
+
+.fortune { display: grid; line-height: 1; text-align: end }
+.fortune strong { color: var(--gold); font: 700 1.5rem/1 var(--font-heading) }
+.fortune small { color: var(--faded); font-size: 0.68rem }
+
+.purse { grid-column: 1 / -1; display: grid; grid-template-columns: 4em 1fr 5.3em; align-items: center; gap: 6px; font-size: 0.82rem; white-space: nowrap }
+.purse span:last-child { color: var(--faded); text-align: end }
+.gauge { height: 7px; border-radius: 4px; background: var(--line); overflow: hidden }
+.gauge div { height: 100%; background: var(--cloth); transition: width 0.4s }
+
+.good { width: 22px; height: 22px }
+.holdings { grid-column: 1 / -1; display: flex; justify-content: space-between; margin: 0; padding: 0; list-style: none }
+.holdings li { display: flex; align-items: center; gap: 3px; margin: 0; padding: 1px 4px; border-radius: 7px; font-weight: 700; transition: opacity 0.6s }
+.holdings .lacking { opacity: 0.3; font-weight: 400 }
+.holdings .matched { box-shadow: 0 0 0 1.5px var(--gold); color: var(--gold) }
+
+.prices { display: grid; align-content: center; gap: 3px; box-sizing: border-box; margin: 0; padding: 6px 14px; font-size: 0.85rem }
+.prices div { display: flex; align-items: center; justify-content: space-between; gap: 12px }
+.prices dt { margin: 0; color: var(--faded); font-weight: 400 }
+.prices dd { display: flex; align-items: center; margin: 0; color: var(--gold); font-weight: 700 }
+.prices .good { width: 19px; height: 19px }
+.prices .good:last-of-type { margin-right: 8px }

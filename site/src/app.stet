@@ -3,6 +3,7 @@ import ./bidding { Bidding }
 import ./board { Board }
 import ./look { market_names }
 import ./play
+import ./roster { Roster }
 import ./rules/game { market_count }
 
 view Page() {
@@ -20,5 +21,6 @@ view Page() {
         if play.market.speaker() is some(speaker) { <Bidding speaker={speaker}/> }
       </section>
     </main>
+    <Roster/>
   </div>
 }

@@ -3,6 +3,7 @@ import json
 import test_tabs { BrowserTab, open_blank_tab }
 import ./rules/game { Game }
 import ./rules/market { Move, StallIndex }
+import ./rules/stall { Turn }
 import ./rules/traders { Trader }
 
 pub data Raise { turn: Int, trader: Trader, stall: StallIndex, coins: Int }
@@ -53,4 +54,12 @@ pub fn open_game(game: Game) -> BrowserTab {
 
 pub fn saved_game(tab: BrowserTab) -> Game {
   json.try_decode<Game>(tab.stored(:local, "game") else "") else panic("no game is saved")
+}
+
+// The skirmish, closed by these dice. Its stalls sell a jar; two silks; two spices and a gem; a
+// lamp and a jar; and a lamp and a gem.
+pub fn skirmish_closed(dice: [Turn]) -> Game {
+  var game = skirmish_after(48)
+  for die in dice { game.close_next(die) }
+  game
 }

@@ -53,3 +53,56 @@ pub fn shapes(good: Good) -> List<Shape> {
     ]
   }
 }
+
+pub table epithet(trader: Trader) -> Str {
+  :you    => "the newcomer"
+  :nadira => "the bold"
+  :basim  => "the patient"
+  :zuri   => "the sly"
+}
+
+// A trader stands on the origin, and is about 50 high.
+pub fn figure(trader: Trader) -> List<Shape> {
+  [
+    Shape { color: cloth(trader), path: "M-12 0c1-14 2-26 7-30H5c5 4 6 16 7 30q-12 3-24 0z" },
+    Shape { color: "#00000030", path: "M4-30h1c5 4 6 16 7 30L5 1c1-10 1-22-1-31z" },
+    Shape { color: "#fbecd0", path: "M-10-18q10 3 20 0l.5 3.5q-10.5 3-21 0z" },
+    Shape { color: skin(trader), path: "M-7.5-35a7.5 7.5 0 1 0 15 0a7.5 7.5 0 1 0-15 0" },
+    Shape {
+      color: "#24130f",
+      path: "M-4-35a1 1 0 1 0 2 0a1 1 0 1 0-2 0M2-35a1 1 0 1 0 2 0a1 1 0 1 0-2 0",
+    },
+  ][..] + headwear(trader)
+}
+
+table skin(trader: Trader) -> Literal {
+  :you    => "#d9a066"
+  :nadira => "#e3b083"
+  :basim  => "#bd8555"
+  :zuri   => "#8f5a3a"
+}
+
+fn headwear(trader: Trader) -> List<Shape> {
+  match trader {
+    :you => [
+      Shape { color: "#1fa593", path: "M-8-33q8 2 16 0l1 6q-9 5-18 0z" },
+      Shape { color: "#3fd6c0", path: "M-8.5-36c-2-14 19-14 17 0q-8.5-4-17 0z" },
+    ]
+    :nadira => [
+      Shape { color: "#e04a58", path: "M-10-26c-4-27 24-27 20 0l-5-2c5-15-15-15-10 0z" },
+      Shape { color: "#ffcf45", path: "M-7-39q7-5 14 0v1.5q-7-4-14 0zM0-41l1.5 2L0-37l-1.5-2z" },
+    ]
+    :basim => [
+      Shape { color: "#e6e0da", path: "M-7.5-34q3 3 7.5 1q4.5 2 7.5-1Q7-25 0-21q-7-4-7.5-13z" },
+      Shape { color: "#fbf4e6", path: "M-8-36c-9-17 25-17 16 0L0-39z" },
+      Shape { color: "#3560bd", path: "M0-45l2.5 3L0-39l-2.5-3z" },
+    ]
+    :zuri => [
+      Shape { color: "#b863cc", path: "M-8-36l-3-11q6-7 12-3q5-3 10 1L8-36q-8-5-16 0z" },
+      Shape {
+        color: "#ffcf45",
+        path: "M-9.5-42L10-46l-.5 2L-9-40zM-8-33l2 3-2 3-2-3zM8-33l2 3-2 3-2-3z",
+      },
+    ]
+  }
+}

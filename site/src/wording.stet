@@ -1,8 +1,8 @@
 // The sentences that the page makes out of the state of a game.
 import ./look { stall_names }
-import ./rules/goods { Good }
+import ./rules/goods { Good, matched_sets, mixed_sets }
 import ./rules/market { Market, StallIndex }
-import ./rules/stall { Stall }
+import ./rules/stall { Stall, all_turns }
 import ./rules/traders { Trader }
 
 // Joins parts as in "a, b and c".
@@ -21,6 +21,23 @@ pub fn lead_text(stall: Stall) -> Text {
 // A trader's name and a verb that agrees with it, as in "You lead" and "Zuri leads".
 pub fn subject(trader: Trader, yours: Str, theirs: Str) -> Text {
   "{trader.label} {if trader == :you { yours } else { theirs }}"
+}
+
+pub fn last_move_text(market: Market, trader: Trader) -> Text {
+  turn = all_turns.last_where(turn => market.has_spoken(trader, turn)) else return "Looking around"
+  if market.latest_bid(trader) is some((at, bid)) and bid.turn == turn {
+    return "Bid {bid.coins} at {stall_names[at]}"
+  }
+
+  "Held on turn {turn}"
+}
+
+pub fn sets_text(goods: [Good]) -> Text {
+  (matched, mixed) = (matched_sets(goods), mixed_sets(goods))
+  var parts = List<Text>()
+  if matched > 0 { parts.push(matched.with_noun("matched set", "matched sets")) }
+  if mixed > 0 { parts.push(mixed.with_noun("mixed set", "mixed sets")) }
+  if parts.is_empty() { "No sets" } else { parts.join(", ") }
 }
 
 // What this bid could cost the player, or else the closings for which it's refused.

@@ -61,6 +61,16 @@ fn moves_before(trader: Trader, turn: Turn) -> Int {
   (turn - 1) * trader_count + (Int(trader) - (turn - 1)).floor_mod(trader_count)
 }
 
+// The trader's latest bid in this market, and the stall that it was for.
+pub fn Market.latest_bid(self, trader: Trader) -> (Int, Bid)? {
+  var bids = List<(Int, Bid)>()
+  for at, stall in @stalls {
+    if stall.bids.last_where(bid => bid.trader == trader) is some(bid) { bids.push((at, bid)) }
+  }
+
+  bids.max_by(((_, bid)) => bid.turn)
+}
+
 pub fn Market.purse(self, trader: Trader) -> Int { @purses[Int(trader)] }
 
 // The most that any combination of closings could cost the trader. Each stall has its own die, so
@@ -68,6 +78,11 @@ pub fn Market.purse(self, trader: Trader) -> Int { @purses[Int(trader)] }
 pub fn Market.at_stake(self, trader: Trader) -> Int { stake_in(@stalls, trader) }
 
 fn stake_in(stalls: [Stall], trader: Trader) -> Int { stalls.sum(stall => stall.most_owed(trader)) }
+
+// The same for the stalls whose dice haven't been rolled.
+pub fn Market.still_at_stake(self, trader: Trader) -> Int {
+  @stalls.sum(stall => if stall.closed_at is none { stall.most_owed(trader) } else { 0 })
+}
 
 // The highest bid that the trader's purse covers at this stall. A stall is only bought once, so a
 // new bid there takes the place of the trader's earlier ones.
