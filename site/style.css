@@ -70,14 +70,15 @@ body { background: var(--night); color: var(--cream) }
 
 .caption strong { font: 700 1rem var(--font-heading) }
 .caption small { color: inherit; font-size: 0.78rem }
-.stalls button:hover .caption { background: rgb(255 246 230 / 0.55) }
+.stalls button:disabled { opacity: 1; cursor: default }
+.stalls button:enabled:hover .caption { background: rgb(255 246 230 / 0.55) }
 .stalls button[aria-pressed="true"] .caption { background: var(--night); color: var(--cream) }
 
 /* The bar below the canvas */
 
 .controls {
   display: grid;
-  grid-template: "turn choice moves" auto "note note note" auto / auto minmax(0, 1fr) auto;
+  grid-template: "turn choice moves" auto "news note note" auto / auto minmax(0, 1fr) auto;
   align-content: center;
   align-items: center;
   gap: 6px 18px;
@@ -88,8 +89,10 @@ body { background: var(--night); color: var(--cream) }
   background: var(--panel);
 }
 
-.controls h2 { margin: 0; font-size: 1.25rem }
+.controls h2 { margin: 0; font: 700 1.25rem var(--font-heading) }
 .turn { grid-area: turn; display: grid; gap: 4px }
+.turn:has(p) { grid-column: turn / choice }
+.turn p { margin: 0; color: var(--faded); font-size: 0.88rem }
 .order { display: flex; gap: 4px; margin: 0; padding: 0; list-style: none }
 
 .order li {
@@ -115,6 +118,8 @@ body { background: var(--night); color: var(--cream) }
 .stepper { display: flex; gap: 4px }
 .stepper button { padding: 0 }
 
+.news { grid-area: news; margin: 0; font-size: 0.88rem }
+.turn:has(p) ~ .news { grid-column: 1 / -1 }
 .note { grid-area: note; margin: 0; color: var(--faded); font-size: 0.88rem; text-align: end }
 .note.refused { color: #ffa596 }
 

@@ -1,10 +1,12 @@
 // Before the Sand Returns: an auction whose true ending is drawn afterward.
 import ./bidding { Bidding }
 import ./board { Board }
+import ./closing { Closing }
 import ./look { market_names }
 import ./play
 import ./roster { Roster }
 import ./rules/game { market_count }
+import ./wording { news_text }
 
 view Page() {
   <div class="game dark">
@@ -18,7 +20,12 @@ view Page() {
     <main>
       <Board/>
       <section class="controls" aria-label="Controls">
-        if play.market.speaker() is some(speaker) { <Bidding speaker={speaker}/> }
+        if play.market.speaker() is some(speaker) {
+          <Bidding speaker={speaker}/>
+        } else {
+          <Closing/>
+        }
+        <p class="news" role="status">{news_text(play.market)}</p>
       </section>
     </main>
     <Roster/>

@@ -1,4 +1,5 @@
-import test_tabs { BrowserTab, css, open_tab, wait }
+import test_tabs { BrowserTab, css, open_tab, role, wait }
+import ./helpers { open_game, skirmish_after }
 
 with test_tabs
 
@@ -50,4 +51,12 @@ test "a bid that the dice could make too dear is refused, and the page says how"
   expect tab.has_text(css(".refused"), "Too dear. If Camel closed on turn 1 and Gecko on turn 2,")
   tab.press_in(css("#bid"), "enter")
   expect speaking(tab) == ["You"]
+}
+
+test "each move is announced" {
+  expect open_game(skirmish_after(0)).texts(role(:status))
+    == ["Choose a stall, and open the bidding."]
+  expect open_game(skirmish_after(8)).texts(role(:status)) == ["You bid 11 at Camel."]
+  expect open_game(skirmish_after(12)).texts(role(:status)) == ["Nadira bids 6 at Fox."]
+  expect open_game(skirmish_after(15)).texts(role(:status)) == ["Nadira holds."]
 }

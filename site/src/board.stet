@@ -6,7 +6,11 @@ import ./scene/motion { Motion, Scene }
 import ./scene/scene { draw_scene }
 import ./stall_buttons { StallButtons }
 
-live scene = Scene { game: play.game, chosen: play.market.speaker().map(_ => play.chosen) }
+live scene = Scene {
+  game: play.game,
+  chosen: play.market.speaker().map(_ => play.chosen),
+  rolling: play.rolling,
+}
 
 pub view Board() {
   <div class="board">

@@ -1,9 +1,9 @@
 import test_tabs { BrowserTab, TestColor, css, wait }
-import ./helpers { open_game, skirmish_after }
+import ./helpers { open_game, skirmish_after, skirmish_closed }
 
 with test_tabs
 
-// What the eye takes each color for. Sand is any other color that's light.
+// What the eye takes each color for. Any other is sand if it is light, and else a dimmed stripe.
 const swatches: List<(Text, TestColor)> = [
   ("Y", TestColor { r: 0x3f, g: 0xd6, b: 0xc0 }),
   ("N", TestColor { r: 0xc2, g: 0x34, b: 0x45 }),
@@ -19,7 +19,7 @@ fn letter_for(seen: TestColor) -> Text {
     }
   }
 
-  if seen.r > 170 and seen.g > 130 { "." } else { "?" }
+  if seen.r > 170 and seen.g > 130 { "." } else { "x" }
 }
 
 // Reads the rug under a stall's button from the top, with a letter for each turn.
@@ -55,4 +55,11 @@ test "the captions give each stall's worth, and count only the turns that have e
   expect tab.texts(css(".caption strong"))
     == [6, 12, 18, 12, 12].map(coins => "Worth {coins} to you")
   expect tab.texts(css(".caption small")) == [2, 0, 3, 0, 0].map(turns => "You led {turns} of 12")
+}
+
+test "the dune buries the turns after each closing, and only the closing turn stays bright" {
+  tab = open_game(skirmish_closed([2, 7, 12, 1, 4]))
+  wait(300ms)
+  expect rugs(tab)
+    == ["xY..........", "xxxxxxB.....", "xxxxxxxxxxxY", "-...........", "xxx-........"]
 }

@@ -3,9 +3,12 @@ import storage
 import ./rules/game { Game }
 import ./rules/market { Move, StallIndex }
 import ./rules/rivals { choose_move }
+import ./rules/stall { Turn, turn_count }
 import ./rules/traders { Trader }
 
 const rival_pause = 750ms
+const tumble_time = 800ms
+const sale_pause = 1300ms
 
 // Every move is saved as it's made, so a reload can't take one back.
 var first_game = Game(new_seed())
@@ -48,3 +51,22 @@ task play_rivals {
   rival = @market.speaker() else return
   make_move(rival, choose_move(@game, rival, new_seed()))
 }
+
+// The stall whose die is in the air.
+pub var rolling: StallIndex? = none
+
+// A die is drawn from the browser's own randomness as it stops, and is saved in the same moment.
+pub action roll_dice() {
+  skip if running
+
+  while @market.next_to_close() is some(at) {
+    @rolling = at
+    await sleep(tumble_time)
+    die = roll_die()
+    @saved.change(it => it.close_next(die))
+    @rolling = none
+    await sleep(sale_pause)
+  }
+}
+
+fn roll_die() -> Turn { 1 + Random.below(turn_count) }

@@ -40,3 +40,8 @@ test "the game goes on when nothing can be saved" {
   wait(6s)
   expect tab.is_visible("Turn 6 of 12") and tab.texts(css(".speaking")) == ["You"]
 }
+
+test "a die shows each of the twelve turns about equally often" {
+  rolls = List.filled_by(6000, _ => roll_die())
+  for face in 1..=12 { expect 400 < rolls.count(roll => roll == face) < 600 }
+}

@@ -18,13 +18,16 @@ view StallButton(at: StallIndex, stall: Stall) {
     class="plain"
     aria-label="{stall_names[at]} stall"
     aria-describedby="goods-{at} caption-{at}"
-    aria-pressed={at == play.chosen}
+    aria-pressed={at == play.chosen and play.market.speaker() is not none}
+    disabled={play.market.speaker() is none}
     on.click={play.choose(at)}
   >
     <span id="goods-{at}" class="sr-only">
       "Sells {goods_text(stall.goods)}. {lead_text(stall)}."
     </span>
-    <span id="caption-{at}" class="caption"><Prospects stall={stall}/></span>
+    <span id="caption-{at}" class="caption">
+      if stall.closed_at is none { <Prospects stall={stall}/> } else { <Outcome stall={stall}/> }
+    </span>
   </button>
 }
 
@@ -37,4 +40,14 @@ view Prospects(stall: Stall) {
     <span class="wide-only">"You "</span>
     "led {stall.turns_led(:you, play.market.turns_ended())} of {turn_count}"
   </small>
+}
+
+view Outcome(stall: Stall) {
+  if stall.sale() is some(sale) {
+    <strong>{sale.trader.label}</strong>
+    <small>"paid {sale.coins}"</small>
+  } else {
+    <strong>"Unsold"</strong>
+    <small>"no leader"</small>
+  }
 }

@@ -3,7 +3,7 @@ import ./look { stall_names }
 import ./rules/goods { Good, matched_sets, mixed_sets }
 import ./rules/market { Market, StallIndex }
 import ./rules/stall { Stall, all_turns }
-import ./rules/traders { Trader }
+import ./rules/traders { Trader, trader_count }
 
 // Joins parts as in "a, b and c".
 pub fn listed(parts: [Text]) -> Text {
@@ -30,6 +30,38 @@ pub fn last_move_text(market: Market, trader: Trader) -> Text {
   }
 
   "Held on turn {turn}"
+}
+
+// The latest thing to have happened.
+pub fn news_text(market: Market) -> Text {
+  if market.stalls.find_last_where(stall => stall.closed_at is not none) is some(at) {
+    return sale_text(stall_names[at], market.stalls[at])
+  }
+
+  trader = market.last_speaker() else return "Choose a stall, and open the bidding."
+  turn = (market.moves_made - 1) / trader_count + 1
+  if market.latest_bid(trader) is some((at, bid)) and bid.turn == turn {
+    return "{subject(trader, "bid", "bids")} {bid.coins} at {stall_names[at]}."
+  }
+
+  "{subject(trader, "hold", "holds")}."
+}
+
+fn sale_text(name: Str, stall: Stall) -> Text {
+  closing = "{name} closed on turn {stall.closed_at else return ""}"
+  sale = stall.sale() else return "{closing}, before anyone had bid."
+  "{closing}. {subject(sale.trader, "buy", "buys")} {goods_text(stall.goods)} for {sale.coins}."
+}
+
+pub fn odds_text(market: Market) -> Text {
+  "Each stall's die picks the turn that counts. "
+    + "Your leads would buy {market.stalls_expected(:you).to_fixed(1)} stalls on average."
+}
+
+pub fn luck_text(market: Market) -> Text {
+  spent = market.purse(:you) - market.coins_left(:you)
+  "You bought {market.stalls_bought(:you).with_noun("stall", "stalls")} for {spent.with_noun("coin", "coins")}. "
+    + "Your leads would buy {market.stalls_expected(:you).to_fixed(1)} on average."
 }
 
 pub fn sets_text(goods: [Good]) -> Text {

@@ -52,6 +52,12 @@ pub fn Market.speaker(self) -> Trader? {
   speaker_at(@turn(), @moves_made % trader_count)
 }
 
+// Who made the latest move, or none before the first.
+pub fn Market.last_speaker(self) -> Trader? {
+  if @moves_made == 0 { return none }
+  speaker_at((@moves_made - 1) / trader_count + 1, (@moves_made - 1) % trader_count)
+}
+
 pub fn Market.has_spoken(self, trader: Trader, turn: Turn) -> Bool {
   moves_before(trader, turn) < @moves_made
 }
@@ -162,4 +168,14 @@ pub fn Market.coins_left(self, trader: Trader) -> Coins {
 
 pub fn Market.bought_by(self, trader: Trader) -> List<Good> {
   @stalls.filter(stall => stall.sale()?.trader == trader).flat_map(stall => stall.goods)
+}
+
+pub fn Market.stalls_bought(self, trader: Trader) -> Int {
+  @stalls.count(stall => stall.sale()?.trader == trader)
+}
+
+// How many stalls the trader's leads would buy on average, over all the ways that the dice can
+// fall.
+pub fn Market.stalls_expected(self, trader: Trader) -> F64 {
+  F64(@stalls.sum(stall => stall.turns_led(trader, turn_count))) / F64(turn_count)
 }

@@ -1,8 +1,9 @@
 // The five stalls themselves. Each is drawn 100 wide and 100 high, standing on the origin.
 import browser
 import math { pi }
-import ../look { shapes, stall_names }
+import ../look { cloth, shapes, stall_names }
 import ../rules/goods { Good }
+import ../rules/stall { Stall }
 import ./layout { Layout }
 import ./paint { Box, Pen, fill_box, fill_oval, fill_path, glow, placed, write }
 
@@ -10,14 +11,16 @@ const awning_colors: List<Text> = ["#cf6237", "#6f9470", "#d9a032", "#66709c", "
 const canvas_color = "#fbecd0"
 const wood = "#5a3423"
 
-pub fn draw_booth(pen: Pen, layout: Layout, at: Int, goods: [Good], seconds: F64) {
+pub fn draw_booth(pen: Pen, layout: Layout, at: Int, stall: Stall, seconds: F64) {
+  // A stall that's sold flies its buyer's color.
+  color: Text = if stall.sale() is some(sale) { cloth(sale.trader) } else { awning_colors[at] }
   placed(pen, layout.column_x(F64(at)), layout.booth_floor(), layout.booth_scale(), () => {
     fill_oval(pen, "rgb(30 12 10 / 0.3)", 0.0, 0.0, 54.0, 5.0)
     fill_box(pen, "#2c1820", Box { x: -43.0, y: -76.0, width: 86.0, height: 74.0 })
     glow(pen, "255 176 92", 0.42 + 0.04 * (seconds * 5.0 + F64(at)).sin(), 0.0, -42.0, 46.0)
-    draw_counter(pen, awning_colors[at])
-    draw_goods(pen, goods)
-    draw_awning(pen, awning_colors[at], seconds * 2.6 + F64(at) * 1.3)
+    draw_counter(pen, color)
+    draw_goods(pen, stall.goods)
+    draw_awning(pen, color, seconds * 2.6 + F64(at) * 1.3)
     fill_box(pen, wood, Box { x: -27.0, y: -103.0, width: 54.0, height: 18.0 }, radius: 4.0)
     write(pen, canvas_color, stall_names[at], 0.0, -94.0, 14.0)
   })

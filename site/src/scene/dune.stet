@@ -4,7 +4,7 @@ import ../rules/stall { all_turns }
 import ./desert { Light }
 import ./layout { Layout }
 import ./motion { Motion }
-import ./paint { Pen, blend_down, fraction, scatter, write }
+import ./paint { Pen, blend_down, fraction, mixed, scatter, smoothed, write }
 
 // The sand is thin enough for buried stripes to show faintly.
 const sand_opacity = 0.89
@@ -45,9 +45,8 @@ fn crest_at(layout: Layout, motion: Motion, x: F64) -> F64 {
   column = (x - layout.column_x(0.0)) / layout.column_width()
   left = column.floor().to_int_clamped(0, last - 1)
   half_rug = 0.46 * layout.rug(0).width / layout.column_width()
-  across = ((column - F64(left) - half_rug) / (1.0 - 2.0 * half_rug)).clamp(0.0, 1.0)
-  slope = across * across * (3.0 - 2.0 * across)
-  turns = motion.clear_turns[left] * (1.0 - slope) + motion.clear_turns[left + 1] * slope
+  slope = smoothed((column - F64(left) - half_rug) / (1.0 - 2.0 * half_rug))
+  turns = mixed(motion.clear_turns[left], motion.clear_turns[left + 1], slope)
   drift = 1.0 + (x * 0.035 - motion.seconds * 0.7).sin() * 0.6 + (x * 0.013).sin() * 0.4
   layout.below_turn(turns) + 2.0 + 2.0 * drift
 }
@@ -78,16 +77,18 @@ pub fn draw_turn_numbers(pen: Pen, layout: Layout, motion: Motion, current_turn:
   }
 }
 
-pub fn draw_blown_sand(pen: Pen, layout: Layout, seconds: F64) {
+pub fn draw_blown_sand(pen: Pen, layout: Layout, motion: Motion) {
+  pen.fill_style = "rgb(226 160 90 / {(0.16 * motion.storm).to_fixed(3)})"
+  pen.fill_rect(0, 0, layout.width, layout.height)
   pen.stroke_style = "rgb(255 236 196 / 0.4)"
   pen.line_width = 1.2
   pen.begin_path()
-  for grain in 0..50 {
+  for grain in 0..(40.0 + 260.0 * motion.storm).to_int_clamped(0, 300) {
     speed = 0.04 + 0.08 * scatter(grain, 21)
-    x = fraction(scatter(grain, 22) + seconds * speed) * layout.width
+    x = fraction(scatter(grain, 22) + motion.blown * speed) * layout.width
     y = scatter(grain, 23) * layout.height + 9.0 * (x * 0.012 + F64(grain)).sin()
     pen.move_to(x, y)
-    pen.line_to(x - 50.0 * speed, y)
+    pen.line_to(x - speed * (50.0 + 300.0 * motion.storm), y)
   }
 
   pen.stroke()

@@ -1,11 +1,16 @@
 // What's moving in the picture. Each part drifts toward where the game says that it should be, so
 // the picture follows a reload or another tab's moves in the same way as the player's own.
 import ../rules/game { Game }
-import ../rules/market { StallIndex }
+import ../rules/market { StallIndex, stall_count }
 import ../rules/stall { turn_count }
 
+const long_ago = 60.0
+
+// A die shows its number for this many seconds before the dune moves.
+const die_pause = 0.4
+
 // All that the picture shows.
-pub data Scene { game: Game, chosen: StallIndex? }
+pub data Scene { game: Game, chosen: StallIndex?, rolling: StallIndex? }
 
 pub type Motion {
   pub readonly seconds: F64 = 0.0,
@@ -13,16 +18,30 @@ pub type Motion {
   pub readonly clear_turns: List<F64>,
   // How far the bidding has gone, from 0 to 1.
   pub readonly progress: F64,
+  // The seconds since each stall's die stopped.
+  pub readonly die_ages: List<F64>,
+  // How hard the wind is blowing, from 0 to 1, and how far it has carried the sand.
+  pub readonly storm: F64 = 0.0,
+  pub readonly blown: F64 = 0.0,
 }
 
 pub fn Motion.new(scene: Scene) -> Motion {
-  Motion { clear_turns: clear_turns_in(scene), progress: progress_in(scene) }
+  Motion {
+    clear_turns: clear_turns_in(scene),
+    progress: progress_in(scene),
+    die_ages: List.filled(stall_count, long_ago),
+  }
 }
 
 pub fn Motion.advance(edit self, scene: Scene, seconds: F64) {
   @seconds += seconds
   @progress = eased(@progress, progress_in(scene), seconds)
+  @storm = eased(@storm, if scene.rolling is none { 0.0 } else { 1.0 }, 1.5 * seconds)
+  @blown += seconds * (1.0 + 9.0 * @storm)
   for at, goal in clear_turns_in(scene) {
+    is_closed = scene.game.market.stalls[at].closed_at is not none
+    @die_ages[at] = if is_closed { @die_ages[at] + seconds } else { 0.0 }
+    if is_closed and @die_ages[at] < die_pause { continue }
     @clear_turns[at] = eased(@clear_turns[at], goal, 4.0 * seconds)
   }
 }

@@ -73,3 +73,11 @@ pub fn scatter(index: Int, salt: Int) -> F64 {
 }
 
 pub fn fraction(x: F64) -> F64 { x - x.floor() }
+
+pub fn mixed(from: F64, to: F64, share: F64) -> F64 { from + (to - from) * share }
+
+// Goes from 0 to 1 as x does, but starts and stops gently.
+pub fn smoothed(x: F64) -> F64 {
+  share = x.clamp(0.0, 1.0)
+  share * share * (3.0 - 2.0 * share)
+}

@@ -18,6 +18,9 @@ pub fn draw_rug(pen: Pen, layout: Layout, at: Int, stall: Stall, current_turn: I
     leader = stall.leader_at(turn)
     weave(pen, stripe, leader)
     if turn <= current_turn and leader is some(bid) { label(pen, stripe, bid) }
+
+    // Once a stall has closed, the turns before that no longer matter.
+    if turn < (stall.closed_at else 0) { fill_box(pen, "rgb(46 26 28 / 0.5)", stripe) }
   }
 }
 

@@ -2,6 +2,7 @@
 import browser
 import ./booths { draw_booth }
 import ./desert { draw_desert, lights }
+import ./dice { draw_stopped_die, draw_tumbling_die }
 import ./dune { draw_blown_sand, draw_dune, draw_turn_numbers }
 import ./layout { Layout }
 import ./motion { Motion, Scene }
@@ -14,7 +15,7 @@ pub fn draw_scene(pen: Pen, layout: Layout, scene: Scene, motion: Motion) {
   draw_desert(pen, layout, light, motion.progress, motion.seconds)
   if scene.chosen is some(at) { light_up(pen, layout, at) }
   for at, stall in market.stalls {
-    draw_booth(pen, layout, at, stall.goods, motion.seconds)
+    draw_booth(pen, layout, at, stall, motion.seconds)
     draw_rug(pen, layout, at, stall, market.turn())
   }
 
@@ -24,7 +25,19 @@ pub fn draw_scene(pen: Pen, layout: Layout, scene: Scene, motion: Motion) {
     outline_stripe(pen, layout.stripe(at, market.turn()), "white")
   }
 
-  draw_blown_sand(pen, layout, motion.seconds)
+  draw_blown_sand(pen, layout, motion)
+  draw_dice(pen, layout, scene, motion)
+}
+
+fn draw_dice(pen: Pen, layout: Layout, scene: Scene, motion: Motion) {
+  for at, stall in scene.game.market.stalls {
+    if stall.closed_at is some(turn) {
+      if motion.die_ages[at] > 0.9 { outline_stripe(pen, layout.stripe(at, turn), "#ffd76a") }
+      draw_stopped_die(pen, layout, at, turn, motion.die_ages[at])
+    } else if scene.rolling == at {
+      draw_tumbling_die(pen, layout, at, motion.seconds)
+    }
+  }
 }
 
 fn light_up(pen: Pen, layout: Layout, at: Int) {
