@@ -169,3 +169,27 @@ body { background: var(--night); color: var(--cream) }
 .prices dd { display: flex; align-items: center; margin: 0; color: var(--gold); font-weight: 700 }
 .prices .good { width: 19px; height: 19px }
 .prices .good:last-of-type { margin-right: 8px }
+
+/* The standings, which are written on the sand */
+
+.results {
+  position: absolute;
+  inset: 25% 0 0;
+  display: grid;
+  grid-template-columns: min(560px, 100% - 16px);
+  place-content: center;
+  gap: 14px;
+  animation: uncover 0.8s 0.7s both;
+}
+
+@keyframes uncover { from { opacity: 0 } }
+
+.results h2 { margin: 0; color: #2a1b3d; font: 700 clamp(1.5rem, 4vw, 2.5rem) / 1.1 var(--font-heading); text-align: center }
+.results > div { border: 0; border-radius: 14px; background: var(--panel); box-shadow: 0 8px 24px rgb(20 10 30 / 0.3) }
+.results table { font-size: 1rem }
+.results :is(tr, th, td) { border-color: var(--line); background: none; color: var(--cream) }
+.results :is(th, td) { padding: 7px clamp(4px, 1.6vw, 16px) }
+.results th { color: var(--faded); font-size: 0.82rem }
+.results td:last-child { color: var(--gold); font: 700 1.35rem var(--font-heading) }
+.who { display: flex; align-items: center; gap: 10px; font: 700 1.05rem var(--font-heading); white-space: nowrap }
+.who .portrait { width: 36px; height: 36px }

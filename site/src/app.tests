@@ -1,4 +1,5 @@
-import test_tabs { css, open_tab, wait }
+import test_tabs { BrowserTab, css, open_tab, wait }
+import ./helpers { open_game, saved_game, skirmish_after }
 
 with test_tabs
 
@@ -8,4 +9,47 @@ test "the page opens on the first market, under a blue morning sky" {
   expect tab.texts(css(".where")) == ["The Dawn Market 1 of 3"]
   sky = tab.color_at(css("canvas"), 2.0, 2.0)
   expect sky.b > sky.r
+}
+
+test "a new game is asked about first, and stops the dice that were rolling" {
+  tab = open_game(skirmish_after(48))
+  tab.click("New game")
+  tab.click("Keep playing")
+  wait(2s)
+  tab.click("Roll the dice")
+  tab.click("New game")
+  tab.click("Start a new game")
+  wait(5s)
+  expect tab.is_visible("Turn 1 of 12") and saved_game(tab).market.moves_made == 0
+}
+
+fn play_market(tab: BrowserTab) {
+  for turn in 1..=12 {
+    expect tab.is_visible("Turn {turn} of 12")
+    tab.click("{["Fox", "Ibis", "Camel", "Owl", "Gecko"][turn % 5]} stall")
+    tab.click(if tab.is_visible(css(".refused")) { "Hold" } else { css("#bid") })
+    wait(5s)
+  }
+
+  tab.click("Roll the dice")
+  wait(11s)
+}
+
+test "a whole game can be played to its standings, and then another begun" {
+  set_time_limit(120s)
+  tab = open_tab("/")
+  tab.set_frame_rate(1)
+  for next in ["Next market", "Next market", "Count the fortunes"] {
+    play_market(tab)
+    tab.click(next)
+    wait(2s)
+  }
+
+  fortune = saved_game(tab).fortune(:you)
+  expect tab.count(css("tbody tr")) == 4
+    and tab.is_visible("Your best fortune so far is {fortune}.")
+  tab.click("Play again")
+  wait(2s)
+  expect tab.texts(css(".where")) == ["The Dawn Market 1 of 3"]
+  expect tab.texts(css(".fortune strong")) == ["30", "30", "30", "30"]
 }

@@ -21,6 +21,7 @@ pub view Bidding(speaker: Trader) {
     <button
       class="primary"
       id="bid"
+      autofocus
       aria-disabled={not play.is_your_move or play.is_too_dear}
       on.click={play.bid()}
     >

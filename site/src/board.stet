@@ -1,8 +1,9 @@
 // The canvas, and the loop that paints it.
 import browser
 import ./play
+import ./results { Results }
 import ./scene/layout { Layout }
-import ./scene/motion { Motion, Scene }
+import ./scene/motion { Burial, Motion, Scene }
 import ./scene/scene { draw_scene }
 import ./stall_buttons { StallButtons }
 
@@ -10,6 +11,13 @@ live scene = Scene {
   game: play.game,
   chosen: play.market.speaker().map(_ => play.chosen),
   rolling: play.rolling,
+  burial: burial_at(play.stage),
+}
+
+table burial_at(stage: play.Stage) -> Burial {
+  :market   => :nothing
+  :crossing => :everything
+  :results  => :stalls
 }
 
 pub view Board() {
@@ -19,7 +27,11 @@ pub view Board() {
       aria-label="Five stalls in the desert"
       on.mount={await animate(element)}
     ></canvas>
-    <StallButtons/>
+    match play.stage {
+      :market => <StallButtons/>
+      :crossing => {}
+      :results => <Results/>
+    }
   </div>
 }
 

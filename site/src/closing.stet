@@ -1,25 +1,65 @@
-// The controls from the end of a market's bidding until the next market.
+// The controls from the end of a market's bidding until the next market, or the next game.
+import ./look { market_names }
 import ./play
+import ./rules/game { allowance }
 import ./wording { luck_text, odds_text }
 
+type Step = roll | next_market | count_fortunes | play_again
+
+live step: Step = if not play.market.is_settled() {
+  :roll
+} else if not play.game.is_over() {
+  :next_market
+} else if play.wants_results {
+  :play_again
+} else {
+  :count_fortunes
+}
+
+live is_busy = play.roll_dice.running or play.count_fortunes.running or play.stage == :crossing
+
+// One button takes each step in turn, so that it keeps the keyboard's focus.
 pub view Closing() {
-  <div class="turn">
-    if play.market.is_settled() {
-      <h2>"The market is buried"</h2>
-      <p>{luck_text(play.market)}</p>
-    } else {
+  <div class="turn"><Summary/></div>
+  <div class="moves">
+    <button class="primary" autofocus aria-disabled={@is_busy} on.click={take_step()}>
+      match @step {
+        :roll => "Roll the dice"
+        :next_market => "Next market"
+        :count_fortunes => "Count the fortunes"
+        :play_again => "Play again"
+      }
+    </button>
+  </div>
+}
+
+fn take_step() {
+  if @is_busy { return }
+  match @step {
+    :roll => play.roll_dice()
+    :next_market => play.cross_desert(:next_market)
+    :count_fortunes => play.count_fortunes()
+    :play_again => play.cross_desert(:new_game)
+  }
+}
+
+view Summary() {
+  match @step {
+    :roll => {
       <h2>"The sand returns"</h2>
       <p>{odds_text(play.market)}</p>
     }
-  </div>
-  <div class="moves">
-    <button
-      class="primary"
-      autofocus
-      aria-disabled={play.roll_dice.running}
-      on.click={play.roll_dice()}
-    >
-      "Roll the dice"
-    </button>
-  </div>
+    :next_market => {
+      <h2>"{market_names[play.game.market_number()]} is next, with {allowance} more coins each"</h2>
+      <p>{luck_text(play.market)}</p>
+    }
+    :count_fortunes => {
+      <h2>"The last market has closed"</h2>
+      <p>{luck_text(play.market)}</p>
+    }
+    :play_again => {
+      <h2>"The wind will rise again"</h2>
+      <p>"Your best fortune so far is {play.best_fortune}."</p>
+    }
+  }
 }

@@ -12,7 +12,7 @@ test "no closing turn is drawn until the dice are rolled, and then they come one
   wait(1s)
   expect saved_game(tab).market.next_to_close() == 1
   wait(10s)
-  expect saved_game(tab).market.is_settled() and tab.is_visible("The market is buried")
+  expect saved_game(tab).market.is_settled() and tab.is_visible("Next market")
 }
 
 test "a reload can't roll a die again, and the rest can still be rolled" {

@@ -9,13 +9,30 @@ import ./rules/traders { Trader }
 const rival_pause = 750ms
 const tumble_time = 800ms
 const sale_pause = 1300ms
+const burial_time = 1400ms
+
+pub type Stage = market | crossing | results
+pub type Destination = next_market | new_game
 
 // Every move is saved as it's made, so a reload can't take one back.
 var first_game = Game(new_seed())
 live saved = storage.slot("game", @first_game)
 pub live game = @saved.value
 pub live market = @game.market
-pub live is_your_move = @market.speaker() == Trader.you
+pub live is_your_move = @market.speaker() == Trader.you and @stage == :market
+
+live saved_best = storage.slot("best-fortune", 0)
+pub live best_fortune = @saved_best.value
+
+pub var wants_results = false
+
+pub live stage: Stage = if cross_desert.running {
+  :crossing
+} else if @wants_results and @game.is_over() {
+  :results
+} else {
+  :market
+}
 
 // The player can line up a bid while the rivals speak. It's kept above the stall's top price.
 pub var chosen: StallIndex = 2
@@ -34,8 +51,13 @@ pub fn choose(stall: StallIndex) {
 
 pub fn change_offer(step: Int) { @wanted_price = @offer + step }
 
-pub fn bid() { make_move(:you, :raise(@chosen, @offer)) }
-pub fn hold() { make_move(:you, :hold) }
+pub fn bid() {
+  if @is_your_move { make_move(:you, :raise(@chosen, @offer)) }
+}
+
+pub fn hold() {
+  if @is_your_move { make_move(:you, :hold) }
+}
 
 // A move that's refused changes nothing, and the page already says why.
 fn make_move(trader: Trader, move: Move) {
@@ -44,7 +66,7 @@ fn make_move(trader: Trader, move: Move) {
 }
 
 task play_rivals {
-  run while @market.speaker() is not none and not @is_your_move
+  run while @stage == :market and @market.speaker() is not none and not @is_your_move
   restart on @market.moves_made
 
   await sleep(rival_pause)
@@ -65,8 +87,35 @@ pub action roll_dice() {
     die = roll_die()
     @saved.change(it => it.close_next(die))
     @rolling = none
+    if @game.is_over() { note_fortune(@game.fortune(:you)) }
     await sleep(sale_pause)
   }
 }
 
 fn roll_die() -> Turn { 1 + Random.below(turn_count) }
+
+fn note_fortune(fortune: Int) { @saved_best.change(it => it = max(it, fortune)) }
+
+// It runs on while the standings appear, so that a double click doesn't start the next game.
+pub action count_fortunes() {
+  skip if running
+
+  @wants_results = true
+  await sleep(burial_time)
+}
+
+// The dune covers everything, and the wind uncovers another market.
+pub action cross_desert(destination: Destination) {
+  restart if running
+
+  roll_dice.stop()
+  @rolling = none
+  await sleep(burial_time)
+  seed = new_seed()
+  match destination {
+    :next_market => @saved.change(it => it.open_next_market(seed))
+    :new_game => @saved.set(Game(seed))
+  }
+
+  (@wants_results, @wanted_price) = (false, 0)
+}

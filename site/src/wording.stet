@@ -1,5 +1,6 @@
 // The sentences that the page makes out of the state of a game.
 import ./look { stall_names }
+import ./rules/game { Game }
 import ./rules/goods { Good, matched_sets, mixed_sets }
 import ./rules/market { Market, StallIndex }
 import ./rules/stall { Stall, all_turns }
@@ -92,4 +93,10 @@ fn worst_closings(market: Market, chosen: StallIndex) -> Text {
   }
 
   listed(parts)
+}
+
+pub fn verdict_text(game: Game) -> Text {
+  winners = Trader.all.filter(trader => game.place(trader) == 1)
+  if winners is [winner] { return "{subject(winner, "ride", "rides")} home richest" }
+  "{listed(winners.map(winner => winner.label))} share the win"
 }

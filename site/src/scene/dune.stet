@@ -10,33 +10,40 @@ import ./paint { Pen, blend_down, fraction, mixed, scatter, smoothed, write }
 const sand_opacity = 0.89
 
 pub fn draw_dune(pen: Pen, layout: Layout, light: Light, motion: Motion) {
-  trace_dune(pen, layout, motion, -3.0)
-  pen.fill_style = "rgb(40 16 8 / 0.16)"
-  pen.fill()
-  trace_dune(pen, layout, motion, 0.0)
   blend_down(pen, light.sand, layout.rug_top(), layout.height)
-  pen.global_alpha = sand_opacity
-  pen.fill()
-  pen.global_alpha = 1
-  pen.stroke_style = "rgb(255 250 230 / 0.7)"
-  pen.line_width = 1.5
-  pen.stroke()
-
-  pen.save()
-  pen.clip()
-  draw_ripples(pen, layout, motion.seconds)
-  pen.restore()
+  draw_sand(pen, layout, sand_opacity, motion.seconds, x => crest_at(layout, motion, x))
 }
 
-fn trace_dune(pen: Pen, layout: Layout, motion: Motion, lift: F64) {
+// This one rolls over the stalls themselves, and nothing shows through it.
+pub fn draw_great_dune(pen: Pen, layout: Layout, light: Light, motion: Motion) {
+  if motion.dune_top > 1.06 { return }
+  top = motion.dune_top * layout.height
+  blend_down(pen, light.sand, top, top + layout.height)
+  draw_sand(pen, layout, 1.0, motion.seconds, x => {
+    phase = x / layout.width * 7.0 + motion.dune_top * 5.0
+    top + layout.height * (0.022 * phase.sin() + 0.008 * (phase * 2.3).sin())
+  })
+}
+
+// Fills everything below the crest with the pen's present fill.
+fn draw_sand(pen: Pen, layout: Layout, opacity: F64, seconds: F64, crest: fn(F64) -> F64) {
+  pen.save()
   pen.begin_path()
   pen.move_to(-5, layout.height + 5.0)
   for step in -1..=161 {
     x = layout.width * F64(step) / 160.0
-    pen.line_to(x, crest_at(layout, motion, x) + lift)
+    pen.line_to(x, crest(x))
   }
 
   pen.line_to(layout.width + 5.0, layout.height + 5.0)
+  pen.global_alpha = opacity
+  pen.fill()
+  pen.stroke_style = "rgb(255 250 230 / 0.75)"
+  pen.line_width = 1.5
+  pen.stroke()
+  pen.clip()
+  draw_ripples(pen, layout, seconds)
+  pen.restore()
 }
 
 // The crest is nearly level across each rug, and slopes in the gaps between them.

@@ -9,8 +9,15 @@ const long_ago = 60.0
 // A die shows its number for this many seconds before the dune moves.
 const die_pause = 0.4
 
+// How much the great dune hides. Its top is a share of the way down the canvas.
+pub table Burial | top: F64 {
+  nothing        | 1.15
+  stalls         | 0.19
+  everything     | -0.2
+}
+
 // All that the picture shows.
-pub data Scene { game: Game, chosen: StallIndex?, rolling: StallIndex? }
+pub data Scene { game: Game, chosen: StallIndex?, rolling: StallIndex?, burial: Burial }
 
 pub type Motion {
   pub readonly seconds: F64 = 0.0,
@@ -20,6 +27,7 @@ pub type Motion {
   pub readonly progress: F64,
   // The seconds since each stall's die stopped.
   pub readonly die_ages: List<F64>,
+  pub readonly dune_top: F64,
   // How hard the wind is blowing, from 0 to 1, and how far it has carried the sand.
   pub readonly storm: F64 = 0.0,
   pub readonly blown: F64 = 0.0,
@@ -30,13 +38,16 @@ pub fn Motion.new(scene: Scene) -> Motion {
     clear_turns: clear_turns_in(scene),
     progress: progress_in(scene),
     die_ages: List.filled(stall_count, long_ago),
+    dune_top: scene.burial.top,
   }
 }
 
 pub fn Motion.advance(edit self, scene: Scene, seconds: F64) {
   @seconds += seconds
   @progress = eased(@progress, progress_in(scene), seconds)
-  @storm = eased(@storm, if scene.rolling is none { 0.0 } else { 1.0 }, 1.5 * seconds)
+  @dune_top = eased(@dune_top, scene.burial.top, 2.4 * seconds)
+  is_stormy = scene.rolling is not none or scene.burial == :everything
+  @storm = eased(@storm, if is_stormy { 1.0 } else { 0.0 }, 1.5 * seconds)
   @blown += seconds * (1.0 + 9.0 * @storm)
   for at, goal in clear_turns_in(scene) {
     is_closed = scene.game.market.stalls[at].closed_at is not none

@@ -3,7 +3,7 @@ import browser
 import ./booths { draw_booth }
 import ./desert { draw_desert, lights }
 import ./dice { draw_stopped_die, draw_tumbling_die }
-import ./dune { draw_blown_sand, draw_dune, draw_turn_numbers }
+import ./dune { draw_blown_sand, draw_dune, draw_great_dune, draw_turn_numbers }
 import ./layout { Layout }
 import ./motion { Motion, Scene }
 import ./paint { Pen, glow }
@@ -25,8 +25,9 @@ pub fn draw_scene(pen: Pen, layout: Layout, scene: Scene, motion: Motion) {
     outline_stripe(pen, layout.stripe(at, market.turn()), "white")
   }
 
-  draw_blown_sand(pen, layout, motion)
   draw_dice(pen, layout, scene, motion)
+  draw_great_dune(pen, layout, light, motion)
+  draw_blown_sand(pen, layout, motion)
 }
 
 fn draw_dice(pen: Pen, layout: Layout, scene: Scene, motion: Motion) {

@@ -1,0 +1,59 @@
+import test_tabs { css, wait }
+import ./helpers { Raise, open_game, play_until, saved_game, skirmish_closed }
+
+with test_tabs
+
+// Every market is dealt as the skirmish was, and every die shows 12.
+fn three_markets(raises: [Raise]) -> Game {
+  var game = Game(1)
+  for _ in 0..3 {
+    game.open_next_market(1)
+    play_until(edit game, 48, raises)
+    for _ in 0..5 { game.close_next(12) }
+  }
+
+  game
+}
+
+test "the standings add up goods, sets and coins, with the richest first" {
+  // In each market, you buy two silks for 10, Zuri a jar for 1, and Basim two spices and a gem
+  // for 7.
+  tab = open_game(three_markets([
+    Raise { turn: 1, trader: :you, stall: 1, coins: 10 },
+    Raise { turn: 1, trader: :zuri, stall: 0, coins: 1 },
+    Raise { turn: 1, trader: :basim, stall: 2, coins: 7 },
+  ]))
+
+  tab.click("Count the fortunes")
+  wait(2s)
+  expect tab.texts(css(".results h2")) == ["Basim rides home richest"]
+  expect tab.texts(css("td")).chunks(5).map(row => row.join(" "))
+    == ["1. Basim 54 45 39 138", "2. You 36 30 30 96", "3. Zuri 18 15 57 90", "4. Nadira 0 0 60 60"]
+}
+
+test "equal fortunes share the win" {
+  game = three_markets([
+    Raise { turn: 1, trader: :you, stall: 3, coins: 2 },
+    Raise { turn: 1, trader: :zuri, stall: 4, coins: 2 },
+  ])
+
+  expect verdict_text(game) == "You and Zuri share the win"
+  expect standings(game).map(row => row.place) == [1, 1, 3, 3]
+}
+
+test "the next market opens once, with what everyone had left and 15 coins more" {
+  tab = open_game(skirmish_closed([2, 3, 12, 2, 7]))
+  expect tab.is_visible("The Dusk Market is next, with 15 more coins each")
+  tab.double_click("Next market")
+  wait(5s)
+  expect tab.texts(css(".where")) == ["The Dusk Market 2 of 3"] and tab.is_visible("Turn 1 of 12")
+  expect tab.texts(css(".purse span:first-child")) == [30, 45, 43, 45].map(coins => "{coins} coins")
+  expect saved_game(tab).goods(:you) == [:jar, :spice, :spice, :gem]
+}
+
+test "a double click on the way to the standings doesn't throw them away" {
+  tab = open_game(three_markets([]))
+  tab.double_click("Count the fortunes")
+  wait(5s)
+  expect tab.is_visible("Play again") and saved_game(tab).is_over()
+}
