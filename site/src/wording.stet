@@ -4,7 +4,7 @@ import ./rules/game { Game }
 import ./rules/goods { Good, matched_sets, mixed_sets }
 import ./rules/market { Market, StallIndex }
 import ./rules/stall { Stall, all_turns }
-import ./rules/traders { Trader, trader_count }
+import ./rules/traders { Trader }
 
 // Joins parts as in "a, b and c".
 pub fn listed(parts: [Text]) -> Text {
@@ -40,12 +40,8 @@ pub fn news_text(market: Market) -> Text {
   }
 
   trader = market.last_speaker() else return "Choose a stall, and open the bidding."
-  turn = (market.moves_made - 1) / trader_count + 1
-  if market.latest_bid(trader) is some((at, bid)) and bid.turn == turn {
-    return "{subject(trader, "bid", "bids")} {bid.coins} at {stall_names[at]}."
-  }
-
-  "{subject(trader, "hold", "holds")}."
+  (at, bid) = market.last_raise() else return "{subject(trader, "hold", "holds")}."
+  "{subject(trader, "bid", "bids")} {bid.coins} at {stall_names[at]}."
 }
 
 fn sale_text(name: Str, stall: Stall) -> Text {

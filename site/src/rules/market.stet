@@ -77,6 +77,12 @@ pub fn Market.latest_bid(self, trader: Trader) -> (Int, Bid)? {
   bids.max_by(((_, bid)) => bid.turn)
 }
 
+// The stall and the bid of the latest move, unless that was to hold.
+pub fn Market.last_raise(self) -> (Int, Bid)? {
+  (at, bid) = try @latest_bid(try @last_speaker())
+  if moves_before(bid.trader, bid.turn) == @moves_made - 1 { (at, bid) } else { none }
+}
+
 pub fn Market.purse(self, trader: Trader) -> Int { @purses[Int(trader)] }
 
 // The most that any combination of closings could cost the trader. Each stall has its own die, so

@@ -3,8 +3,10 @@
 import ../rules/game { Game }
 import ../rules/market { StallIndex, stall_count }
 import ../rules/stall { turn_count }
+import ../rules/traders { Trader }
 
 const long_ago = 60.0
+const walking_pace = 6.0
 
 // A die shows its number for this many seconds before the dune moves.
 const die_pause = 0.4
@@ -19,6 +21,9 @@ pub table Burial | top: F64 {
 // All that the picture shows.
 pub data Scene { game: Game, chosen: StallIndex?, rolling: StallIndex?, burial: Burial }
 
+// A trader's place among the stalls, and their speed in stalls a second.
+pub data Walker { column: F64, speed: F64 = 0.0 }
+
 pub type Motion {
   pub readonly seconds: F64 = 0.0,
   // How many turns of each rug are clear of sand.
@@ -28,6 +33,10 @@ pub type Motion {
   // The seconds since each stall's die stopped.
   pub readonly die_ages: List<F64>,
   pub readonly dune_top: F64,
+  pub readonly walkers: List<Walker>,
+  // The seconds since the latest move.
+  pub readonly move_age: F64 = long_ago,
+  moves_seen: Int,
   // How hard the wind is blowing, from 0 to 1, and how far it has carried the sand.
   pub readonly storm: F64 = 0.0,
   pub readonly blown: F64 = 0.0,
@@ -39,6 +48,8 @@ pub fn Motion.new(scene: Scene) -> Motion {
     progress: progress_in(scene),
     die_ages: List.filled(stall_count, long_ago),
     dune_top: scene.burial.top,
+    walkers: Trader.all.map(trader => Walker { column: haunt(scene, trader) }),
+    moves_seen: scene.game.market.moves_made,
   }
 }
 
@@ -49,12 +60,34 @@ pub fn Motion.advance(edit self, scene: Scene, seconds: F64) {
   is_stormy = scene.rolling is not none or scene.burial == :everything
   @storm = eased(@storm, if is_stormy { 1.0 } else { 0.0 }, 1.5 * seconds)
   @blown += seconds * (1.0 + 9.0 * @storm)
+  @move_sand(scene, seconds)
+  @move_traders(scene, seconds)
+}
+
+fn Motion.move_sand(edit self, scene: Scene, seconds: F64) {
   for at, goal in clear_turns_in(scene) {
     is_closed = scene.game.market.stalls[at].closed_at is not none
     @die_ages[at] = if is_closed { @die_ages[at] + seconds } else { 0.0 }
     if is_closed and @die_ages[at] < die_pause { continue }
     @clear_turns[at] = eased(@clear_turns[at], goal, 4.0 * seconds)
   }
+}
+
+fn Motion.move_traders(edit self, scene: Scene, seconds: F64) {
+  moves_made = scene.game.market.moves_made
+  @move_age = if moves_made == @moves_seen { @move_age + seconds } else { 0.0 }
+  @moves_seen = moves_made
+  for seat, trader in Trader.all {
+    goal = haunt(scene, trader)
+    column = eased(@walkers[seat].column, goal, walking_pace * seconds)
+    @walkers[seat] = Walker { column, speed: walking_pace * (goal - column) }
+  }
+}
+
+// The player stands at the stall that they've chosen, and a rival where they last bid.
+fn haunt(scene: Scene, trader: Trader) -> F64 {
+  if trader == :you and scene.chosen is some(at) { return F64(at) }
+  F64(scene.game.market.latest_bid(trader)?.0 else [2, 0, 3, 4][Int(trader)])
 }
 
 fn eased(value: F64, goal: F64, effort: F64) -> F64 { goal + (value - goal) * (-effort).exp() }

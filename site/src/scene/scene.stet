@@ -8,6 +8,7 @@ import ./layout { Layout }
 import ./motion { Motion, Scene }
 import ./paint { Pen, glow }
 import ./rugs { draw_rug, outline_stripe }
+import ./walkers { draw_walkers }
 
 pub fn draw_scene(pen: Pen, layout: Layout, scene: Scene, motion: Motion) {
   market = scene.game.market
@@ -25,6 +26,7 @@ pub fn draw_scene(pen: Pen, layout: Layout, scene: Scene, motion: Motion) {
     outline_stripe(pen, layout.stripe(at, market.turn()), "white")
   }
 
+  draw_walkers(pen, layout, market, motion)
   draw_dice(pen, layout, scene, motion)
   draw_great_dune(pen, layout, light, motion)
   draw_blown_sand(pen, layout, motion)
