@@ -28,7 +28,7 @@ test "the standings add up goods, sets and coins, with the richest first" {
   wait(2s)
   expect tab.texts(css(".results h2")) == ["Basim rides home richest"]
   expect tab.texts(css("td")).chunks(5).map(row => row.join(" "))
-    == ["1. Basim 54 45 39 138", "2. You 36 30 30 96", "3. Zuri 18 15 57 90", "4. Nadira 0 0 60 60"]
+    == ["1. Basim 54 45 19 118", "2. You 36 30 10 76", "3. Zuri 18 15 37 70", "4. Nadira 0 0 40 40"]
 }
 
 test "equal fortunes share the win" {
@@ -41,13 +41,13 @@ test "equal fortunes share the win" {
   expect standings(game).map(row => row.place) == [1, 1, 3, 3]
 }
 
-test "the next market opens once, with what everyone had left and 15 coins more" {
+test "the next market opens once, with what everyone had left and 5 coins more" {
   tab = open_game(skirmish_closed([2, 3, 12, 2, 7]))
-  expect tab.is_visible("The Dusk Market is next, with 15 more coins each")
+  expect tab.is_visible("The Dusk Market is next, with 5 more coins each")
   tab.double_click("Next market")
   wait(5s)
   expect tab.texts(css(".where")) == ["The Dusk Market 2 of 3"] and tab.is_visible("Turn 1 of 12")
-  expect tab.texts(css(".purse span:first-child")) == [30, 45, 43, 45].map(coins => "{coins} coins")
+  expect tab.texts(css(".purse span:first-child")) == [20, 35, 33, 35].map(coins => "{coins} coins")
   expect saved_game(tab).goods(:you) == [:jar, :spice, :spice, :gem]
 }
 

@@ -10,7 +10,7 @@ pub const market_count = 3
 pub const starting_purse = 30
 
 // Every trader gets this before the second and third markets, so that nobody has to sit one out.
-pub const allowance = 15
+pub const allowance = 5
 
 const stall_sizes = [1, 2, 2, 2, 3]
 

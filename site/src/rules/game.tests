@@ -28,7 +28,7 @@ test "coins and goods carry over three markets, and the largest fortune wins" {
   var game = Game(1)
   buy_everything(edit game, :you, 3)
   game.open_next_market(2)
-  expect Trader.all.map(trader => game.market.purse(trader)) == [30, 45, 45, 45]
+  expect Trader.all.map(trader => game.market.purse(trader)) == [20, 35, 35, 35]
 
   buy_everything(edit game, :zuri, 6)
   game.open_next_market(3)
@@ -36,10 +36,10 @@ test "coins and goods carry over three markets, and the largest fortune wins" {
   buy_everything(edit game, :you, 1)
   expect game.is_over()
 
-  // You have 20 goods, five matched sets, four mixed sets and 40 coins. Zuri has 10 goods, two
-  // mixed sets and 30 coins.
+  // You have 20 goods, five matched sets, four mixed sets and 20 coins. Zuri has 10 goods, two
+  // mixed sets and 10 coins.
   expect Trader.all.map(trader => game.fortune(trader))
-    == [120 + 75 + 80 + 40, 60, 60, 60 + 40 + 30]
+    == [120 + 75 + 80 + 20, 40, 40, 60 + 40 + 10]
   expect Trader.all.map(trader => game.place(trader)) == [1, 3, 3, 2]
 
   game.open_next_market(4)
