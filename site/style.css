@@ -29,8 +29,8 @@ body { background: var(--night); color: var(--cream) }
   color: var(--cream);
 }
 
-.game > header { grid-area: header; display: flex; align-items: center; gap: 18px; min-height: 36px }
-.game > header h1 { margin: 0; font-size: 1.35rem; color: var(--gold); white-space: nowrap }
+.game > header { grid-area: header; display: flex; align-items: center; gap: 4px; min-height: 36px }
+.game > header h1 { margin: 0 14px 0 0; font-size: 1.35rem; color: var(--gold); white-space: nowrap }
 .where { margin: 0 auto 0 0; font: 1.1rem var(--font-heading); white-space: nowrap }
 .where small { color: var(--faded); font-family: var(--font-sans); font-size: 0.8rem }
 
@@ -113,6 +113,8 @@ body { background: var(--night); color: var(--cream) }
 
 .moves { grid-area: moves; display: flex; gap: 8px }
 .moves button { height: 46px; min-width: 46px; font-size: 1.05rem; touch-action: manipulation }
+.moves button:not(.primary) { border: 0; background: var(--line); color: var(--cream) }
+.moves button:not(.primary):hover { background: #654854 }
 .moves .primary { min-width: 104px; font-weight: 700 }
 .moves [aria-disabled="true"] { opacity: 0.4; cursor: default }
 .stepper { display: flex; gap: 4px }
@@ -193,3 +195,37 @@ body { background: var(--night); color: var(--cream) }
 .results td:last-child { color: var(--gold); font: 700 1.35rem var(--font-heading) }
 .who { display: flex; align-items: center; gap: 10px; font: 700 1.05rem var(--font-heading); white-space: nowrap }
 .who .portrait { width: 36px; height: 36px }
+
+/* The title */
+
+.game.unbegun { grid-template: "main" minmax(0, 1fr) / minmax(0, 1fr); padding: 12px }
+.unbegun > main { gap: 0 }
+
+.title {
+  position: absolute;
+  inset: 41% 0 0;
+  display: grid;
+  align-content: center;
+  justify-items: center;
+  padding: 0 18px;
+  color: #44260f;
+  text-align: center;
+}
+
+.title h1 { margin: 0; color: #5a1f22; font-size: clamp(1.8rem, min(7vw, 9vh), 4.4rem); line-height: 1.05 }
+.tagline { margin: 0.3em 0 0; font: italic clamp(1rem, 2.8vh, 1.4rem) var(--font-heading) }
+.title ol { display: grid; grid-template-columns: repeat(3, minmax(0, 250px)); gap: 32px; margin: 4vh 0; padding: 0; list-style: none }
+.title li { margin: 0; font-size: 0.95rem; line-height: 1.4; text-wrap: balance }
+.title li strong { display: block; color: #5a1f22; font: 700 1.25rem/1.5 var(--font-heading) }
+.title button { height: 52px; padding: 0 32px; background: #5a1f22; color: var(--cream); font-size: 1.15rem; font-weight: 700; outline-color: #5a1f22 }
+.title button:hover { background: #7a2c2f }
+
+/* The dialogs */
+
+dialog { border-color: var(--line); background: var(--panel); color: var(--cream) }
+.help { display: block; width: min(640px, 100% - 24px); max-width: none }
+.help h2 { margin: 0; font: 700 1.6rem var(--font-heading); outline: none }
+.help h3 { margin: 12px 0 2px; color: var(--gold); font: 700 1.1rem var(--font-heading) }
+.help p { margin: 0; font-size: 0.92rem; line-height: 1.45 }
+.help .prices { max-width: 280px; padding: 8px 0 0 }
+.help footer { display: flex; justify-content: end; margin-top: 12px }

@@ -4,57 +4,65 @@ import widgets/dialog
 import ./bidding { Bidding }
 import ./board { Board }
 import ./closing { Closing }
+import ./help { Help }
 import ./look { market_names }
 import ./play
 import ./roster { Roster }
 import ./rules/game { market_count }
 import ./wording { news_text, verdict_text }
 
+var shows_help = false
+
 view Page() {
-  <div class="game dark">
-    <header>
-      <h1>"Before the Sand Returns"</h1>
-      <p class="where">
-        "{market_names[play.game.market_number() - 1]} "
-        <small>"{play.game.market_number()} of {market_count}"</small>
-      </p>
-      <button class="ghost small" aria-label="New game" on.click={await start_over()}>
-        <Icon name={icons.rotate_ccw}/>
-        <span class="wide-only">"New game"</span>
-      </button>
-    </header>
+  live has_begun = play.stage != :title
+
+  <div class="game dark" class.unbegun={not @has_begun}>
+    if @has_begun { <Header/> }
     <main>
       <Board/>
-      <section class="controls" aria-label="Controls">
-        if play.market.speaker() is some(speaker) {
-          <Bidding speaker={speaker}/>
-        } else {
-          <Closing/>
-        }
-        <p class="news" role="status">
-          {
-            if play.stage == :results {
-              verdict_text(play.game) + "."
-            } else {
-              news_text(play.market)
-            }
-          }
-        </p>
-      </section>
+      if @has_begun { <Controls/> }
     </main>
-    <Roster/>
+    if @has_begun { <Roster/> }
+    if @shows_help { <Help on.close={@shows_help = false}/> }
     <dialog.ConfirmDialog/>
   </div>
 }
 
-fn start_over() {
-  is_sure = play.game.is_over()
-    or await dialog.confirm(
-      "Leave this game?",
-      detail: "The sand will bury your bids and your goods.",
-      accept: "Start a new game",
-      decline: "Keep playing",
-    )
+view Header() {
+  live number = play.game.market_number()
 
-  if is_sure { play.cross_desert(:new_game) }
+  <header>
+    <h1>"Before the Sand Returns"</h1>
+    <p class="where">"{market_names[@number - 1]} " <small>"{@number} of {market_count}"</small></p>
+    <button class="ghost small" aria-label="How to play" on.click={@shows_help = true}>
+      <Icon name={icons.book_open}/>
+      <span class="wide-only">"How to play"</span>
+    </button>
+    <button class="ghost small" aria-label="New game" on.click={await start_over()}>
+      <Icon name={icons.rotate_ccw}/>
+      <span class="wide-only">"New game"</span>
+    </button>
+  </header>
+}
+
+view Controls() {
+  <section class="controls" aria-label="Controls">
+    if play.market.speaker() is some(speaker) { <Bidding speaker={speaker}/> } else { <Closing/> }
+    <p class="news" role="status">
+      if play.stage == :results { "{verdict_text(play.game)}." } else { {news_text(play.market)} }
+    </p>
+  </section>
+}
+
+fn start_over() {
+  if play.game.is_over() or await is_sure_of_leaving() { play.cross_desert(:new_game) }
+}
+
+fn is_sure_of_leaving() -> Bool {
+  await dialog.confirm(
+    "Leave this game?",
+    detail: "The sand will bury your bids and your goods.",
+    accept: "Start a new game",
+    decline: "Keep playing",
+  )
 }

@@ -1,10 +1,13 @@
 import test_tabs { BrowserTab, css, open_tab, wait }
-import ./helpers { open_game, saved_game, skirmish_after }
+import ./helpers { open_game, open_new_game, saved_game, skirmish_after }
 
 with test_tabs
 
-test "the page opens on the first market, under a blue morning sky" {
+test "the title leads to the first market, under a blue morning sky, and isn't shown again" {
   tab = open_tab("/")
+  expect tab.is_visible("Enter the market") and not tab.is_visible(css(".controls"))
+  tab.press("enter")
+  tab.reload()
   wait(100ms)
   expect tab.texts(css(".where")) == ["The Dawn Market 1 of 3"]
   sky = tab.color_at(css("canvas"), 2.0, 2.0)
@@ -23,6 +26,24 @@ test "a new game is asked about first, and stops the dice that were rolling" {
   expect tab.is_visible("Turn 1 of 12") and saved_game(tab).market.moves_made == 0
 }
 
+test "pressing Enter twice at the title doesn't place a bid" {
+  tab = open_tab("/")
+  tab.press("enter")
+  tab.press("enter")
+  expect saved_game(tab).market.moves_made == 0
+  wait(1s)
+  tab.press("enter")
+  expect tab.is_visible("You lead at 1")
+}
+
+test "the help gives the game's own numbers, and Escape closes it" {
+  tab = open_new_game()
+  tab.click("How to play")
+  expect tab.has_text(css(".help"), "You start with 30 coins, and get 5 more at each new market.")
+  tab.press("escape")
+  expect not tab.is_visible(css(".help"))
+}
+
 fn play_market(tab: BrowserTab) {
   for turn in 1..=12 {
     expect tab.is_visible("Turn {turn} of 12")
@@ -37,7 +58,7 @@ fn play_market(tab: BrowserTab) {
 
 test "a whole game can be played to its standings, and then another begun" {
   set_time_limit(120s)
-  tab = open_tab("/")
+  tab = open_new_game()
   tab.set_frame_rate(1)
   for next in ["Next market", "Next market", "Count the fortunes"] {
     play_market(tab)

@@ -1,12 +1,12 @@
-import test_tabs { BrowserTab, css, open_tab, role, wait }
-import ./helpers { open_game, skirmish_after }
+import test_tabs { BrowserTab, css, role, wait }
+import ./helpers { open_game, open_new_game, skirmish_after }
 
 with test_tabs
 
 fn speaking(tab: BrowserTab) -> List<Text> { tab.texts(css(".order .speaking")) }
 
 test "after the player's bid the rivals speak in order, and the next turn starts one seat along" {
-  tab = open_tab("/")
+  tab = open_new_game()
   expect tab.texts(css(".order li")) == ["You", "Nadira", "Basim", "Zuri"]
   tab.click("Owl stall")
   tab.click("Offer more")
@@ -21,14 +21,14 @@ test "after the player's bid the rivals speak in order, and the next turn starts
 }
 
 test "a double click makes one bid, and Hold does nothing out of turn" {
-  tab = open_tab("/")
+  tab = open_new_game()
   tab.double_click("Bid 1")
   tab.press_in("Hold", "enter")
   expect tab.is_visible("You lead at 1") and speaking(tab) == ["Nadira"]
 }
 
 test "the offer stays between the lowest raise and the purse, and starts over at another stall" {
-  tab = open_tab("/")
+  tab = open_new_game()
   tab.press_in("Offer less", "enter")
   expect tab.is_visible("Bid 1")
   for _ in 0..35 { tab.press_in("Offer more", "enter") }
@@ -41,7 +41,7 @@ test "the offer stays between the lowest raise and the purse, and starts over at
 }
 
 test "a bid that the dice could make too dear is refused, and the page says how" {
-  tab = open_tab("/")
+  tab = open_new_game()
   for _ in 1..29 { tab.click("Offer more") }
   expect tab.is_visible("With this bid, the dice could cost you up to 29 of your 30 coins.")
   tab.click("Bid 29")

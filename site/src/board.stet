@@ -6,15 +6,17 @@ import ./scene/layout { Layout }
 import ./scene/motion { Burial, Motion, Scene }
 import ./scene/scene { draw_scene }
 import ./stall_buttons { StallButtons }
+import ./title { Title }
 
 live scene = Scene {
   game: play.game,
-  chosen: play.market.speaker().map(_ => play.chosen),
+  chosen: if play.stage == :title { none } else { play.market.speaker().map(_ => play.chosen) },
   rolling: play.rolling,
   burial: burial_at(play.stage),
 }
 
 table burial_at(stage: play.Stage) -> Burial {
+  :title    => :rugs
   :market   => :nothing
   :crossing => :everything
   :results  => :stalls
@@ -28,6 +30,7 @@ pub view Board() {
       on.mount={await animate(element)}
     ></canvas>
     match play.stage {
+      :title => <Title/>
       :market => <StallButtons/>
       :crossing => {}
       :results => <Results/>

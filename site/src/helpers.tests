@@ -1,6 +1,6 @@
 // Games with known bids, for page tests to start from.
 import json
-import test_tabs { BrowserTab, open_blank_tab }
+import test_tabs { BrowserTab, open_blank_tab, open_tab, wait }
 import ./rules/game { Game }
 import ./rules/market { Move, StallIndex }
 import ./rules/stall { Turn }
@@ -49,6 +49,14 @@ pub fn open_game(game: Game) -> BrowserTab {
   tab.set_frame_rate(10)
   tab.store(:local, "game", json.encode(game))
   tab.visit("/")
+  tab
+}
+
+pub fn open_new_game() -> BrowserTab {
+  tab = open_tab("/")
+  tab.set_frame_rate(10)
+  tab.click("Enter the market")
+  wait(1s)
   tab
 }
 

@@ -6,12 +6,13 @@ import ./rules/rivals { choose_move }
 import ./rules/stall { Turn, turn_count }
 import ./rules/traders { Trader }
 
+const entry_pause = 600ms
 const rival_pause = 750ms
 const tumble_time = 800ms
 const sale_pause = 1300ms
 const burial_time = 1400ms
 
-pub type Stage = market | crossing | results
+pub type Stage = title | market | crossing | results
 pub type Destination = next_market | new_game
 
 // Every move is saved as it's made, so a reload can't take one back.
@@ -19,14 +20,16 @@ var first_game = Game(new_seed())
 live saved = storage.slot("game", @first_game)
 pub live game = @saved.value
 pub live market = @game.market
-pub live is_your_move = @market.speaker() == Trader.you and @stage == :market
+pub live is_your_move = @market.speaker() == Trader.you and @stage == :market and not begin.running
 
 live saved_best = storage.slot("best-fortune", 0)
 pub live best_fortune = @saved_best.value
 
 pub var wants_results = false
 
-pub live stage: Stage = if cross_desert.running {
+pub live stage: Stage = if @saved.found is none {
+  :title
+} else if cross_desert.running {
   :crossing
 } else if @wants_results and @game.is_over() {
   :results
@@ -43,6 +46,15 @@ pub live offer = @wanted_price.clamp(@lowest_offer, @highest_offer)
 pub live is_too_dear = @offer > @market.bid_limit(:you, @chosen)
 
 fn new_seed() -> Int { Random.below(1_000_000_000) }
+
+// Saving the first game is what leaves the title behind. The pause keeps a second press from
+// placing a bid.
+pub action begin() {
+  skip if running
+
+  @saved.change(_ => {})
+  await sleep(entry_pause)
+}
 
 pub fn choose(stall: StallIndex) {
   if stall != @chosen { @wanted_price = 0 }
@@ -66,7 +78,7 @@ fn make_move(trader: Trader, move: Move) {
 }
 
 task play_rivals {
-  run while @stage == :market and @market.speaker() is not none and not @is_your_move
+  run while @stage == :market and @market.speaker() is some(speaker) and speaker != :you
   restart on @market.moves_made
 
   await sleep(rival_pause)

@@ -31,6 +31,8 @@ test "a saved game that breaks the purse rule isn't played" {
   tab.store(:local, "game", json.encode(skirmish_after(16)).replace(`"coins":11`, `"coins":27`))
   tab.reload()
   expect not tab.is_visible("Turn 5 of 12")
+  tab.click("Enter the market")
+  expect tab.is_visible("Turn 1 of 12")
 }
 
 test "the game goes on when nothing can be saved" {
@@ -39,6 +41,13 @@ test "the game goes on when nothing can be saved" {
   tab.click("Bid 12")
   wait(6s)
   expect tab.is_visible("Turn 6 of 12") and tab.texts(css(".speaking")) == ["You"]
+}
+
+test "a game can be begun when nothing can be saved" {
+  tab = open_tab("/")
+  tab.set_storage_full(true)
+  tab.click("Enter the market")
+  expect tab.is_visible("Turn 1 of 12")
 }
 
 test "a die shows each of the twelve turns about equally often" {

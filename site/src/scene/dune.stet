@@ -21,7 +21,7 @@ pub fn draw_great_dune(pen: Pen, layout: Layout, light: Light, motion: Motion) {
   blend_down(pen, light.sand, top, top + layout.height)
   draw_sand(pen, layout, 1.0, motion.seconds, x => {
     phase = x / layout.width * 7.0 + motion.dune_top * 5.0
-    top + layout.height * (0.022 * phase.sin() + 0.008 * (phase * 2.3).sin())
+    top + layout.height * (0.016 * phase.sin() + 0.005 * (phase * 2.3).sin())
   })
 }
 

@@ -14,6 +14,7 @@ const die_pause = 0.4
 // How much the great dune hides. Its top is a share of the way down the canvas.
 pub table Burial | top: F64 {
   nothing        | 1.15
+  rugs           | 0.41
   stalls         | 0.19
   everything     | -0.2
 }

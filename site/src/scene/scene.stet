@@ -1,7 +1,7 @@
 // The whole picture, from the back to the front.
 import browser
 import ./booths { draw_booth }
-import ./desert { draw_desert, lights }
+import ./desert { Light, draw_desert, lights }
 import ./dice { draw_stopped_die, draw_tumbling_die }
 import ./dune { draw_blown_sand, draw_dune, draw_great_dune, draw_turn_numbers }
 import ./layout { Layout }
@@ -15,21 +15,22 @@ pub fn draw_scene(pen: Pen, layout: Layout, scene: Scene, motion: Motion) {
   light = lights[scene.game.market_number() - 1]
   draw_desert(pen, layout, light, motion.progress, motion.seconds)
   if scene.chosen is some(at) { light_up(pen, layout, at) }
-  for at, stall in market.stalls {
-    draw_booth(pen, layout, at, stall, motion.seconds)
-    draw_rug(pen, layout, at, stall, market.turn())
-  }
+  for at, stall in market.stalls { draw_booth(pen, layout, at, stall, motion.seconds) }
+  if scene.burial != :rugs { draw_auctions(pen, layout, light, scene, motion) }
+  draw_walkers(pen, layout, market, motion)
+  draw_dice(pen, layout, scene, motion)
+  draw_great_dune(pen, layout, light, motion)
+  draw_blown_sand(pen, layout, motion)
+}
 
+fn draw_auctions(pen: Pen, layout: Layout, light: Light, scene: Scene, motion: Motion) {
+  market = scene.game.market
+  for at, stall in market.stalls { draw_rug(pen, layout, at, stall, market.turn()) }
   draw_dune(pen, layout, light, motion)
   draw_turn_numbers(pen, layout, motion, market.speaker().map(_ => market.turn()))
   if scene.chosen is some(at) {
     outline_stripe(pen, layout.stripe(at, market.turn()), "white")
   }
-
-  draw_walkers(pen, layout, market, motion)
-  draw_dice(pen, layout, scene, motion)
-  draw_great_dune(pen, layout, light, motion)
-  draw_blown_sand(pen, layout, motion)
 }
 
 fn draw_dice(pen: Pen, layout: Layout, scene: Scene, motion: Motion) {

@@ -1,0 +1,34 @@
+// The rules in full, for whoever asks.
+import widgets/dialog
+import ./roster { Prices }
+import ./rules/game { allowance, starting_purse }
+
+pub view Help(on.close) {
+  <dialog.Dialog class="help" aria-label="How to play" on.close={on.close()}>
+    <h2 tabindex="-1" autofocus>"How to play"</h2>
+    <h3>"Bidding"</h3>
+    <p>
+      "Each market has twelve turns. In every turn the traders speak once each, and either raise on "
+      "one stall or hold. Whoever leads a stall as the turn ends gets that turn's stripe on its rug."
+    </p>
+    <h3>"The dice"</h3>
+    <p>
+      "Afterward, a twelve-sided die picks one stripe on each rug. Its owner buys the stall's goods "
+      "for exactly the bid on that stripe, and nobody else pays. So five stripes are five chances in "
+      "twelve. The dice aren't rolled until the bidding is over, so your rivals know no more than you."
+    </p>
+    <h3>"Your purse"</h3>
+    <p>
+      "You start with {starting_purse} coins, and get {allowance} more at each new market. A lead "
+      "that you've lost can still be picked, so your dearest stripe on every rug stays at stake. A "
+      "bid is refused if those could add up to more than you have."
+    </p>
+    <h3>"Your fortune"</h3>
+    <p>
+      "After three markets, add your goods and sets to the coins that you have left. The largest "
+      "fortune wins. Every market has two of each good, and a good can be in both kinds of set."
+    </p>
+    <Prices/>
+    <footer><button class="primary" on.click={on.close()}>"Back to the market"</button></footer>
+  </dialog.Dialog>
+}

@@ -1,0 +1,24 @@
+// What a first visitor sees, written on the sand that still covers the rugs.
+import ./play
+
+pub view Title() {
+  <section class="title">
+    <h1>"Before the Sand Returns"</h1>
+    <p class="tagline">"An auction that has ended before you know it."</p>
+    <ol>
+      <li>
+        <strong>"Bid"</strong>
+        "The wind has uncovered a market. For twelve turns, you may raise on one stall a turn."
+      </li>
+      <li>
+        <strong>"Hold the lead"</strong>
+        "Then a die picks the turn at which each stall really closed. Whoever led then buys it."
+      </li>
+      <li>
+        <strong>"Collect sets"</strong>
+        "After three markets, the trader with the most in goods, sets and coins wins."
+      </li>
+    </ol>
+    <button class="primary" autofocus on.click={play.begin()}>"Enter the market"</button>
+  </section>
+}
