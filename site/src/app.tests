@@ -48,7 +48,7 @@ fn play_market(tab: BrowserTab) {
   for turn in 1..=12 {
     expect tab.is_visible("Turn {turn} of 12")
     tab.click("{["Fox", "Ibis", "Camel", "Owl", "Gecko"][turn % 5]} stall")
-    tab.click(if tab.is_visible(css(".refused")) { "Hold" } else { css("#bid") })
+    tab.click(if tab.is_visible(css(".refused")) { "Pass" } else { css("#bid") })
     wait(5s)
   }
 

@@ -27,7 +27,7 @@ pub view Bidding(speaker: Trader) {
     >
       "Bid {play.offer}"
     </button>
-    <button aria-disabled={not play.is_your_move} on.click={play.hold()}>"Hold"</button>
+    <button aria-disabled={not play.is_your_move} on.click={play.pass()}>"Pass"</button>
   </div>
   <p class="note" class.refused={play.is_too_dear}>
     {bid_note(play.market, play.chosen, play.offer)}

@@ -20,10 +20,10 @@ test "after the player's bid the rivals speak in order, and the next turn starts
   expect tab.texts(css(".order li")) == ["Nadira", "Basim", "Zuri", "You"]
 }
 
-test "a double click makes one bid, and Hold does nothing out of turn" {
+test "a double click makes one bid, and Pass does nothing out of turn" {
   tab = open_new_game()
   tab.double_click("Bid 1")
-  tab.press_in("Hold", "enter")
+  tab.press_in("Pass", "enter")
   expect tab.is_visible("You lead at 1") and speaking(tab) == ["Nadira"]
 }
 
@@ -58,5 +58,5 @@ test "each move is announced" {
     == ["Choose a stall, and open the bidding."]
   expect open_game(skirmish_after(8)).texts(role(:status)) == ["You bid 11 at Camel."]
   expect open_game(skirmish_after(12)).texts(role(:status)) == ["Nadira bids 6 at Fox."]
-  expect open_game(skirmish_after(15)).texts(role(:status)) == ["Nadira holds."]
+  expect open_game(skirmish_after(15)).texts(role(:status)) == ["Nadira passes."]
 }

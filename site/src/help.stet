@@ -9,7 +9,7 @@ pub view Help(on.close) {
     <h3>"Bidding"</h3>
     <p>
       "Each market has twelve turns. In every turn the traders speak once each, and either raise on "
-      "one stall or hold. Whoever leads a stall as the turn ends gets that turn's stripe on its rug."
+      "one stall or pass. Whoever leads a stall as the turn ends gets that turn's stripe on its rug."
     </p>
     <h3>"The dice"</h3>
     <p>

@@ -8,14 +8,14 @@ import ./rules/traders { Trader }
 
 pub data Raise { turn: Int, trader: Trader, stall: StallIndex, coins: Int }
 
-// Plays on until this many moves have been made in the market. Whoever has no raise listed holds.
+// Plays on until this many moves have been made in the market. Whoever has no raise listed passes.
 pub fn play_until(edit game: Game, moves: Int, raises: [Raise]) {
   while game.market.moves_made < moves and game.market.speaker() is some(trader) {
     turn = game.market.turn()
     found = raises.first_where(raise => raise.turn == turn and raise.trader == trader)
     game.play(
       trader,
-      if found is some(raise) { :raise(raise.stall, raise.coins) } else { Move.hold },
+      if found is some(raise) { :raise(raise.stall, raise.coins) } else { Move.pass },
     )
   }
 }

@@ -67,8 +67,8 @@ pub fn bid() {
   if @is_your_move { make_move(:you, :raise(@chosen, @offer)) }
 }
 
-pub fn hold() {
-  if @is_your_move { make_move(:you, :hold) }
+pub fn pass() {
+  if @is_your_move { make_move(:you, :pass) }
 }
 
 // A move that's refused changes nothing, and the page already says why.

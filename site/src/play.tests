@@ -19,7 +19,7 @@ test "two tabs play one game, and nobody moves twice" {
   first = open_game(skirmish_after(16))
   second = open_tab("/")
   first.click("Bid 12")
-  second.press_in("Hold", "enter")
+  second.press_in("Pass", "enter")
   wait(10s)
   expect saved_game(first).market.moves_made == 23
   expect first.is_visible("Turn 6 of 12") and second.is_visible("Turn 6 of 12")

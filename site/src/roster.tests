@@ -6,7 +6,7 @@ with test_tabs
 test "the cards show each trader's latest move, and what the dice could cost them" {
   tab = open_game(skirmish_after(16))
   expect tab.texts(css(".latest"))
-    == ["Bid 8 at Ibis", "Held on turn 4", "Bid 9 at Ibis", "Held on turn 4"]
+    == ["Bid 8 at Ibis", "Passed on turn 4", "Bid 9 at Ibis", "Passed on turn 4"]
   expect tab.texts(css(".purse span:first-child")) == List.filled(4, "30 coins")
   expect tab.texts(css(".purse span:last-child")) == [15, 6, 9, 3].map(coins => "{coins} at stake")
   expect tab.attribute(css(".trader:first-child .gauge div"), "style") == "width: 50%;"

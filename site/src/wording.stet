@@ -30,7 +30,7 @@ pub fn last_move_text(market: Market, trader: Trader) -> Text {
     return "Bid {bid.coins} at {stall_names[at]}"
   }
 
-  "Held on turn {turn}"
+  "Passed on turn {turn}"
 }
 
 // The latest thing to have happened.
@@ -40,7 +40,7 @@ pub fn news_text(market: Market) -> Text {
   }
 
   trader = market.last_speaker() else return "Choose a stall, and open the bidding."
-  (at, bid) = market.last_raise() else return "{subject(trader, "hold", "holds")}."
+  (at, bid) = market.last_raise() else return "{subject(trader, "pass", "passes")}."
   "{subject(trader, "bid", "bids")} {bid.coins} at {stall_names[at]}."
 }
 

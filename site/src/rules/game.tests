@@ -2,7 +2,7 @@
 fn buy_everything(edit game: Game, buyer: Trader, coins: Int) {
   while game.market.speaker() is some(trader) {
     at = game.market.turn() - 1
-    game.play(trader, if trader == buyer and at < 5 { :raise(at, coins) } else { :hold })
+    game.play(trader, if trader == buyer and at < 5 { :raise(at, coins) } else { :pass })
   }
 
   for _ in 0..5 { game.close_next(12) }

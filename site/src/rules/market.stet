@@ -9,7 +9,7 @@ pub const stall_count = 5
 const move_count = turn_count * trader_count
 
 pub type StallIndex = Int where 0 <= it < stall_count
-pub type Move = hold | raise(stall: StallIndex, coins: Int)
+pub type Move = pass | raise(stall: StallIndex, coins: Int)
 pub type Refusal = out_of_turn | too_low | too_dear
 
 // A saved market is tested against these claims as it's read, so they only call plain functions.
@@ -77,7 +77,7 @@ pub fn Market.latest_bid(self, trader: Trader) -> (Int, Bid)? {
   bids.max_by(((_, bid)) => bid.turn)
 }
 
-// The stall and the bid of the latest move, unless that was to hold.
+// The stall and the bid of the latest move, unless that was to pass.
 pub fn Market.last_raise(self) -> (Int, Bid)? {
   (at, bid) = try @latest_bid(try @last_speaker())
   if moves_before(bid.trader, bid.turn) == @moves_made - 1 { (at, bid) } else { none }

@@ -4,27 +4,27 @@ fn small_market() -> Market {
   Market([[:spice], [:silk, :silk], [:lamp], [:jar], [:gem, :jar]], [20, 20, 20, 20])
 }
 
-// Plays a whole turn, in which whoever isn't listed holds.
+// Plays a whole turn, in which whoever isn't listed passes.
 fn play_turn(edit market: Market, moves: [(Trader, Move)]) {
   for trader in speaking_order(market.turn()) {
-    market.play(trader, moves.first_where(move => move.0 == trader)?.1 else :hold)
+    market.play(trader, moves.first_where(move => move.0 == trader)?.1 else :pass)
   }
 }
 
-fn hold_to_the_end(edit market: Market) {
-  while market.speaker() is some(trader) { market.play(trader, :hold) }
+fn pass_to_the_end(edit market: Market) {
+  while market.speaker() is some(trader) { market.play(trader, :pass) }
 }
 
 test "the first to speak moves along each turn, and the bidding ends after twelve" {
   var market = small_market(), speakers = List<Trader>()
   while market.speaker() is some(trader) {
     speakers.push(trader)
-    market.play(trader, :hold)
+    market.play(trader, :pass)
   }
 
   expect speakers.size == 48
   expect speakers[..8] == [:you, :nadira, :basim, :zuri, :nadira, :basim, :zuri, :you]
-  expect market.play(:you, :hold) fails Refusal.out_of_turn
+  expect market.play(:you, :pass) fails Refusal.out_of_turn
 }
 
 test "a trader raises on just one stall in a turn" {
@@ -45,8 +45,8 @@ test "a lead that was lost still ties up its coins" {
   var market = small_market()
   play_turn(edit market, [(:you, :raise(0, 12))])
   play_turn(edit market, [(:zuri, :raise(0, 13))])
-  market.play(:basim, :hold)
-  market.play(:zuri, :hold)
+  market.play(:basim, :pass)
+  market.play(:zuri, :pass)
   expect market.play(:you, :raise(1, 9)) fails Refusal.too_dear
   expect market.refusal(:you, :raise(1, 8)) is none
   expect market.refusal(:you, :raise(0, 20)) is none
@@ -70,7 +70,7 @@ test "each stall closes by its own die, and only its leader then pays" {
   play_turn(edit market, [(:you, :raise(0, 2)), (:basim, :raise(1, 5))])
   play_turn(edit market, [(:you, :raise(1, 7)), (:zuri, :raise(0, 3))])
   play_turn(edit market, [(:you, :raise(4, 6)), (:zuri, :raise(2, 1))])
-  hold_to_the_end(edit market)
+  pass_to_the_end(edit market)
   for die in [1, 1, 2, 12, 3] {
     expect not market.is_settled()
     market.close_next(die)

@@ -31,7 +31,7 @@ const least_gain = 0.05
 pub fn choose_move(game: Game, trader: Trader, whim: Int) -> Move {
   claim if game.market.speaker() == trader { game.market.refusal(trader, result) is none }
 
-  var rng = random.new(whim), best = Move.hold, best_gain = least_gain
+  var rng = random.new(whim), best = Move.pass, best_gain = least_gain
   for at in 0..stall_count {
     outlook = outlook_for(game, trader, at)
     liking = 0.85 + 0.3 * rng.float()

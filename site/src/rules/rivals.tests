@@ -1,8 +1,8 @@
-type Strategy = holds | nibbles | like_a_rival
+type Strategy = passes | nibbles | like_a_rival
 
 // A nibbler always raises by one coin, wherever that leaves the most profit.
 fn nibble(game: Game) -> Move {
-  var best = Move.hold, best_profit = 0
+  var best = Move.pass, best_profit = 0
   for at in 0..stall_count {
     stall = game.market.stalls[at]
     coins = stall.top_price() + 1
@@ -23,7 +23,7 @@ fn play_out(seed: Int, strategy: Strategy) -> Game {
     game.open_next_market(rng.below(1_000_000))
     while game.market.speaker() is some(trader) {
       move = match strategy {
-        :holds if trader == :you => Move.hold
+        :passes if trader == :you => Move.pass
         :nibbles if trader == :you => nibble(game)
         else => choose_move(game, trader, rng.below(1_000_000))
       }
@@ -51,7 +51,7 @@ test "whole games are played without a refused bid, and no good is sold twice" {
   }
 }
 
-test "a player who never bids never wins" { expect wins(:holds, 20)[0] == 0 }
+test "a player who never bids never wins" { expect wins(:passes, 20)[0] == 0 }
 
 test "against a sensible player, every seat wins a fair share of games" {
   for count in wins(:nibbles, 100) { expect 12 <= count <= 40 }

@@ -36,7 +36,7 @@ fn draw_body(pen: Pen, trader: Trader, speed: F64, seconds: F64) {
   pen.restore()
 }
 
-// A bubble with the price in it, or with dots for a trader who holds.
+// A bubble with the price in it, or with dots for a trader who passes.
 fn draw_call(pen: Pen, trader: Trader, coins: Int?, age: F64) {
   placed(pen, 0.0, -50.0, min(0.4 + age * 6.0, 1.0), () => {
     bubble = Box { x: -17.0, y: -29.0, width: 34.0, height: 22.0 }
