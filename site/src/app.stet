@@ -5,6 +5,7 @@ import ./bidding { Bidding }
 import ./board { Board }
 import ./closing { Closing }
 import ./help { Help }
+import ./keys
 import ./look { market_names }
 import ./play
 import ./roster { Roster }
@@ -16,7 +17,7 @@ var shows_help = false
 view Page() {
   live has_begun = play.stage != :title
 
-  <div class="game dark" class.unbegun={not @has_begun}>
+  <div class="game dark" class.unbegun={not @has_begun} on.keydown={keys.hear(event)}>
     if @has_begun { <Header/> }
     <main>
       <Board/>

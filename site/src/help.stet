@@ -1,5 +1,7 @@
 // The rules in full, for whoever asks.
 import widgets/dialog
+import widgets/shortcuts
+import ./keys
 import ./roster { Prices }
 import ./rules/game { allowance, starting_purse }
 
@@ -29,6 +31,10 @@ pub view Help(on.close) {
       "fortune wins. Every market has two of each good, and a good can be in both kinds of set."
     </p>
     <Prices/>
+    <div class="wide-only">
+      <h3>"Keys"</h3>
+      <shortcuts.Sheet commands={keys.commands}/>
+    </div>
     <footer><button class="primary" on.click={on.close()}>"Back to the market"</button></footer>
   </dialog.Dialog>
 }
