@@ -187,7 +187,7 @@ body { background: var(--night); color: var(--cream) }
 @keyframes uncover { from { opacity: 0 } }
 
 .results h2 { margin: 0; color: #2a1b3d; font: 700 clamp(1.5rem, 4vw, 2.5rem) / 1.1 var(--font-heading); text-align: center }
-.results > div { border: 0; border-radius: 14px; background: var(--panel); box-shadow: 0 8px 24px rgb(20 10 30 / 0.3) }
+.results > div { margin: 0; border: 0; border-radius: 14px; background: var(--panel); box-shadow: 0 8px 24px rgb(20 10 30 / 0.3) }
 .results table { font-size: 1rem }
 .results :is(tr, th, td) { border-color: var(--line); background: none; color: var(--cream) }
 .results :is(th, td) { padding: 7px clamp(4px, 1.6vw, 16px) }
@@ -213,7 +213,7 @@ body { background: var(--night); color: var(--cream) }
 }
 
 .title h1 { margin: 0; color: #5a1f22; font-size: clamp(1.8rem, min(7vw, 9vh), 4.4rem); line-height: 1.05 }
-.tagline { margin: 0.3em 0 0; font: italic clamp(1rem, 2.8vh, 1.4rem) var(--font-heading) }
+.tagline { margin: 0.3em 0 0; font: italic clamp(0.95rem, min(2.8vh, 4.2vw), 1.4rem) var(--font-heading) }
 .title ol { display: grid; grid-template-columns: repeat(3, minmax(0, 250px)); gap: 32px; margin: 4vh 0; padding: 0; list-style: none }
 .title li { margin: 0; font-size: 0.95rem; line-height: 1.4; text-wrap: balance }
 .title li strong { display: block; color: #5a1f22; font: 700 1.25rem/1.5 var(--font-heading) }
@@ -230,3 +230,52 @@ dialog { border-color: var(--line); background: var(--panel); color: var(--cream
 .help .prices { max-width: 280px; padding: 8px 0 0 }
 .help .shortcuts { display: grid; grid-auto-flow: column; grid-template-rows: auto auto; gap: 2px 28px; margin: 0; font-size: 0.85rem }
 .help footer { display: flex; justify-content: end; margin-top: 12px }
+
+/* Smaller screens */
+
+@media (max-height: 700px) and (min-width: 961px) {
+  .roster .prices { display: none }
+}
+
+@media (max-width: 960px) {
+  .game { grid-template: "header" auto "main" max(100svh - 64px, 560px) "roster" auto / minmax(0, 1fr); height: auto }
+  .game.unbegun { height: 100svh }
+  .roster { display: grid; grid-template-columns: repeat(auto-fit, minmax(max(280px, 40%), 1fr)); overflow: visible }
+  .roster .prices { grid-column: 1 / -1; justify-self: center; width: 280px }
+  .trader { padding-block: 8px }
+}
+
+@media (max-width: 760px) {
+  .game, .game.unbegun { gap: 6px; padding: 6px }
+  .game > main { gap: 6px }
+  .game > header h1 { position: absolute; clip-path: inset(50%); width: 1px; overflow: hidden }
+  .where { padding-left: 6px }
+
+  .caption strong { font-size: 0.86rem }
+  .caption small { font-size: 0.7rem }
+
+  .controls {
+    grid-template: "turn turn" auto "choice choice" auto "moves moves" auto "note note" auto "news news" auto / minmax(0, 1fr) 0;
+    gap: 4px 0;
+    min-height: 186px;
+    padding: 8px 10px;
+  }
+
+  .controls h2 { font-size: 1.05rem }
+  .turn { display: flex; flex-wrap: wrap; align-items: center; justify-content: space-between }
+  .turn:has(p) { grid-column: 1 / -1 }
+  .order { gap: 3px }
+  .order li { padding: 0 6px; font-size: 0.75rem }
+  .choice { display: flex; align-items: baseline; justify-content: space-between; font-size: 0.9rem }
+  .choice strong { font-size: 1.05rem }
+  .moves .primary { flex: 1 }
+  .note { min-height: 2.6em; font-size: 0.78rem; line-height: 1.3; text-align: start }
+  .news { font-size: 0.82rem; line-height: 1.3 }
+
+  .title button { height: 44px }
+  .title ol { grid-template-columns: minmax(0, 340px); gap: 1vh; margin: 2vh 0 }
+  .title li { font-size: 0.85rem; line-height: 1.3 }
+  .title li strong { font-size: 1.05rem }
+  .who { gap: 6px; font-size: 0.95rem }
+  .who .portrait { width: 28px; height: 28px }
+}

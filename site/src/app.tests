@@ -44,6 +44,16 @@ test "the help gives the game's own numbers, and Escape closes it" {
   expect not tab.is_visible(css(".help"))
 }
 
+test "on a small phone, the title, the stalls and the controls fit without scrolling" {
+  tab = open_tab("/")
+  tab.resize(360, 640)
+  enter = tab.bounding_box("Enter the market")
+  expect enter.y + enter.height < 634.0
+  tab.click("Enter the market")
+  controls = tab.bounding_box(css(".controls"))
+  expect controls.y + controls.height <= 640.0 and not tab.overflows_horizontally(css("html"))
+}
+
 fn play_market(tab: BrowserTab) {
   for turn in 1..=12 {
     expect tab.is_visible("Turn {turn} of 12")

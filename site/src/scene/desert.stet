@@ -91,8 +91,8 @@ const ruins: List<Text> = [
 fn draw_ruins(pen: Pen, layout: Layout, color: Str) {
   for at in 0..11 {
     x = layout.column_x(F64(at) / 2.0 - 0.55)
-    scale = layout.height * (0.0014 + 0.0009 * scatter(at, 5))
-    if layout.width < 600.0 and at % 3 == 2 { continue }
+    scale = min(layout.height, layout.width * 1.3) * (0.0014 + 0.0009 * scatter(at, 5))
+    if layout.width < 600.0 and at % 2 == 1 { continue }
     placed(pen, x, layout.horizon(), scale, () => fill_path(pen, color, ruins[at * 2 % ruins.size]))
   }
 }

@@ -54,8 +54,8 @@ fn weave(pen: Pen, stripe: Box, leader: Bid?) {
 
 // The name is there for those who can't tell the colors apart. A narrow rug has just its initial.
 fn label(pen: Pen, stripe: Box, bid: Bid) {
-  name = if stripe.width < 100.0 { bid.trader.label[..1] } else { bid.trader.label[..] }
-  size = min(stripe.height * 0.66, 16.0)
+  size = min(stripe.height * 0.68, 16.0)
+  name = if stripe.width < 6.0 * size { bid.trader.label[..1] } else { bid.trader.label[..] }
   write(pen, ink(bid.trader), "{name} {bid.coins}", stripe.center_x(), stripe.center_y(), size)
 }
 
