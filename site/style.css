@@ -31,6 +31,7 @@ body { background: var(--night); color: var(--cream) }
 
 .game > header { grid-area: header; display: flex; align-items: center; gap: 4px; min-height: 36px }
 .game > header h1 { margin: 0 14px 0 0; font-size: 1.35rem; color: var(--gold); white-space: nowrap }
+.game > header button[aria-pressed]:not(:hover) { background: none; color: inherit }
 .where { margin: 0 auto 0 0; font: 1.1rem var(--font-heading); white-space: nowrap }
 .where small { color: var(--faded); font-family: var(--font-sans); font-size: 0.8rem }
 

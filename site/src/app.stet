@@ -10,6 +10,7 @@ import ./look { market_names }
 import ./play
 import ./roster { Roster }
 import ./rules/game { market_count }
+import ./sounds
 import ./wording { news_text, verdict_text }
 
 var shows_help = false
@@ -17,7 +18,15 @@ var shows_help = false
 view Page() {
   live has_begun = play.stage != :title
 
-  <div class="game dark" class.unbegun={not @has_begun} on.keydown={keys.hear(event)}>
+  <div
+    class="game dark"
+    class.unbegun={not @has_begun}
+    on.click={sounds.wake()}
+    on.keydown={
+      sounds.wake()
+      keys.hear(event)
+    }
+  >
     if @has_begun { <Header/> }
     <main>
       <Board/>
@@ -35,6 +44,15 @@ view Header() {
   <header>
     <h1>"Before the Sand Returns"</h1>
     <p class="where">"{market_names[@number - 1]} " <small>"{@number} of {market_count}"</small></p>
+    <button
+      class="ghost small"
+      aria-label="Sound"
+      aria-pressed={not sounds.is_muted}
+      on.click={sounds.toggle_muting()}
+    >
+      <Icon name={if sounds.is_muted { icons.volume_x } else { icons.volume_2 }}/>
+      <span class="wide-only">"Sound"</span>
+    </button>
     <button class="ghost small" aria-label="How to play" on.click={@shows_help = true}>
       <Icon name={icons.book_open}/>
       <span class="wide-only">"How to play"</span>

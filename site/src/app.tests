@@ -54,6 +54,14 @@ test "on a small phone, the title, the stalls and the controls fit without scrol
   expect controls.y + controls.height <= 640.0 and not tab.overflows_horizontally(css("html"))
 }
 
+test "the sound can be turned off, and stays off" {
+  tab = open_new_game()
+  expect tab.attribute("Sound", "aria-pressed") == "true"
+  tab.click("Sound")
+  tab.reload()
+  expect tab.attribute("Sound", "aria-pressed") == "false"
+}
+
 fn play_market(tab: BrowserTab) {
   for turn in 1..=12 {
     expect tab.is_visible("Turn {turn} of 12")

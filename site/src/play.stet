@@ -5,6 +5,7 @@ import ./rules/market { Move, StallIndex }
 import ./rules/rivals { choose_move }
 import ./rules/stall { Turn, turn_count }
 import ./rules/traders { Trader }
+import ./sounds
 
 const entry_pause = 600ms
 const rival_pause = 750ms
@@ -75,6 +76,7 @@ pub fn pass() {
 fn make_move(trader: Trader, move: Move) {
   @saved.change(it => it.play(trader, move)) catch _ { return }
   if trader == :you { @wanted_price = 0 }
+  if move is :pass { sounds.pass() } else { sounds.bid(trader) }
 }
 
 task play_rivals {
@@ -95,10 +97,12 @@ pub action roll_dice() {
 
   while @market.next_to_close() is some(at) {
     @rolling = at
+    sounds.tumble()
     await sleep(tumble_time)
     die = roll_die()
     @saved.change(it => it.close_next(die))
     @rolling = none
+    sounds.sale(@market.stalls[at].sale()?.trader)
     if @game.is_over() { note_fortune(@game.fortune(:you)) }
     await sleep(sale_pause)
   }
@@ -113,6 +117,7 @@ pub action count_fortunes() {
   skip if running
 
   @wants_results = true
+  sounds.gust(2.0)
   await sleep(burial_time)
 }
 
@@ -122,6 +127,7 @@ pub action cross_desert(destination: Destination) {
 
   roll_dice.stop()
   @rolling = none
+  sounds.gust(3.0)
   await sleep(burial_time)
   seed = new_seed()
   match destination {
