@@ -54,12 +54,19 @@ test "on a small phone, the title, the stalls and the controls fit without scrol
   expect controls.y + controls.height <= 640.0 and not tab.overflows_horizontally(css("html"))
 }
 
-test "the sound can be turned off, and stays off" {
-  tab = open_new_game()
-  expect tab.attribute("Sound", "aria-pressed") == "true"
+test "the sound can be turned on, stays on, and plays through the end of a market" {
+  set_time_limit(120s)
+  tab = open_game(skirmish_after(45))
+  tab.set_frame_rate(2)
+  expect tab.attribute("Sound", "aria-pressed") == "false"
   tab.click("Sound")
   tab.reload()
-  expect tab.attribute("Sound", "aria-pressed") == "false"
+  expect tab.attribute("Sound", "aria-pressed") == "true"
+  tab.click("Bid 12")
+  wait(2s)
+  tab.click("Roll the dice")
+  wait(11s)
+  expect tab.is_visible("Next market")
 }
 
 fn play_market(tab: BrowserTab) {

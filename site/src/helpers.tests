@@ -1,6 +1,6 @@
 // Games with known bids, for page tests to start from.
 import json
-import test_tabs { BrowserTab, open_blank_tab, open_tab, wait }
+import test_tabs { BrowserTab, open_blank_tab, wait }
 import ./rules/game { Game }
 import ./rules/market { Move, StallIndex }
 import ./rules/stall { Turn }
@@ -44,17 +44,24 @@ pub fn skirmish_after(moves: Int) -> Game {
   game
 }
 
-pub fn open_game(game: Game) -> BrowserTab {
+// Sound needs a real browser, which is much slower, so most tests do without it.
+fn quiet_tab() -> BrowserTab {
   tab = open_blank_tab()
   tab.set_frame_rate(10)
+  tab.store(:local, "is-muted", "true")
+  tab
+}
+
+pub fn open_game(game: Game) -> BrowserTab {
+  tab = quiet_tab()
   tab.store(:local, "game", json.encode(game))
   tab.visit("/")
   tab
 }
 
 pub fn open_new_game() -> BrowserTab {
-  tab = open_tab("/")
-  tab.set_frame_rate(10)
+  tab = quiet_tab()
+  tab.visit("/")
   tab.click("Enter the market")
   wait(1s)
   tab

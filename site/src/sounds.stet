@@ -13,7 +13,8 @@ pub fn toggle_muting() { @saved_muting.set(not @is_muted) }
 
 // A browser allows sound only after a click or a key press, so the page calls this for those.
 pub fn wake() {
-  if @audio is none and window.supports("AudioContext") { @audio = AudioContext() }
+  if @is_muted or @audio is not none { return }
+  if window.supports("AudioContext") { @audio = AudioContext() }
 }
 
 // Each trader has a note of their own, in hertz, and together they make a minor chord.
