@@ -21,7 +21,7 @@ view Page() {
   <div
     class="game dark"
     class.unbegun={not @has_begun}
-    on.click={sounds.wake()}
+    on.pointerup={sounds.wake()}
     on.keydown={
       sounds.wake()
       keys.hear(event)

@@ -99,3 +99,10 @@ test "a whole game can be played to its standings, and then another begun" {
   expect tab.texts(css(".where")) == ["The Dawn Market 1 of 3"]
   expect tab.texts(css(".fortune strong")) == ["30", "30", "30", "30"]
 }
+
+test "random clicks, keys and reloads break nothing" {
+  set_time_limit(120s)
+  tab = open_game(skirmish_after(each(0, 44, 48)))
+  tab.set_frame_rate(2)
+  tab.run_random_steps(25)
+}

@@ -1,5 +1,5 @@
 import test_tabs { BrowserTab, css, role, wait }
-import ./helpers { open_game, open_new_game, skirmish_after }
+import ./helpers { open_game, open_new_game, saved_game, skirmish_after }
 
 with test_tabs
 
@@ -59,4 +59,25 @@ test "each move is announced" {
   expect open_game(skirmish_after(8)).texts(role(:status)) == ["You bid 11 at Camel."]
   expect open_game(skirmish_after(12)).texts(role(:status)) == ["Nadira bids 6 at Fox."]
   expect open_game(skirmish_after(15)).texts(role(:status)) == ["Nadira passes."]
+}
+
+test "the note counts lost leads, but not a bid beaten in its own turn or one at the same stall" {
+  tab = open_game(skirmish_after(16))
+  expect tab.texts(css(".note"))
+    == ["With this bid, the dice could cost you up to 16 of your 30 coins."]
+  tab.click("Owl stall")
+  for _ in 4..15 { tab.click("Offer more") }
+  expect tab.texts(css(".note"))
+    == ["With this bid, the dice could cost you up to 30 of your 30 coins."]
+  expect tab.count(css(".refused")) == 0
+  tab.click("Offer more")
+  expect tab.texts(css(".refused")) == [
+    "Too dear. If Fox closed on turn 1, Camel on turn 2 and Owl on turn 5, you'd owe 31 and have only 30.",
+  ]
+
+  tab.press("b")
+  expect saved_game(tab).market.moves_made == 16
+  tab.click("Offer less")
+  tab.click("Bid 15")
+  expect tab.is_visible("30 at stake")
 }

@@ -43,7 +43,14 @@ fn animate(canvas: HTMLCanvasElement) {
   var motion = Motion(@scene), last_frame = await Window.next_frame()
   loop {
     now = await Window.next_frame()
-    motion.advance(@scene, (now - last_frame) / 1000.0)
+
+    // For someone who wants less motion, everything is put straight where it's going.
+    if Window.matches_media("(prefers-reduced-motion: reduce)") {
+      motion = Motion(@scene)
+    } else {
+      motion.advance(@scene, (now - last_frame) / 1000.0)
+    }
+
     last_frame = now
     layout = Layout { width: F64(canvas.client_width), height: F64(canvas.client_height) }
     if layout.width < 100.0 or layout.height < 200.0 { continue }

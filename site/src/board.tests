@@ -63,3 +63,19 @@ test "the dune buries the turns after each closing, and only the closing turn st
   expect rugs(tab)
     == ["xY..........", "xxxxxxB.....", "xxxxxxxxxxxY", "-...........", "xxx-........"]
 }
+
+test "with reduced motion, the next stripe is uncovered at once" {
+  tab = open_game(skirmish_after(19))
+  tab.set_reduced_motion(true)
+  wait(850ms)
+  expect rug(tab, "Fox") == "YYNNNN......"
+}
+
+test "a stall that would complete one of the player's sets says so" {
+  // The player has a jar, two spices and a gem, and the same goods come up again.
+  var game = skirmish_closed([2, 3, 12, 2, 7])
+  game.open_next_market(1)
+  expect open_game(game).texts(css(".caption strong")) == [
+    "Worth 6 to you", "Worth 12 to you", "Worth 33, a set!", "Worth 12 to you", "Worth 12 to you",
+  ]
+}

@@ -30,9 +30,9 @@ test "a reload can't roll a die again, and the rest can still be rolled" {
 
 test "each sale is announced" {
   expect open_game(skirmish_closed([2])).texts(role(:status))
-    == ["Fox closed on turn 2. You buy jar for 4."]
+    == ["Fox closed on turn 2. You buy 1 jar for 4."]
   expect open_game(skirmish_closed([2, 4])).texts(role(:status))
-    == ["Ibis closed on turn 4. Basim buys silk and silk for 9."]
+    == ["Ibis closed on turn 4. Basim buys 2 silks for 9."]
   expect open_game(skirmish_closed([2, 4, 1])).texts(role(:status))
     == ["Camel closed on turn 1, before anyone had bid."]
 }

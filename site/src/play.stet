@@ -95,6 +95,7 @@ pub var rolling: StallIndex? = none
 pub action roll_dice() {
   skip if running
 
+  @wants_results = false
   while @market.next_to_close() is some(at) {
     @rolling = at
     sounds.tumble()

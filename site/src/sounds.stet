@@ -9,7 +9,10 @@ pub live is_muted = @saved_muting.value
 
 var audio: AudioContext? = none
 
-pub fn toggle_muting() { @saved_muting.set(not @is_muted) }
+pub fn toggle_muting() {
+  @saved_muting.set(not @is_muted)
+  wake()
+}
 
 // A browser allows sound only after a click or a key press, so the page calls this for those.
 pub fn wake() {

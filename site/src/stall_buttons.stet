@@ -1,7 +1,7 @@
 // A clear button lies over each stall and its rug, so that keys and screen readers can choose one.
 import ./look { stall_names }
 import ./play
-import ./rules/goods { added_worth }
+import ./rules/goods { added_worth, coins_per_good }
 import ./rules/market { StallIndex, stall_count }
 import ./rules/stall { Stall, turn_count }
 import ./scene/layout { left_margin_percent, right_margin_percent }
@@ -32,9 +32,14 @@ view StallButton(at: StallIndex, stall: Stall) {
 }
 
 view Prospects(stall: Stall) {
-  <strong>
-    "Worth {added_worth(play.game.goods(:you), stall.goods)}"
-    <span class="wide-only">" to you"</span>
+  live worth = added_worth(play.game.goods(:you), stall.goods)
+  live completes_set = @worth > stall.goods.size * coins_per_good
+
+  <strong class.completes-set={@completes_set}>
+    "Worth {@worth}"
+    <span class="wide-only">
+      if @completes_set { ", a set!" } else { " to you" }
+    </span>
   </strong>
   <small>
     <span class="wide-only">"You "</span>

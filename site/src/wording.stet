@@ -1,7 +1,7 @@
 // The sentences that the page makes out of the state of a game.
 import ./look { stall_names }
 import ./rules/game { Game }
-import ./rules/goods { Good, matched_sets, mixed_sets }
+import ./rules/goods { Good, how_many, matched_sets, mixed_sets }
 import ./rules/market { Market, StallIndex }
 import ./rules/stall { Stall, all_turns }
 import ./rules/traders { Trader }
@@ -12,7 +12,10 @@ pub fn listed(parts: [Text]) -> Text {
   if parts.size == 1 { last } else { "{parts[..parts.size - 1].join(", ")} and {last}" }
 }
 
-pub fn goods_text(goods: [Good]) -> Text { listed(goods.map(good => good.name)) }
+pub fn goods_text(goods: [Good]) -> Text {
+  kinds = Good.all.filter(kind => goods.has(kind))
+  listed(kinds.map(kind => how_many(goods, kind).with_noun(kind.name, "{kind.name}s")))
+}
 
 pub fn lead_text(stall: Stall) -> Text {
   top = stall.bids.last() else return "No bids yet"

@@ -173,6 +173,11 @@ pub fn Market.coins_left(self, trader: Trader) -> Coins {
 }
 
 pub fn Market.bought_by(self, trader: Trader) -> List<Good> {
+  // A trader gets the goods of the stalls that they paid for, and no others.
+  claim every good: Good {
+    result.has(good) == any stall in @stalls { stall.paid_by(trader) > 0 and stall.goods.has(good) }
+  }
+
   @stalls.filter(stall => stall.sale()?.trader == trader).flat_map(stall => stall.goods)
 }
 

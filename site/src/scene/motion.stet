@@ -54,6 +54,8 @@ pub fn Motion.new(scene: Scene) -> Motion {
   }
 }
 
+pub fn Motion.is_moving(self) -> Bool { @seconds > 0.0 }
+
 pub fn Motion.advance(edit self, scene: Scene, seconds: F64) {
   @seconds += seconds
   @progress = eased(@progress, progress_in(scene), seconds)

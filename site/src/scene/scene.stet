@@ -38,7 +38,7 @@ fn draw_dice(pen: Pen, layout: Layout, scene: Scene, motion: Motion) {
     if stall.closed_at is some(turn) {
       if motion.die_ages[at] > 0.9 { outline_stripe(pen, layout.stripe(at, turn), "#ffd76a") }
       draw_stopped_die(pen, layout, at, turn, motion.die_ages[at])
-    } else if scene.rolling == at {
+    } else if scene.rolling == at and motion.is_moving() {
       draw_tumbling_die(pen, layout, at, motion.seconds)
     }
   }
