@@ -22,6 +22,8 @@ test "a new game is asked about first, and stops the dice that were rolling" {
   tab.click("Roll the dice")
   tab.click("New game")
   tab.click("Start a new game")
+  wait(1s)
+  expect saved_game(tab).market.next_to_close() == 0
   wait(5s)
   expect tab.is_visible("Turn 1 of 12") and saved_game(tab).market.moves_made == 0
 }

@@ -81,3 +81,11 @@ test "the note counts lost leads, but not a bid beaten in its own turn or one at
   tab.click("Bid 15")
   expect tab.is_visible("30 at stake")
 }
+
+test "an offer that was lined up is dropped once the player has passed" {
+  tab = open_game(skirmish_after(16))
+  tab.click("Offer more")
+  expect tab.is_visible("Bid 13")
+  tab.click("Pass")
+  expect tab.is_visible("Bid 12")
+}

@@ -57,3 +57,21 @@ test "a double click on the way to the standings doesn't throw them away" {
   wait(5s)
   expect tab.is_visible("Play again") and saved_game(tab).is_over()
 }
+
+test "a poorer game doesn't replace the best fortune" {
+  var game = Game(1)
+  for market in 1..=3 {
+    game.open_next_market(1)
+    play_until(edit game, 48, [])
+    for _ in 0..(if market < 3 { 5 } else { 4 }) { game.close_next(12) }
+  }
+
+  // A player who never bids ends with 40.
+  (before, after) = each((39, 40), (41, 41))
+  tab = open_game(game)
+  tab.store(:local, "best-fortune", "{before}")
+  tab.click("Roll the dice")
+  wait(3s)
+  tab.click("Count the fortunes")
+  expect tab.is_visible("Your best fortune so far is {after}.")
+}

@@ -52,12 +52,20 @@ fn weave(pen: Pen, stripe: Box, leader: Bid?) {
   pen.global_alpha = 1
 }
 
-// The name is there for those who can't tell the colors apart. A narrow rug has just its initial.
 fn label(pen: Pen, stripe: Box, bid: Bid) {
   size = min(stripe.height * 0.68, 16.0)
-  name = if stripe.width < 6.0 * size { bid.trader.label[..1] } else { bid.trader.label[..] }
-  write(pen, ink(bid.trader), "{name} {bid.coins}", stripe.center_x(), stripe.center_y(), size)
+  text = stripe_text(bid, is_narrow: stripe.width < 6.0 * size)
+  write(pen, ink(bid.trader), text, stripe.center_x(), stripe.center_y(), size)
 }
+
+// The name is there for those who can't tell the colors apart. A narrow rug has just its initial.
+fn stripe_text(bid: Bid, is_narrow: Bool = false) -> Text {
+  name = bid.trader.label
+  "{if is_narrow { name[..1] } else { name }} {bid.coins}"
+}
+
+expect stripe_text(Bid { turn: 3, trader: :zuri, coins: 14 }) == "Zuri 14"
+expect stripe_text(Bid { turn: 3, trader: :zuri, coins: 14 }, is_narrow: true) == "Z 14"
 
 pub fn outline_stripe(pen: Pen, stripe: Box, color: Str) {
   frame = stripe.grown(1.5)
