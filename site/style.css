@@ -124,7 +124,7 @@ body { background: var(--night); color: var(--cream) }
 
 .news { grid-area: news; margin: 0; font-size: 0.88rem }
 .turn:has(p) ~ .news { grid-column: 1 / -1 }
-.note { grid-area: note; margin: 0; color: var(--faded); font-size: 0.88rem; text-align: end }
+.note { grid-area: note; margin: 0; color: var(--faded); font-size: 0.88rem; line-height: 1.2; text-align: end }
 .note.refused { color: #ffa596 }
 
 /* The traders' cards */

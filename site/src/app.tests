@@ -90,7 +90,7 @@ test "a whole game can be played to its standings, and then another begun" {
   for next in ["Next market", "Next market", "Count the fortunes"] {
     play_market(tab)
     tab.click(next)
-    wait(2s)
+    wait(3s)
   }
 
   fortune = saved_game(tab).fortune(:you)

@@ -7,7 +7,7 @@ import ./rules/stall { Turn, turn_count }
 import ./rules/traders { Trader }
 import ./sounds
 
-const entry_pause = 600ms
+const arrival_pause = 800ms
 const rival_pause = 750ms
 const tumble_time = 800ms
 const sale_pause = 1300ms
@@ -21,7 +21,7 @@ var first_game = Game(new_seed())
 live saved = storage.slot("game", @first_game)
 pub live game = @saved.value
 pub live market = @game.market
-pub live is_your_move = @market.speaker() == Trader.you and @stage == :market and not begin.running
+pub live is_your_move = @market.speaker() == Trader.you and @stage == :market and not arrive.running
 
 live saved_best = storage.slot("best-fortune", 0)
 pub live best_fortune = @saved_best.value
@@ -48,13 +48,17 @@ pub live is_too_dear = @offer > @market.bid_limit(:you, @chosen)
 
 fn new_seed() -> Int { Random.below(1_000_000_000) }
 
-// Saving the first game is what leaves the title behind. The pause keeps a second press from
-// placing a bid.
-pub action begin() {
-  skip if running
-
+// Saving the first game is what leaves the title behind.
+pub fn begin() {
   @saved.change(_ => {})
-  await sleep(entry_pause)
+  arrive()
+}
+
+// The player can't move for a moment, so that a second press doesn't bid on a market unseen.
+action arrive() {
+  restart if running
+
+  await sleep(arrival_pause)
 }
 
 pub fn choose(stall: StallIndex) {
@@ -137,4 +141,5 @@ pub action cross_desert(destination: Destination) {
   }
 
   (@wants_results, @wanted_price) = (false, 0)
+  arrive()
 }

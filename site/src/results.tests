@@ -75,3 +75,14 @@ test "a poorer game doesn't replace the best fortune" {
   tab.click("Count the fortunes")
   expect tab.is_visible("Your best fortune so far is {after}.")
 }
+
+test "no bid is taken while the next market is still under the dune" {
+  tab = open_game(skirmish_closed([2, 3, 12, 2, 7]))
+  tab.click("Next market")
+  wait(1500ms)
+  tab.press("enter")
+  expect tab.is_visible("Turn 1 of 12") and saved_game(tab).market.moves_made == 0
+  wait(1s)
+  tab.press("enter")
+  expect tab.is_visible("You lead at 1")
+}

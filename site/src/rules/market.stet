@@ -157,6 +157,10 @@ pub fn Market.close_next(edit self, die: Turn) {
         == if old @next_to_close() == at { some(die) } else { stall.closed_at }
   }
 
+  claim every at, stall in old @stalls {
+    stall.closed_at is none or @stalls[at].closed_at == stall.closed_at
+  }
+
   claim @purses == old @purses
 
   at = @next_to_close() else return

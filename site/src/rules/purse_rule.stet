@@ -59,6 +59,8 @@ pub proof fn refused_just_when_too_dear(market: Market, bid: Bid, chosen: StallI
   if is_refused {
     worst = worst_closings(market, bid, chosen)
     adds_up(market, bid.trader, worst)
+
+    // These are the closings that the page names when it refuses the bid.
     prove bill_with_bid(market, bid, chosen, worst) > market.purse(bid.trader)
   } else {
     prove every closings: Closings {
