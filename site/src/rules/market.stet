@@ -1,6 +1,7 @@
 // One market: twelve turns of bidding on five stalls, and then a closing turn for each.
 import json { Json }
 import ./goods { Good }
+import ./sale_rule { goods_for, price_for }
 import ./stall { Bid, Coins, Stall, Turn, turn_count }
 import ./traders { Trader, speaker_at, trader_count }
 
@@ -170,6 +171,9 @@ pub fn Market.close_next(edit self, die: Turn) {
 pub fn Market.is_settled(self) -> Bool { @stalls.all(stall => stall.closed_at is not none) }
 
 pub fn Market.coins_left(self, trader: Trader) -> Coins {
+  // A trader is charged the winning bid of each stall that they bought, once, and nothing else.
+  claim result == @purses[Int(trader)] - @stalls.sum(stall => price_for(stall, trader))
+
   // Nobody ever ends up in debt, or this couldn't be Coins.
   claim never panics
 
@@ -177,12 +181,15 @@ pub fn Market.coins_left(self, trader: Trader) -> Coins {
 }
 
 pub fn Market.bought_by(self, trader: Trader) -> List<Good> {
-  // A trader gets the goods of the stalls that they paid for, and no others.
+  // A trader gets the goods of each stall that they bought, once, and nothing else.
+  claim result == @stalls.flat_map(stall => goods_for(stall, trader))
+
+  // Nobody gets a good without paying, or pays without getting the goods.
   claim every good: Good {
     result.has(good) == any stall in @stalls { stall.paid_by(trader) > 0 and stall.goods.has(good) }
   }
 
-  @stalls.filter(stall => stall.sale()?.trader == trader).flat_map(stall => stall.goods)
+  @stalls.flat_map(stall => stall.bought_by(trader))
 }
 
 pub fn Market.stalls_bought(self, trader: Trader) -> Int {

@@ -2,6 +2,7 @@
 // one at which it closed.
 import json { Json }
 import ./goods { Good }
+import ./sale_rule { goods_for, price_for }
 import ./traders { Trader }
 
 pub const turn_count = 12
@@ -112,7 +113,14 @@ pub fn Stall.sale(self) -> Bid? {
 pub fn Stall.paid_by(self, trader: Trader) -> Coins {
   // The buyer pays exactly the bid that bought the stall, and nobody else pays anything.
   claim result == if @sale() is some(sale) and sale.trader == trader { sale.coins } else { 0 }
+  claim result == price_for(self, trader)
   claim result <= @most_owed(trader)
 
   @owed_at(@closed_at else return 0, trader)
+}
+
+pub fn Stall.bought_by(self, trader: Trader) -> List<Good> {
+  claim result == goods_for(self, trader)
+
+  if @sale()?.trader == trader { @goods } else { [] }
 }
