@@ -3,7 +3,9 @@ import json { Json }
 import random
 import ./goods { Good, worth }
 import ./market { Market, Move, stall_count }
+import ./sale_rule { goods_for }
 import ./stall { Coins, Turn }
+import ./steps { is_after_die, is_after_move }
 import ./traders { Trader, trader_count }
 
 pub const market_count = 3
@@ -41,8 +43,21 @@ pub fn Game.market_number(self) -> Int { @past.size + 1 }
 pub fn Game.is_last_market(self) -> Bool { @market_number() == market_count }
 pub fn Game.is_over(self) -> Bool { @is_last_market() and @market.is_settled() }
 
-pub fn Game.play(edit self, trader: Trader, move: Move) { @market.play(trader, move) }
-pub fn Game.close_next(edit self, die: Turn) { @market.close_next(die) }
+pub fn Game.play(edit self, trader: Trader, move: Move) {
+  claim succeeds == (old @market.refusal(trader, move) is none)
+  claim if fails { identical(self, old self) }
+  claim if succeeds {
+    @past == old @past and is_after_move(@market, old @market, trader, move)
+  }
+
+  @market.play(trader, move)
+}
+
+pub fn Game.close_next(edit self, die: Turn) {
+  claim @past == old @past and is_after_die(@market, old @market, die)
+
+  @market.close_next(die)
+}
 
 // Does nothing unless this market is settled, and there's another to come.
 pub fn Game.open_next_market(edit self, seed: Int) {
@@ -62,6 +77,11 @@ pub fn Game.open_next_market(edit self, seed: Int) {
 fn Game.next_purse(self, trader: Trader) -> Coins { @market.coins_left(trader) + allowance }
 
 pub fn Game.goods(self, trader: Trader) -> List<Good> {
+  // A trader holds what they've bought in every market so far, once, and nothing else.
+  claim result == (@past + [@market]).flat_map(
+    market => market.stalls.flat_map(stall => goods_for(stall, trader))
+  )
+
   @past.flat_map(market => market.bought_by(trader)) + @market.bought_by(trader)
 }
 

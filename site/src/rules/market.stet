@@ -2,6 +2,7 @@
 import json { Json }
 import ./goods { Good }
 import ./sale_rule { goods_for, price_for }
+import ./steps { is_after_die, is_after_move }
 import ./stall { Bid, Coins, Stall, Turn, turn_count }
 import ./traders { Trader, speaker_at, trader_count }
 
@@ -40,15 +41,27 @@ fn share_no_move(first: Stall, second: Stall) -> Bool {
 
 pub fn Market.new(wares: [List<Good>], purses: [Coins; trader_count]) -> Market {
   require wares.size == stall_count
+  claim result.purses == purses and result.moves_made == 0
+  claim every at, goods in wares { result.stalls[at].goods == goods }
 
   Market { stalls: wares.map(goods => Stall(goods)), purses, moves_made: 0 }
 }
 
 pub fn Market.turns_ended(self) -> Int { @moves_made / trader_count }
-pub fn Market.turn(self) -> Turn { min(@turns_ended() + 1, turn_count) }
+
+pub fn Market.turn(self) -> Turn {
+  // A turn is four moves, and the last turn goes on being shown after the bidding.
+  claim if @moves_made < 48 { 4 * (result - 1) <= @moves_made < 4 * result } else { result == 12 }
+
+  min(@turns_ended() + 1, turn_count)
+}
 
 // Whose move it is, or none once the bidding is over.
 pub fn Market.speaker(self) -> Trader? {
+  // The bidding lasts for twelve whole turns, and the first to speak moves a seat along in each.
+  claim (result is none) == (@moves_made == 48)
+  claim if result is some(trader) { Int(trader) == (@moves_made / 4 + @moves_made) % 4 }
+
   if @moves_made == move_count { return none }
   speaker_at(@turn(), @moves_made % trader_count)
 }
@@ -111,6 +124,15 @@ pub fn Market.stake_with_bid(self, trader: Trader, at: StallIndex, coins: Int) -
 }
 
 pub fn Market.refusal(self, trader: Trader, move: Move) -> Refusal? {
+  // purse_rule.stet says when a raise that's left over from these is too dear.
+  claim (result == Refusal.out_of_turn) == (@speaker() != trader)
+  claim if @speaker() == trader {
+    match move {
+      :pass => result is none
+      :raise(at, coins) => (result == Refusal.too_low) == (coins <= @stalls[at].top_price())
+    }
+  }
+
   if @speaker() != trader { return :out_of_turn }
   :raise(at, coins) = move else return none
   if coins <= @stalls[at].top_price() { return :too_low }
@@ -133,6 +155,7 @@ pub fn Market.play(edit self, trader: Trader, move: Move) {
   }
 
   claim @purses == old @purses
+  claim if succeeds { is_after_move(self, old self, trader, move) }
 
   if @refusal(trader, move) is some(refusal) { fail refusal }
   if move is :raise(at, coins) {
@@ -145,6 +168,12 @@ pub fn Market.play(edit self, trader: Trader, move: Move) {
 
 // The stall whose die is rolled next. It's none during the bidding, and once all have closed.
 pub fn Market.next_to_close(self) -> StallIndex? {
+  claim (result is none) == (@speaker() is not none or @is_settled())
+  claim if result is some(at) {
+    @stalls[at].closed_at is none
+      and every earlier in 0..at { @stalls[earlier].closed_at is not none }
+  }
+
   if @speaker() is not none { return none }
   StallIndex.of(try @stalls.find_where(stall => stall.closed_at is none))
 }
@@ -163,12 +192,17 @@ pub fn Market.close_next(edit self, die: Turn) {
   }
 
   claim @purses == old @purses
+  claim is_after_die(self, old self, die)
 
   at = @next_to_close() else return
   @stalls[at].close(die)
 }
 
-pub fn Market.is_settled(self) -> Bool { @stalls.all(stall => stall.closed_at is not none) }
+pub fn Market.is_settled(self) -> Bool {
+  claim result == every stall in @stalls { stall.closed_at is not none }
+
+  @stalls.all(stall => stall.closed_at is not none)
+}
 
 pub fn Market.coins_left(self, trader: Trader) -> Coins {
   // A trader is charged the winning bid of each stall that they bought, once, and nothing else.

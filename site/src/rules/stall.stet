@@ -35,7 +35,16 @@ pub Stall is Json
 
 pub fn Stall.new(take goods: List<Good>) -> Stall { Stall { goods, bids: [], closed_at: none } }
 
-pub fn Stall.top_price(self) -> Int { @bids.last()?.coins else 0 }
+pub fn Stall.top_price(self) -> Int {
+  claim every bid in @bids { bid.coins <= result }
+  claim if @bids.is_empty() {
+    result == 0
+  } else {
+    any bid in @bids { bid.coins == result }
+  }
+
+  @bids.last()?.coins else 0
+}
 
 // The bid that led when this turn ended. For a turn that hasn't ended, it's the bid that will lead
 // unless someone raises.
@@ -52,6 +61,8 @@ pub fn Stall.leader_at(self, turn: Int) -> Bid? {
 
 // What the trader would pay if the stall closed at this turn.
 pub fn Stall.owed_at(self, turn: Int, trader: Trader) -> Coins {
+  claim result == if @leader_at(turn) is some(bid) and bid.trader == trader { bid.coins } else { 0 }
+
   leader = @leader_at(turn) else return 0
   if leader.trader == trader { leader.coins } else { 0 }
 }

@@ -1,0 +1,40 @@
+// The steps by which a game may change. Each says all that differs between before and after.
+import ./market { Market, Move }
+import ./stall { Turn }
+import ./traders { Trader }
+
+// The move wasn't refused. A raise is added to its stall as it was made, and no stall closes.
+pub spec fn is_after_move(now: Market, was: Market, trader: Trader, move: Move) -> Bool {
+  was.refusal(trader, move) is none
+    and now.moves_made == was.moves_made + 1
+    and has_same_setting(now, was)
+    and every at, stall in was.stalls {
+      bids = now.stalls[at].bids
+      now.stalls[at].closed_at is none
+        and if move is :raise(chosen, coins) and chosen == at {
+          bids.size == stall.bids.size + 1
+            and bids.starts_with(stall.bids)
+            and bids.last() is some(bid)
+            and (bid.turn, bid.trader, bid.coins) == (was.turn(), trader, coins)
+        } else {
+          bids == stall.bids
+        }
+    }
+}
+
+// The die has closed the one stall that was waiting for it, if there was one.
+pub spec fn is_after_die(now: Market, was: Market, die: Turn) -> Bool {
+  now.moves_made == was.moves_made
+    and has_same_setting(now, was)
+    and every at, stall in was.stalls {
+      now.stalls[at].bids == stall.bids
+        and now.stalls[at].closed_at
+          == if was.next_to_close() == at { some(die) } else { stall.closed_at }
+    }
+}
+
+// The stalls sell the same goods, and the traders came with the same purses.
+spec fn has_same_setting(now: Market, was: Market) -> Bool {
+  (every at, stall in was.stalls { now.stalls[at].goods == stall.goods })
+    and every trader: Trader { now.purse(trader) == was.purse(trader) }
+}
