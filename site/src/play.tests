@@ -1,6 +1,6 @@
 import json
-import test_tabs { css, open_tab, wait }
-import ./helpers { open_game, saved_game, skirmish_after }
+import test_tabs { BrowserTab, css, open_tab, wait }
+import ./helpers { open_game, saved_game, skirmish_after, skirmish_closed }
 
 with test_tabs
 
@@ -33,6 +33,33 @@ test "a saved game that breaks the purse rule isn't played" {
   expect not tab.is_visible("Turn 5 of 12")
   tab.click("Enter the market")
   expect tab.is_visible("Turn 1 of 12")
+}
+
+// Opens the game's true save, and then the save with every `before` in it changed to `after`.
+fn open_edited(played: Game, before: Str, after: Str) -> BrowserTab {
+  tab = open_game(played)
+  expect not tab.is_visible("Enter the market")
+  tab.store(:local, "game", json.encode(played).replace(before, after))
+  tab.reload()
+  tab
+}
+
+test "a save whose markets don't follow from each other gives way to a new game" {
+  first = skirmish_closed([2, 3, 12, 2, 7])
+  var second = first
+  second.open_next_market(1)
+
+  // Nobody bid at the stall whose die showed 7, so the purses are right without it.
+  (played, before, after) = each(
+    (second, "[20,35,33,35]", "[500,35,33,35]"),
+    (second, `,"closed_at":7`, ""),
+    (first, "[30,30,30,30]", "[30,999,30,30]"),
+  )
+
+  tab = open_edited(played, before, after)
+  tab.click("Enter the market")
+  expect tab.texts(css(".where")) == ["The Dawn Market 1 of 3"] and tab.is_visible("Turn 1 of 12")
+  expect tab.texts(css(".purse span:first-child")) == List.filled(4, "30 coins")
 }
 
 test "the game goes on when nothing can be saved" {

@@ -1,7 +1,7 @@
 // A whole game: three markets in a row, and who has done best out of them.
 import json { Json }
 import random
-import ./goods { Good, worth }
+import ./goods { Good, how_many, worth }
 import ./market { Market, Move, stall_count }
 import ./sale_rule { goods_for }
 import ./stall { Coins, Turn }
@@ -16,27 +16,83 @@ pub const allowance = 5
 
 const stall_sizes = [1, 2, 2, 2, 3]
 
+// A saved game is tested against these claims as it's read, so they call no method of Game.
 pub type Game {
   pub readonly past: List<Market> where it.size < market_count,
   pub readonly market: Market,
 }
+  // Everyone begins with the same purse.
+  claim is_first_market(@past.first() else @market)
+  // Each of the other markets carries on from the one before it.
+  claim every at, earlier in @past { carries_on(@past.get(at + 1) else @market, earlier) }
+  // No market has more goods, or other goods, than a deal gives it.
+  claim has_whole_deal(@market) and @past.all(has_whole_deal)
 
 pub Game is Json
 
+fn is_first_market(market: Market) -> Bool {
+  Trader.all.all(trader => market.purse(trader) == starting_purse)
+}
+
+fn carries_on(market: Market, earlier: Market) -> Bool {
+  earlier.is_settled()
+    and Trader.all.all(trader => market.purse(trader) == earlier.coins_left(trader) + allowance)
+}
+
+fn has_whole_deal(market: Market) -> Bool {
+  market.stalls.all(stall => 1 <= stall.goods.size <= 3)
+    and Good.all.all(kind => market.stalls.sum(stall => how_many(stall.goods, kind)) == 2)
+}
+
 // The seed only lays out the goods. The dice come from elsewhere, after the bidding.
 pub fn Game.new(seed: Int) -> Game {
-  Game { past: [], market: Market(deal(seed), [starting_purse; trader_count]) }
+  Game { past: [], market: dealt_market(seed, [starting_purse; trader_count]) }
+}
+
+fn dealt_market(seed: Int, purses: [Coins; trader_count]) -> Market {
+  claim has_whole_deal(result) and result.moves_made == 0
+  claim every trader: Trader { result.purse(trader) == purses[Int(trader)] }
+
+  wares = deal(seed)
+  market = Market(wares, purses)
+  prove every kind: Good {
+    market.stalls.sum(stall => how_many(stall.goods, kind))
+      == wares.sum(goods => how_many(goods, kind))
+  }
+
+  market
 }
 
 // Every market has two of each kind of good, so a set can be planned for.
 fn deal(seed: Int) -> List<List<Good>> {
+  claim result.size == stall_count and every goods in result { 1 <= goods.size <= 3 }
+  claim every kind: Good { result.sum(goods => how_many(goods, kind)) == 2 }
+
   var rng = random.new(seed), pile = Good.all[..] + Good.all, sizes = stall_sizes
   rng.shuffle(edit pile)
   rng.shuffle(edit sizes)
-  List.filled_by(stall_count, at => {
-    first = sizes[..at].sum()
-    pile[first..first + sizes[at]].sorted_by(good => Int(good))
-  })
+  var wares = List<List<Good>>(), dealt = 0
+  for at, size in sizes {
+    invariant wares.size == at and dealt == sizes[..at].sum()
+    invariant every goods in wares { 1 <= goods.size <= 3 }
+    invariant every kind: Good {
+      wares.sum(goods => how_many(goods, kind)) == how_many(pile[..dealt], kind)
+    }
+
+    share = pile[dealt..dealt + size].sorted_by(good => Int(good))
+    prove every kind: Good {
+      how_many(share, kind) == how_many(pile[dealt..dealt + size], kind)
+    }
+
+    prove every kind: Good {
+      how_many(pile[..dealt + size], kind) == how_many(pile[..dealt], kind) + how_many(share, kind)
+    }
+
+    wares.push(share)
+    dealt += size
+  }
+
+  wares
 }
 
 pub fn Game.market_number(self) -> Int { @past.size + 1 }
@@ -69,12 +125,22 @@ pub fn Game.open_next_market(edit self, seed: Int) {
     }
   }
 
+  // The next market can be opened from any game that can be read from a save.
+  claim never panics
+
   if not @market.is_settled() or @is_last_market() { return }
   purses = [@next_purse(:you), @next_purse(:nadira), @next_purse(:basim), @next_purse(:zuri)]
-  @past.push(replace(edit @market, Market(deal(seed), purses)))
+  @past.push(replace(edit @market, dealt_market(seed, purses)))
 }
 
-fn Game.next_purse(self, trader: Trader) -> Coins { @market.coins_left(trader) + allowance }
+fn Game.next_purse(self, trader: Trader) -> Coins {
+  // No purse can have grown too large for the allowance.
+  claim never panics
+
+  prove if @past.size > 0 { @past[0].coins_left(trader) <= starting_purse }
+  prove if @past.size > 1 { @past[1].coins_left(trader) <= starting_purse + allowance }
+  @market.coins_left(trader) + allowance
+}
 
 pub fn Game.goods(self, trader: Trader) -> List<Good> {
   // A trader holds what they've bought in every market so far, once, and nothing else.

@@ -45,3 +45,80 @@ test "coins and goods carry over three markets, and the largest fortune wins" {
   game.open_next_market(4)
   expect game.is_over() and game.market_number() == 3
 }
+
+// You bought every stall of the first market for 3, so the second opens with [20,35,35,35].
+fn second_market() -> Game {
+  var game = Game(1)
+  buy_everything(edit game, :you, 3)
+  game.open_next_market(2)
+  game
+}
+
+// Whether the game's save can still be read once every `before` in it has become `after`.
+fn survives_edit(game: Game, before: Str, after: Str) -> Bool {
+  text = json.encode(game)
+  if json.try_decode<Game>(text) != game { panic("the true save isn't read") }
+  if not text.contains(before) { panic("the save has no {before}") }
+  json.try_decode<Game>(text.replace(before, after)) is not none
+}
+
+test "a save isn't read unless everyone began with 30 coins" {
+  purses = each("[31,30,30,30]", "[30,30,30,29]", "[999,30,30,30]")
+  expect not survives_edit(Game(1), "[30,30,30,30]", purses)
+}
+
+test "a save isn't read unless each purse is what the market before left, plus 5" {
+  purses = each("[500,35,35,35]", "[21,35,35,35]", "[20,35,35,34]", "[35,20,35,35]")
+  expect not survives_edit(second_market(), "[20,35,35,35]", purses)
+  expect not survives_edit(second_market(), `"coins":3`, `"coins":2`)
+}
+
+test "the third market's purses are checked against the second's" {
+  var game = second_market()
+  buy_everything(edit game, :zuri, 6)
+  game.open_next_market(3)
+  expect not survives_edit(game, "[25,40,40,10]", "[25,40,40,40]")
+  expect not survives_edit(game, `"coins":6`, `"coins":5`)
+}
+
+test "a save isn't read if an earlier market has a stall that never closed" {
+  // Nobody bids, so the purses are right with or without the last die.
+  var game = Game(1)
+  while game.market.speaker() is some(trader) { game.play(trader, :pass) }
+  for die in [1, 1, 1, 1, 7] { game.close_next(die) }
+  game.open_next_market(2)
+  expect survives_edit(game, `"closed_at":7`, `"closed_at":8`)
+  expect not survives_edit(game, `,"closed_at":7`, "")
+}
+
+test "a save isn't read if a market, past or present, doesn't have the goods of a deal" {
+  game = each(Game(1), second_market())
+  expect not survives_edit(game, `["silk","silk"]`, `["gem","silk"]`)
+  expect not survives_edit(game, `["spice","spice","gem"]`, `["spice","spice"]`)
+}
+
+test "a save isn't read if a stall has nothing to sell" {
+  expect not survives_edit(
+    Game(1),
+    `["jar"],"bids":[]},{"goods":["silk","silk"]`,
+    `[],"bids":[]},{"goods":["jar","silk","silk"]`,
+  )
+}
+
+test "a save isn't read if a stall's bids are out of speaking order, or two are from one move" {
+  var game = Game(1)
+  game.play(:you, :pass)
+  game.play(:nadira, :raise(0, 1))
+  game.play(:basim, :raise(0, 2))
+  game.play(:zuri, :pass)
+  expect survives_edit(game, "basim", "zuri")
+  expect not survives_edit(game, "basim", each("you", "nadira"))
+}
+
+test "a save isn't read if a stall has closed during the bidding, or before the one on its left" {
+  var game = Game(1)
+  expect not survives_edit(game, `["jar"]`, `["jar"],"closed_at":3`)
+  while game.market.speaker() is some(trader) { game.play(trader, :pass) }
+  expect survives_edit(game, `["jar"]`, `["jar"],"closed_at":3`)
+  expect not survives_edit(game, `["silk","silk"]`, `["silk","silk"],"closed_at":3`)
+}

@@ -32,8 +32,21 @@ pub type Market {
   claim every at, stall in @stalls {
     every other_at, other in @stalls { at == other_at or share_no_move(stall, other) }
   }
+  // A stall's bids are in the order in which their traders spoke, with at most one from each move.
+  claim every stall in @stalls { is_in_speaking_order(stall.bids) }
+  // The dice are rolled from left to right.
+  claim every at in 1..stall_count {
+    @stalls[at].closed_at is none or @stalls[at - 1].closed_at is not none
+  }
 
 pub Market is Json
+
+fn is_in_speaking_order(bids: [Bid]) -> Bool {
+  every at in 1..bids.size {
+    moves_before(bids[at - 1].trader, bids[at - 1].turn)
+      < moves_before(bids[at].trader, bids[at].turn)
+  }
+}
 
 fn share_no_move(first: Stall, second: Stall) -> Bool {
   first.bids.all(a => second.bids.all(b => a.trader != b.trader or a.turn != b.turn))
@@ -207,6 +220,8 @@ pub fn Market.is_settled(self) -> Bool {
 pub fn Market.coins_left(self, trader: Trader) -> Coins {
   // A trader is charged the winning bid of each stall that they bought, once, and nothing else.
   claim result == @purses[Int(trader)] - @stalls.sum(stall => price_for(stall, trader))
+
+  claim result <= @purse(trader)
 
   // Nobody ever ends up in debt, or this couldn't be Coins.
   claim never panics
