@@ -1,4 +1,5 @@
-import test_tabs { css, role, wait }
+import json
+import test_tabs { BrowserTab, css, open_tab, role, wait }
 import ./helpers { open_game, saved_game, skirmish_after, skirmish_closed }
 
 with test_tabs
@@ -13,6 +14,70 @@ test "no closing turn is drawn until the dice are rolled, and then they come one
   expect saved_game(tab).market.next_to_close() == 1
   wait(10s)
   expect saved_game(tab).market.is_settled() and tab.is_visible("Next market")
+}
+
+// The dice that have been saved so far, from the left.
+fn saved_dice(tab: BrowserTab) -> List<Int> {
+  saved_game(tab).market.stalls.filter_map(stall => stall.closed_at).map(turn => Int(turn))
+}
+
+test "each stall has its own die, and the same save doesn't lead to the same dice" {
+  tab = open_game(skirmish_after(48))
+  tab.set_frame_rate(1)
+  var rounds = List<List<Int>>()
+  for _ in 0..4 {
+    tab.store(:local, "game", json.encode(skirmish_after(48)))
+    tab.reload()
+    tab.click("Roll the dice")
+    wait(11s)
+    rounds.push(saved_dice(tab))
+  }
+
+  // Two fair dice would match in all four rounds once in 20,736 tries.
+  for at in 0..5 {
+    expect rounds.any(dice => dice[at] != rounds[0][at])
+    for earlier in 0..at { expect rounds.any(dice => dice[at] != dice[earlier]) }
+  }
+}
+
+test "no die is saved while it tumbles, and each is saved and announced as it lands" {
+  tab = open_game(skirmish_after(48))
+  tab.click("Roll the dice")
+  for at, name in ["Fox", "Ibis", "Camel", "Owl", "Gecko"] {
+    wait(700ms)
+    expect saved_dice(tab).size == at
+    wait(200ms)
+    dice = saved_dice(tab)
+    expect dice.size == at + 1
+    expect tab.texts(role(:status))[0]
+      .replace(",", ".")
+      .starts_with("{name} closed on turn {dice[at]}.")
+    wait(1200ms)
+  }
+}
+
+test "when two tabs roll for one stall, the later die doesn't close the next" {
+  first = open_game(skirmish_after(48))
+  second = open_tab("/")
+  first.click("Roll the dice")
+  wait(300ms)
+  second.click("Roll the dice")
+  wait(600ms)
+  landed = saved_dice(first)
+  wait(600ms)
+  expect landed.size == 1 and saved_dice(first) == landed
+  wait(12s)
+  expect saved_dice(first).size == 5 and saved_dice(first)[0] == landed[0]
+  expect first.texts(css(".caption")) == second.texts(css(".caption"))
+}
+
+test "a die that lands after another tab has begun a new game changes nothing" {
+  tab = open_game(skirmish_after(48))
+  tab.click("Roll the dice")
+  wait(400ms)
+  tab.store(:local, "game", json.encode(skirmish_after(0)))
+  wait(5s)
+  expect saved_game(tab) == skirmish_after(0) and tab.is_visible("Turn 1 of 12")
 }
 
 test "a reload can't roll a die again, and the rest can still be rolled" {

@@ -18,7 +18,7 @@ var listener = shortcuts.Listener()
 
 pub fn hear(event: KeyEvent) {
   if play.stage != :market or play.market.speaker() is none { return }
-  key = @listener.press(event, commands) else return
+  key = key_for(event) else return
   match key {
     :left => play.choose(max(play.chosen - 1, 0))
     :right => play.choose(min(play.chosen + 1, stall_count - 1))
@@ -28,3 +28,6 @@ pub fn hear(event: KeyEvent) {
     :pass => play.pass()
   }
 }
+
+// This is apart from `hear` so that the proofs of app.stet's claims needn't look into the widget.
+fn key_for(event: KeyEvent) -> Key? { @listener.press(event, commands) }

@@ -4,6 +4,7 @@ import ./rules/game { Game }
 import ./rules/market { Move, StallIndex }
 import ./rules/rivals { choose_move }
 import ./rules/stall { Turn, turn_count }
+import ./rules/steps { Step }
 import ./rules/traders { Trader }
 import ./sounds
 
@@ -17,8 +18,8 @@ pub type Stage = title | market | crossing | results
 pub type Destination = next_market | new_game
 
 // Every move is saved as it's made, so a reload can't take one back.
-var first_game = Game(new_seed())
-live saved = storage.slot("game", @first_game)
+var first_seed = new_seed()
+live saved = storage.slot("game", Game(@first_seed))
 pub live game = @saved.value
 pub live market = @game.market
 pub live is_your_move = @market.speaker() == Trader.you and @stage == :market and not arrive.running
@@ -48,9 +49,16 @@ pub live is_too_dear = @offer > @market.bid_limit(:you, @chosen)
 
 fn new_seed() -> Int { Random.below(1_000_000_000) }
 
+// This is the only way to the saved game, as app.stet claims.
+fn save(step: Step) {
+  claim if succeeds { Game.apply(_, step) returned _ }
+
+  @saved.change(it => it.apply(step))
+}
+
 // Saving the first game is what leaves the title behind.
 pub fn begin() {
-  @saved.change(_ => {})
+  save(:begin)
   arrive()
 }
 
@@ -78,7 +86,7 @@ pub fn pass() {
 
 // A move that's refused changes nothing, and the page already says why.
 fn make_move(trader: Trader, move: Move) {
-  @saved.change(it => it.play(trader, move)) catch _ { return }
+  save(:move(trader, move)) catch _ { return }
   if trader == :you { @wanted_price = 0 }
   if move is :pass { sounds.pass() } else { sounds.bid(trader) }
 }
@@ -104,8 +112,7 @@ pub action roll_dice() {
     @rolling = at
     sounds.tumble()
     await sleep(tumble_time)
-    die = roll_die()
-    @saved.change(it => it.close_next(die))
+    land_die(at)
     @rolling = none
     sounds.sale(@market.stalls[at].sale()?.trader)
     if @game.is_over() { note_fortune(@game.fortune(:you)) }
@@ -113,7 +120,30 @@ pub action roll_dice() {
   }
 }
 
-fn roll_die() -> Turn { 1 + Random.below(turn_count) }
+fn land_die(at: StallIndex) {
+  // Nothing waits between drawing the die and saving it.
+  claim never uses Timer
+
+  save(:die(at, die_for(at) else return))
+}
+
+// There's none if another tab has closed the stall, or begun a new game, while the die tumbled.
+fn die_for(at: StallIndex) -> Turn? {
+  claim (result is none) == (@market.next_to_close() != at)
+  claim before roll_die() { old @market.speaker() is none }
+  claim roll_die.calls.size <= 1
+  claim if result is some(face) { roll_die returned face }
+
+  if @market.next_to_close() == at { roll_die() } else { none }
+}
+
+fn roll_die() -> Turn {
+  // Each of twelve equally likely draws gives a turn of its own.
+  claim Random.below.calls.size == 1
+  claim any Random.below(faces) returned drawn { faces == 12 and result == drawn + 1 }
+
+  1 + Random.below(turn_count)
+}
 
 fn note_fortune(fortune: Int) { @saved_best.change(it => it = max(it, fortune)) }
 
@@ -136,8 +166,8 @@ pub action cross_desert(destination: Destination) {
   await sleep(burial_time)
   seed = new_seed()
   match destination {
-    :next_market => @saved.change(it => it.open_next_market(seed))
-    :new_game => @saved.set(Game(seed))
+    :next_market => save(:next_market(seed))
+    :new_game => save(:new_game(seed))
   }
 
   (@wants_results, @wanted_price) = (false, 0)

@@ -5,7 +5,7 @@ import ./goods { Good, how_many, worth }
 import ./market { Market, Move, stall_count }
 import ./sale_rule { goods_for }
 import ./stall { Coins, Turn }
-import ./steps { is_after_die, is_after_move }
+import ./steps { Step, is_after, is_after_die, is_after_move }
 import ./traders { Trader, trader_count }
 
 pub const market_count = 3
@@ -98,6 +98,20 @@ fn deal(seed: Int) -> List<List<Good>> {
 pub fn Game.market_number(self) -> Int { @past.size + 1 }
 pub fn Game.is_last_market(self) -> Bool { @market_number() == market_count }
 pub fn Game.is_over(self) -> Bool { @is_last_market() and @market.is_settled() }
+
+// Every change that the page makes to a game comes through here.
+pub fn Game.apply(edit self, step: Step) {
+  claim fails == (step is :move(trader, move) and old @market.refusal(trader, move) is not none)
+  claim if fails { identical(self, old self) } else { is_after(self, old self, step) }
+
+  match step {
+    :begin => {}
+    :move(trader, move) => @play(trader, move)
+    :die(at, face) => if @market.next_to_close() == at { @close_next(face) }
+    :next_market(seed) => @open_next_market(seed)
+    :new_game(seed) => self = Game(seed)
+  }
+}
 
 pub fn Game.play(edit self, trader: Trader, move: Move) {
   claim succeeds == (old @market.refusal(trader, move) is none)

@@ -1,7 +1,35 @@
 // The steps by which a game may change. Each says all that differs between before and after.
-import ./market { Market, Move }
+import ./game { Game, market_count }
+import ./market { Market, Move, StallIndex }
 import ./stall { Turn }
 import ./traders { Trader }
+
+pub type Step =
+  | begin
+  | move(trader: Trader, move: Move)
+  | die(stall: StallIndex, face: Turn)
+  | next_market(seed: Int)
+  | new_game(seed: Int)
+
+// A market with no moves has no bids or dice, and Game's own claims fix its purses and its goods.
+pub spec fn is_after(now: Game, was: Game, step: Step) -> Bool {
+  match step {
+    :begin => identical(now, was)
+    :move(trader, move) =>
+      now.past == was.past and is_after_move(now.market, was.market, trader, move)
+    :die(at, face) => if was.market.next_to_close() == at {
+      now.past == was.past and is_after_die(now.market, was.market, face)
+    } else {
+      identical(now, was)
+    }
+    :next_market(_) => if was.market.is_settled() and was.past.size + 1 < market_count {
+      now.past == was.past + [was.market] and now.market.moves_made == 0
+    } else {
+      identical(now, was)
+    }
+    :new_game(_) => now.past.is_empty() and now.market.moves_made == 0
+  }
+}
 
 // The move wasn't refused. A raise is added to its stall as it was made, and no stall closes.
 pub spec fn is_after_move(now: Market, was: Market, trader: Trader, move: Move) -> Bool {
