@@ -1,6 +1,6 @@
 import json
 import test_tabs { BrowserTab, css, open_tab, wait }
-import ./helpers { open_game, saved_game, skirmish_after, skirmish_closed }
+import ./helpers { open_game, play_until, saved_game, skirmish_after, skirmish_closed }
 
 with test_tabs
 
@@ -23,6 +23,34 @@ test "two tabs play one game, and nobody moves twice" {
   wait(10s)
   expect saved_game(first).market.moves_made == 23
   expect first.is_visible("Turn 6 of 12") and second.is_visible("Turn 6 of 12")
+}
+
+// A tab that's frozen, or that waits behind the Back button, isn't told what other tabs save.
+fn save_unheard(tab: BrowserTab, newer: Game) {
+  tab.store(:local, "game", json.encode(newer), is_heard: false)
+}
+
+test "a tab that has missed another's moves catches up, and bids on nothing that it didn't show" {
+  tab = open_game(skirmish_after(16))
+  save_unheard(tab, Game(7))
+  tab.click("Bid 12")
+  tab.press("b")
+  expect saved_game(tab) == Game(7) and tab.is_visible("Turn 1 of 12")
+  wait(1s)
+  tab.click("Bid 1")
+  expect tab.is_visible("You lead at 1")
+}
+
+test "a rival's move isn't made in a game that it wasn't chosen for, and the rivals carry on" {
+  // It's Nadira's move in both games, after as many moves.
+  var newer = Game(7)
+  play_until(edit newer, 17, [])
+  tab = open_game(skirmish_after(17))
+  save_unheard(tab, newer)
+  wait(800ms)
+  expect saved_game(tab) == newer
+  wait(6s)
+  expect tab.is_visible("Turn 6 of 12") and tab.texts(css(".speaking")) == ["You"]
 }
 
 test "a saved game that breaks the purse rule isn't played" {
