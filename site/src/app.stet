@@ -9,7 +9,7 @@ import ./keys
 import ./look { market_names }
 import ./play
 import ./roster { Roster }
-import ./rules/game { market_count }
+import ./rules/game { Game, market_count }
 import ./rules/rivals { choose_move }
 import ./sounds
 import ./wording { news_text, verdict_text }
@@ -19,17 +19,21 @@ import ./wording { news_text, verdict_text }
 // Only `save` can write the game. The other two keep the best fortune and the muting.
 claim never uses Storage.set except [play.save, play.note_fortune, sounds.toggle_muting]
 
+// A step is only taken in the game that it was chosen for, whatever other tabs have saved since.
+claim never uses Game.apply except [Game.apply_to_seen]
+
 // A stall only closes on a die that was drawn for that stall, and only `land_die` can draw one.
 claim never uses play.roll_die except [play.die_for]
 claim never uses play.die_for except [play.land_die]
 
-claim before play.save(step) {
+claim before play.save(_, step) {
   if step is :die(at, face) { play.die_for(at) returned some(face) }
 }
 
-// A rival only makes a move that was chosen for them, so no button or key can make one.
-claim before play.save(step) {
-  if step is :move(trader, move) { trader == :you or choose_move(_, trader) returned move }
+// A rival only makes a move that was chosen for them in that game, so no button or key can make
+// one.
+claim before play.save(seen, step) {
+  if step is :move(trader, move) { trader == :you or choose_move(seen, trader) returned move }
 }
 
 var shows_help = false

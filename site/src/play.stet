@@ -49,16 +49,17 @@ pub live is_too_dear = @offer > @market.bid_limit(:you, @chosen)
 
 fn new_seed() -> Int { Random.below(1_000_000_000) }
 
-// This is the only way to the saved game, as app.stet claims.
-fn save(step: Step) {
-  claim if succeeds { Game.apply(_, step) returned _ }
+// This is the only way to the saved game, as app.stet claims. `seen` is the game that the step was
+// chosen for.
+fn save(seen: Game, step: Step) {
+  claim if succeeds { Game.apply_to_seen(_, seen, step) returned _ }
 
-  @saved.change(it => it.apply(step))
+  @saved.change(it => it.apply_to_seen(seen, step))
 }
 
 // Saving the first game is what leaves the title behind.
 pub fn begin() {
-  save(:begin)
+  save(@game, :begin)
   arrive()
 }
 
@@ -77,16 +78,16 @@ pub fn choose(stall: StallIndex) {
 pub fn change_offer(step: Int) { @wanted_price = @offer + step }
 
 pub fn bid() {
-  if @is_your_move { make_move(:you, :raise(@chosen, @offer)) }
+  if @is_your_move { make_move(@game, :you, :raise(@chosen, @offer)) }
 }
 
 pub fn pass() {
-  if @is_your_move { make_move(:you, :pass) }
+  if @is_your_move { make_move(@game, :you, :pass) }
 }
 
 // A move that's refused changes nothing, and the page already says why.
-fn make_move(trader: Trader, move: Move) {
-  save(:move(trader, move)) catch _ { return }
+fn make_move(seen: Game, trader: Trader, move: Move) {
+  save(seen, :move(trader, move)) catch _ { return }
   if trader == :you { @wanted_price = 0 }
   if move is :pass { sounds.pass() } else { sounds.bid(trader) }
 }
@@ -97,7 +98,7 @@ task play_rivals {
 
   await sleep(rival_pause)
   rival = @market.speaker() else return
-  make_move(rival, choose_move(@game, rival, new_seed()))
+  make_move(@game, rival, choose_move(@game, rival, new_seed()))
 }
 
 // The stall whose die is in the air.
@@ -124,7 +125,7 @@ fn land_die(at: StallIndex) {
   // Nothing waits between drawing the die and saving it.
   claim never uses Timer
 
-  save(:die(at, die_for(at) else return))
+  save(@game, :die(at, die_for(at) else return))
 }
 
 // There's none if another tab has closed the stall, or begun a new game, while the die tumbled.
@@ -166,8 +167,8 @@ pub action cross_desert(destination: Destination) {
   await sleep(burial_time)
   seed = new_seed()
   match destination {
-    :next_market => save(:next_market(seed))
-    :new_game => save(:new_game(seed))
+    :next_market => save(@game, :next_market(seed))
+    :new_game => save(@game, :new_game(seed))
   }
 
   (@wants_results, @wanted_price) = (false, 0)

@@ -99,7 +99,18 @@ pub fn Game.market_number(self) -> Int { @past.size + 1 }
 pub fn Game.is_last_market(self) -> Bool { @market_number() == market_count }
 pub fn Game.is_over(self) -> Bool { @is_last_market() and @market.is_settled() }
 
-// Every change that the page makes to a game comes through here.
+// Every change that the page makes to a game comes through here. `seen` is the game that the step
+// was chosen for, which another tab may since have changed.
+pub fn Game.apply_to_seen(edit self, seen: Game, step: Step) {
+  claim if old self == seen and succeeds {
+    is_after(self, old self, step)
+  } else {
+    identical(self, old self)
+  }
+
+  @apply(step)
+}
+
 pub fn Game.apply(edit self, step: Step) {
   claim fails == (step is :move(trader, move) and old @market.refusal(trader, move) is not none)
   claim if fails { identical(self, old self) } else { is_after(self, old self, step) }
