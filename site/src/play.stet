@@ -50,8 +50,8 @@ pub live is_too_dear = @offer > @market.bid_limit(:you, @chosen)
 fn new_seed() -> Int { Random.below(1_000_000_000) }
 
 // This is the only way to the saved game, as app.stet claims. `seen` is the game that the step was
-// chosen for.
-fn save(seen: Game, step: Step) {
+// chosen for. If a newer one has been saved, this tab just catches up, and the result is false.
+fn save(seen: Game, step: Step) -> ignorable Bool {
   claim if succeeds { Game.apply_to_seen(_, seen, step) returned _ }
 
   @saved.change(it => it.apply_to_seen(seen, step))
@@ -87,14 +87,19 @@ pub fn pass() {
 
 // A move that's refused changes nothing, and the page already says why.
 fn make_move(seen: Game, trader: Trader, move: Move) {
-  save(seen, :move(trader, move)) catch _ { return }
+  was_made = save(seen, :move(trader, move)) catch _ { return }
   if trader == :you { @wanted_price = 0 }
-  if move is :pass { sounds.pass() } else { sounds.bid(trader) }
+  if was_made {
+    if move is :pass { sounds.pass() } else { sounds.bid(trader) }
+  } else if trader == :you {
+    // The player is now looking at another game, or a later point in this one.
+    arrive()
+  }
 }
 
 task play_rivals {
   run while @stage == :market and @market.speaker() is some(speaker) and speaker != :you
-  restart on @market.moves_made
+  restart on @game
 
   await sleep(rival_pause)
   rival = @market.speaker() else return

@@ -98,6 +98,16 @@ test "the game goes on when nothing can be saved" {
   expect tab.is_visible("Turn 6 of 12") and tab.texts(css(".speaking")) == ["You"]
 }
 
+test "moves that couldn't be saved aren't taken for out of date once there's room again" {
+  tab = open_game(skirmish_after(16))
+  tab.set_storage_full(true)
+  tab.click("Bid 12")
+  wait(6s)
+  tab.set_storage_full(false)
+  tab.click("Pass")
+  expect saved_game(tab).market.moves_made == 24
+}
+
 test "a game can be begun when nothing can be saved" {
   tab = open_tab("/")
   tab.set_storage_full(true)

@@ -100,15 +100,23 @@ pub fn Game.is_last_market(self) -> Bool { @market_number() == market_count }
 pub fn Game.is_over(self) -> Bool { @is_last_market() and @market.is_settled() }
 
 // Every change that the page makes to a game comes through here. `seen` is the game that the step
-// was chosen for, which another tab may since have changed.
-pub fn Game.apply_to_seen(edit self, seen: Game, step: Step) {
+// was chosen for, which another tab may since have changed. If so, the step is dropped, and this is
+// false.
+pub fn Game.apply_to_seen(edit self, seen: Game, step: Step) -> Bool {
+  claim if succeeds { result == (old self == seen) }
+  claim fails
+    == (old self == seen
+      and step is :move(trader, move)
+      and seen.market.refusal(trader, move) is not none)
   claim if old self == seen and succeeds {
     is_after(self, old self, step)
   } else {
     identical(self, old self)
   }
 
+  if self != seen { return false }
   @apply(step)
+  true
 }
 
 pub fn Game.apply(edit self, step: Step) {
