@@ -1,5 +1,6 @@
-import test_tabs { css, wait }
-import ./helpers { Raise, open_game, play_until, saved_game, skirmish_closed }
+import json
+import test_tabs { css, open_tab, wait }
+import ./helpers { Raise, open_game, play_until, saved_game, skirmish_after, skirmish_closed }
 
 with test_tabs
 
@@ -56,6 +57,28 @@ test "a double click on the way to the standings doesn't throw them away" {
   tab.double_click("Count the fortunes")
   wait(5s)
   expect tab.is_visible("Play again") and saved_game(tab).is_over()
+}
+
+test "playing again in a second tab doesn't throw away the game that the first has begun" {
+  first = open_game(three_markets([]))
+  second = open_tab("/")
+  second.click("Count the fortunes")
+  wait(2s)
+  first.click("New game")
+  wait(1200ms)
+  second.click(each("Play again", "New game"))
+  wait(1100ms)
+  first.click("Bid 1")
+  wait(500ms)
+  expect saved_game(first).market.moves_made == 1 and second.is_visible("You lead at 1")
+}
+
+test "a tab that still shows a finished game doesn't throw away a newer one" {
+  tab = open_game(three_markets([]))
+  tab.store(:local, "game", json.encode(skirmish_after(16)), is_heard: false)
+  tab.click("New game")
+  wait(3s)
+  expect saved_game(tab) == skirmish_after(16) and tab.is_visible("Turn 5 of 12")
 }
 
 test "a poorer game doesn't replace the best fortune" {
