@@ -22,6 +22,11 @@ claim never uses Storage.set except [play.save, play.note_fortune, sounds.toggle
 // A step is only taken in the game that it was chosen for, whatever other tabs have saved since.
 claim never uses Game.apply except [Game.apply_to_seen]
 
+// A game that isn't over is only thrown away once the player has agreed to that.
+claim before play.save(seen, step) {
+  if step is :new_game(_) { seen.is_over() or dialog.confirm returned true }
+}
+
 // A stall only closes on a die that was drawn for that stall, and only `land_die` can draw one.
 claim never uses play.roll_die except [play.die_for]
 claim never uses play.die_for except [play.land_die]

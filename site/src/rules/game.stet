@@ -97,7 +97,14 @@ fn deal(seed: Int) -> List<List<Good>> {
 
 pub fn Game.market_number(self) -> Int { @past.size + 1 }
 pub fn Game.is_last_market(self) -> Bool { @market_number() == market_count }
-pub fn Game.is_over(self) -> Bool { @is_last_market() and @market.is_settled() }
+
+pub fn Game.is_over(self) -> Bool {
+  // A game is over once every stall of its third market has closed.
+  claim result
+    == (@past.size == 2 and every stall in @market.stalls { stall.closed_at is not none })
+
+  @is_last_market() and @market.is_settled()
+}
 
 // Every change that the page makes to a game comes through here. `seen` is the game that the step
 // was chosen for, which another tab may since have changed. If so, the step is dropped, and this is
