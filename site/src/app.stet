@@ -102,7 +102,11 @@ view Controls() {
 }
 
 fn start_over() {
-  if play.game.is_over() or await is_sure_of_leaving() { play.cross_desert(:new_game) }
+  if play.game.is_over() {
+    play.cross_desert(:next_game)
+  } else if await is_sure_of_leaving() {
+    play.cross_desert(:new_game)
+  }
 }
 
 fn is_sure_of_leaving() -> Bool {

@@ -15,7 +15,9 @@ const sale_pause = 1300ms
 const burial_time = 1400ms
 
 pub type Stage = title | market | crossing | results
-pub type Destination = next_market | new_game
+
+// `next_game` only follows a game that's over, and `new_game` leaves one that may not be.
+pub type Destination = next_market | next_game | new_game
 
 // Every move is saved as it's made, so a reload can't take one back.
 var first_seed = new_seed()
@@ -173,6 +175,7 @@ pub action cross_desert(destination: Destination) {
   seed = new_seed()
   match destination {
     :next_market => save(@game, :next_market(seed))
+    :next_game => if @game.is_over() { save(@game, :new_game(seed)) }
     :new_game => save(@game, :new_game(seed))
   }
 
