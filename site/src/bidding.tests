@@ -89,3 +89,18 @@ test "an offer that was lined up is dropped once the player has passed" {
   tab.click("Pass")
   expect tab.is_visible("Bid 12")
 }
+
+test "a bid that's lined up after the player has spoken is judged for the next turn" {
+  tab = open_game(skirmish_after(16))
+  tab.click("Bid 12")
+  tab.click("Gecko stall")
+  for _ in 1..15 { tab.click("Offer more") }
+  expect tab.texts(css(".refused")) == [
+    "Too dear. If Fox closed on turn 1, Camel on turn 5 and Gecko on turn 6, you'd owe 31 and have only 30.",
+  ]
+}
+
+test "no bid is judged once the player has spoken in the last turn" {
+  expect open_game(skirmish_after(46)).texts(css(".note"))
+    == ["You've had your last word in this market."]
+}
