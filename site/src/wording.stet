@@ -3,7 +3,7 @@ import ./look { stall_names }
 import ./rules/game { Game }
 import ./rules/goods { Good, how_many, matched_sets, mixed_sets }
 import ./rules/market { Market, StallIndex }
-import ./rules/stall { Stall, all_turns }
+import ./rules/stall { Stall, Turn, all_turns }
 import ./rules/traders { Trader }
 
 // Joins parts as in "a, b and c".
@@ -72,22 +72,26 @@ pub fn sets_text(goods: [Good]) -> Text {
   if parts.is_empty() { "No sets" } else { parts.join(", ") }
 }
 
-// What this bid could cost the player, or else the closings for which it's refused.
+// What this bid could cost the player at their next word, or else the closings for which it's
+// refused.
 pub fn bid_note(market: Market, chosen: StallIndex, coins: Int) -> Text {
+  bid_turn = all_turns.first_where(turn => not market.has_spoken(:you, turn))
+    else return "You've had your last word in this market."
+
   stake = market.stake_with_bid(:you, chosen, coins)
   purse = market.purse(:you)
   if stake <= purse {
     return "With this bid, the dice could cost you up to {stake} of your {purse} coins."
   }
 
-  "Too dear. If {worst_closings(market, chosen)}, you'd owe {stake} and have only {purse}."
+  "Too dear. If {worst_closings(market, chosen, bid_turn)}, you'd owe {stake} and have only {purse}."
 }
 
-fn worst_closings(market: Market, chosen: StallIndex) -> Text {
+fn worst_closings(market: Market, chosen: StallIndex, bid_turn: Turn) -> Text {
   var parts = List<Text>()
   for at, stall in market.stalls {
     if at != chosen and stall.most_owed(:you) == 0 { continue }
-    turn = if at == chosen { market.turn() } else { stall.dearest_turn(:you) }
+    turn = if at == chosen { bid_turn } else { stall.dearest_turn(:you) }
     parts.push("{stall_names[at]}{if parts.is_empty() { " closed" } else { "" }} on turn {turn}")
   }
 

@@ -1,5 +1,5 @@
 import ./helpers { skirmish_after }
-import ./rules/stall { Bid, Turn }
+import ./rules/stall { Bid }
 
 // The turn in which the player next speaks, found by letting the rivals pass until then.
 fn turn_of_next_word(take market: Market) -> Turn? {
