@@ -1,5 +1,5 @@
 #!/usr/bin/env python3
-"""Checks that a stall's caption can be read.
+"""Checks that a stall's caption can be read, whether or not it's chosen or under the pointer.
 
 A page test can't see a color outside the canvas, so this measures screenshots.
 """
@@ -13,7 +13,11 @@ LEAST_CONTRAST = 4.5  # WCAG's minimum for text
 
 # The steps that put the Fox stall in each state.
 STATES = {
+    "plain": 'tab.hover("Pass")',
+    "hovered": 'tab.hover("Fox stall")',
     "clicked": 'tab.click("Fox stall")',
+    "tapped": 'tab.tap("Fox stall")',
+    "chosen-by-keys": 'tab.hover("Pass"); tab.press("left"); tab.press("left")',
 }
 
 
