@@ -73,7 +73,7 @@ body { background: var(--night); color: var(--cream) }
 .caption .completes-set { margin-inline: 2px; border-radius: 6px; background: #ffd76a; color: #44260f }
 .caption small { color: inherit; font-size: 0.78rem }
 .stalls button:disabled { opacity: 1; cursor: default }
-.stalls button:enabled:hover .caption { background: rgb(255 246 230 / 0.55) }
+.stalls button[aria-pressed="false"]:enabled:hover .caption { background: rgb(255 246 230 / 0.55) }
 .stalls button[aria-pressed="true"] .caption { background: var(--night); color: var(--cream) }
 
 /* The bar below the canvas */
