@@ -1,5 +1,5 @@
 import test_tabs { BrowserTab, css, open_tab, wait }
-import ./helpers { open_game, open_new_game, saved_game, skirmish_after }
+import ./helpers { Raise, open_game, open_new_game, saved_game, skirmish_after, three_markets }
 
 with test_tabs
 
@@ -54,6 +54,28 @@ test "on a small phone, the title, the stalls and the controls fit without scrol
   tab.click("Enter the market")
   controls = tab.bounding_box(css(".controls"))
   expect controls.y + controls.height <= 640.0 and not tab.overflows_horizontally(css("html"))
+}
+
+fn expect_inside(tab: BrowserTab, parts: Str, frame: Str) {
+  outer = tab.bounding_box(css(frame))
+  for part in tab.bounding_boxes(css(parts)) {
+    expect outer.x <= part.x and part.x + part.width <= outer.x + outer.width
+    expect outer.y <= part.y and part.y + part.height <= outer.y + outer.height
+  }
+}
+
+test "nothing that's written on the sand is cut off, in a window of any common size" {
+  set_time_limit(120s)
+  title = open_tab("/", browser: "first visit")
+  ended = open_game(three_markets([Raise { turn: 1, trader: :nadira, stall: 2, coins: 1 }]))
+  for tab in [title, ended] { tab.set_frame_rate(1) }
+  ended.click("Count the fortunes")
+  for (width, height) in [(320, 568), (340, 600), (360, 640), (640, 360), (800, 360), (1000, 620)] {
+    for tab in [title, ended] { tab.resize(width, height) }
+    expect_inside(title, ".title > *", ".board")
+    expect_inside(ended, ".results > *", ".board")
+    expect_inside(ended, "td", ".results > div")
+  }
 }
 
 test "the sound can be turned on, stays on, and plays through the end of a market" {

@@ -78,3 +78,15 @@ pub fn skirmish_closed(dice: [Turn]) -> Game {
   for die in dice { game.close_next(die) }
   game
 }
+
+// Every market is dealt as the skirmish was, and every die shows 12.
+pub fn three_markets(raises: [Raise]) -> Game {
+  var game = Game(1)
+  for _ in 0..3 {
+    game.open_next_market(1)
+    play_until(edit game, 48, raises)
+    for _ in 0..5 { game.close_next(12) }
+  }
+
+  game
+}

@@ -1,20 +1,10 @@
 import json
 import test_tabs { css, open_tab, wait }
-import ./helpers { Raise, open_game, play_until, saved_game, skirmish_after, skirmish_closed }
+import ./helpers {
+  Raise, open_game, play_until, saved_game, skirmish_after, skirmish_closed, three_markets,
+}
 
 with test_tabs
-
-// Every market is dealt as the skirmish was, and every die shows 12.
-fn three_markets(raises: [Raise]) -> Game {
-  var game = Game(1)
-  for _ in 0..3 {
-    game.open_next_market(1)
-    play_until(edit game, 48, raises)
-    for _ in 0..5 { game.close_next(12) }
-  }
-
-  game
-}
 
 test "the standings add up goods, sets and coins, with the richest first" {
   // In each market, you buy two silks for 10, Zuri a jar for 1, and Basim two spices and a gem
