@@ -281,3 +281,9 @@ dialog { border-color: var(--line); background: var(--panel); color: var(--cream
   .who { gap: 6px; font-size: 0.95rem }
   .who .portrait { width: 28px; height: 28px }
 }
+
+@media (max-width: 350px) {
+  .title { padding: 0 8px }
+  .title h1 { font-size: 1.55rem }
+  .who .portrait { display: none }
+}
