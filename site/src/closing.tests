@@ -1,6 +1,7 @@
 import json
 import test_tabs { BrowserTab, css, open_tab, role, wait }
-import ./helpers { open_game, saved_game, skirmish_after, skirmish_closed }
+import ./rules/game { Game }
+import ./helpers { Raise, open_game, play_until, saved_game, skirmish_after, skirmish_closed }
 
 with test_tabs
 
@@ -38,6 +39,32 @@ test "each stall has its own die, and the same save doesn't lead to the same dic
     expect rounds.any(dice => dice[at] != rounds[0][at])
     for earlier in 0..at { expect rounds.any(dice => dice[at] != dice[earlier]) }
   }
+}
+
+test "the dice that are saved favor neither the player nor a rival" {
+  set_time_limit(120s)
+
+  // At every stall, the player leads for six turns and then Nadira takes over.
+  var raises = List<Raise>(), even = Game(1), faces = List<Int>(), bought = 0
+  for stall in 0..5 {
+    raises.push(Raise { turn: stall + 1, trader: :you, stall, coins: 1 })
+    raises.push(Raise { turn: stall + 7, trader: :nadira, stall, coins: 2 })
+  }
+
+  play_until(edit even, 48, raises)
+  tab = open_game(even)
+  tab.set_frame_rate(1)
+  for _ in 0..60 {
+    tab.store(:local, "game", json.encode(even))
+    tab.click("Roll the dice")
+    wait(11s)
+    faces.extend(saved_dice(tab))
+    bought += saved_game(tab).market.stalls_bought(:you)
+  }
+
+  // Fair dice would stray outside these limits about once in 900 tries.
+  expect faces.size == 300 and 120 <= bought <= 180
+  for face in 1..=12 { expect 8 <= faces.count(rolled => rolled == face) <= 45 }
 }
 
 test "no die is saved while it tumbles, and each is saved and announced as it lands" {
