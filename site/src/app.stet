@@ -1,6 +1,7 @@
 // Before the Sand Returns: an auction whose true ending is drawn afterward.
 import icons { Icon }
 import widgets/dialog
+import ./best
 import ./bidding { Bidding }
 import ./board { Board }
 import ./closing { Closing }
@@ -17,10 +18,15 @@ import ./wording { news_text, verdict_text }
 // These claims cover every handler, action and task, including those that are added later.
 
 // Only `save` can write the game. The other two keep the best fortune and the muting.
-claim never uses Storage.set except [play.save, play.note_fortune, sounds.toggle_muting]
+claim never uses Storage.set except [play.save, best.note, sounds.toggle_muting]
 
 // A step is only taken in the game that it was chosen for, whatever other tabs have saved since.
 claim never uses Game.apply except [Game.apply_to_seen]
+
+// Nothing bids, closes a stall or opens a market, except as a step.
+claim never uses Game.play except [Game.apply]
+claim never uses Game.close_next except [Game.apply]
+claim never uses Game.open_next_market except [Game.apply]
 
 // A game that isn't over is only thrown away once the player has agreed to that.
 claim before play.save(seen, step) {
@@ -35,11 +41,13 @@ claim before play.save(_, step) {
   if step is :die(at, face) { play.die_for(at) returned some(face) }
 }
 
-// A rival only makes a move that was chosen for them in that game, so no button or key can make
-// one.
+// A rival only makes a move that was chosen for them in that game, so no button or key can.
 claim before play.save(seen, step) {
   if step is :move(trader, move) { trader == :you or choose_move(seen, trader) returned move }
 }
+
+// The rivals' code never spends the player's coins.
+claim before choose_move(_, trader) { trader != :you }
 
 var shows_help = false
 

@@ -1,4 +1,5 @@
 // The controls from the end of a market's bidding until the next market, or the next game.
+import ./best
 import ./look { market_names }
 import ./play
 import ./rules/game { allowance }
@@ -59,7 +60,7 @@ view Summary() {
     }
     :play_again => {
       <h2>"The wind will rise again"</h2>
-      <p>"Your best fortune so far is {play.best_fortune}."</p>
+      <p>"Your best fortune so far is {best.fortune}."</p>
     }
   }
 }

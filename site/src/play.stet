@@ -1,5 +1,6 @@
 // The game that's being played, and everything that changes it.
 import storage
+import ./best
 import ./rules/game { Game }
 import ./rules/market { Move, StallIndex }
 import ./rules/rivals { choose_move }
@@ -25,9 +26,6 @@ live saved = storage.slot("game", Game(@first_seed))
 pub live game = @saved.value
 pub live market = @game.market
 pub live is_your_move = @market.speaker() == Trader.you and @stage == :market and not arrive.running
-
-live saved_best = storage.slot("best-fortune", 0)
-pub live best_fortune = @saved_best.value
 
 pub var wants_results = false
 
@@ -105,7 +103,9 @@ task play_rivals {
 
   await sleep(rival_pause)
   rival = @market.speaker() else return
-  make_move(@game, rival, choose_move(@game, rival, new_seed()))
+  if rival != :you {
+    make_move(@game, rival, choose_move(@game, rival, new_seed()))
+  }
 }
 
 // The stall whose die is in the air.
@@ -123,7 +123,7 @@ pub action roll_dice() {
     land_die(at)
     @rolling = none
     sounds.sale(@market.stalls[at].sale()?.trader)
-    if @game.is_over() { note_fortune(@game.fortune(:you)) }
+    if @game.is_over() { best.note(@game.fortune(:you)) }
     await sleep(sale_pause)
   }
 }
@@ -152,8 +152,6 @@ fn roll_die() -> Turn {
 
   1 + Random.below(turn_count)
 }
-
-fn note_fortune(fortune: Int) { @saved_best.change(it => it = max(it, fortune)) }
 
 // It runs on while the standings appear, so that a double click doesn't start the next game.
 pub action count_fortunes() {
