@@ -1,5 +1,10 @@
+import json
 import test_tabs { BrowserTab, css, role, wait }
-import ./helpers { open_game, open_new_game, saved_game, skirmish_after }
+import ./helpers {
+  Way, open_game, open_new_game, play_until, press_bid, saved_game, skirmish, skirmish_after,
+  untouched_market,
+}
+import ./rules/game { Game }
 
 with test_tabs
 
@@ -103,4 +108,58 @@ test "a bid that's lined up after the player has spoken is judged for the next t
 test "no bid is judged once the player has spoken in the last turn" {
   expect open_game(skirmish_after(46)).texts(css(".note"))
     == ["You've had your last word in this market."]
+}
+
+test "a purse that has grown past 30 can be bid whole" {
+  tab = open_game(untouched_market(2))
+  tab.click("Fox stall")
+  for _ in 1..35 { tab.click("Offer more") }
+  tab.click("Bid 35")
+  expect tab.texts(role(:status)) == ["You bid 35 at Fox."]
+  expect saved_game(tab).market.stalls[0].bids.map(bid => bid.coins) == [35]
+}
+
+// Presses Bid in this game, and expects the stall and the price that the page showed to be saved.
+// If it showed a refusal, nothing is.
+fn expect_bid_as_shown(tab: BrowserTab, take game: Game, way: Way) {
+  at = stall_names.find_where(name => tab.texts(css(".choice strong")) == ["{name} stall"])
+    else panic("no stall is on show")
+  coins = tab.texts(css("#bid"))[0].replace("Bid ", "").to_int() else panic("no price is on show")
+  expect tab.attribute("{stall_names[at]} stall", "aria-pressed") == "true"
+  if not tab.is_visible(css(".refused")) { game.play(:you, :raise(at, coins)) }
+  press_bid(tab, way)
+  expect saved_game(tab) == game
+}
+
+test "every price that a purse can hold is bid as it's shown, at every stall" {
+  set_time_limit(120s)
+  game = untouched_market(3)
+  tab = open_game(game)
+  tab.set_frame_rate(1)
+  tab.click("{stall_names[each(0..5)]} stall")
+  for coins in 1..=40 {
+    for _ in 1..coins { tab.press("up") }
+    expect tab.texts(css("#bid")) == ["Bid {coins}"]
+    expect_bid_as_shown(tab, game, :b)
+    tab.store(:local, "game", json.encode(game))
+    wait(1s)
+  }
+}
+
+test "in any turn, each way of pressing Bid bids what's shown, or nothing if that's too dear" {
+  set_time_limit(120s)
+  way = Way.all[each(0..5)]
+  var game = untouched_market(2)
+  tab = open_game(game)
+  tab.set_frame_rate(1)
+  for moves in 0..48 {
+    play_until(edit game, moves, skirmish)
+    if game.market.speaker() != Trader.you { continue }
+    tab.store(:local, "game", json.encode(game))
+    wait(1s)
+    turn = game.market.turn()
+    tab.click("{stall_names[(turn + Int(way)) % 5]} stall")
+    for _ in 0..(7 * turn) % 25 { tab.press("up") }
+    expect_bid_as_shown(tab, game, way)
+  }
 }

@@ -1,6 +1,6 @@
 // Games with known bids, for page tests to start from.
 import json
-import test_tabs { BrowserTab, open_blank_tab, wait }
+import test_tabs { BrowserTab, css, open_blank_tab, wait }
 import ./rules/game { Game }
 import ./rules/market { Move, StallIndex }
 import ./rules/stall { Turn }
@@ -86,6 +86,48 @@ pub fn three_markets(raises: [Raise]) -> Game {
     game.open_next_market(1)
     play_until(edit game, 48, raises)
     for _ in 0..5 { game.close_next(12) }
+  }
+
+  game
+}
+
+// The ways to press Bid. None of them minds if it looks unavailable.
+pub type Way = b | enter | space | pointer | finger
+
+pub fn start_press(tab: BrowserTab, way: Way) {
+  match way {
+    :b | :enter | :space => {
+      tab.focus(css("#bid"))
+      tab.key_down(way.name)
+    }
+    :pointer => {
+      tab.point_at(css("#bid"), 20.0, 20.0)
+      tab.pointer_down()
+    }
+    :finger => tab.finger_down(css("#bid"), 20.0, 20.0)
+  }
+}
+
+pub fn end_press(tab: BrowserTab, way: Way) {
+  match way {
+    :b | :enter | :space => tab.key_up(way.name)
+    :pointer => tab.pointer_up()
+    :finger => tab.finger_up()
+  }
+}
+
+pub fn press_bid(tab: BrowserTab, way: Way) {
+  start_press(tab, way)
+  end_press(tab, way)
+}
+
+// Nobody bought anything in the markets before this one, so each purse is as full as it can be.
+pub fn untouched_market(number: Int) -> Game {
+  var game = Game(1)
+  for _ in 1..number {
+    play_until(edit game, 48, [])
+    for _ in 0..5 { game.close_next(12) }
+    game.open_next_market(1)
   }
 
   game

@@ -52,6 +52,11 @@ fn new_seed() -> Int { Random.below(1_000_000_000) }
 // This is the only way to the saved game, as app.stet claims. `seen` is the game that the step was
 // chosen for. If a newer one has been saved, this tab just catches up, and the result is false.
 fn save(seen: Game, step: Step) -> ignorable Bool {
+  // The player only bids in the game on show, at the chosen stall, and for the button's price.
+  proved require if step is :move(:you, :raise(at, coins)) {
+    seen == @game and at == @chosen and coins == @offer
+  }
+
   claim if succeeds { Game.apply_to_seen(_, seen, step) returned _ }
 
   @saved.change(it => it.apply_to_seen(seen, step))
@@ -87,6 +92,10 @@ pub fn pass() {
 
 // A move that's refused changes nothing, and the page already says why.
 fn make_move(seen: Game, trader: Trader, move: Move) {
+  proved require if trader == :you and move is :raise(at, coins) {
+    seen == @game and at == @chosen and coins == @offer
+  }
+
   was_made = save(seen, :move(trader, move)) catch _ { return }
   if trader == :you { @wanted_price = 0 }
   if was_made {
