@@ -1,6 +1,8 @@
 import json
 import test_tabs { BrowserTab, css, open_tab, wait }
-import ./helpers { open_game, play_until, saved_game, skirmish_after, skirmish_closed }
+import ./helpers {
+  Raise, open_game, play_until, press_bid, saved_game, skirmish_after, skirmish_closed,
+}
 
 with test_tabs
 
@@ -118,4 +120,61 @@ test "a game can be begun when nothing can be saved" {
 test "a die shows each of the twelve turns about equally often" {
   rolls = List.filled_by(6000, _ => roll_die())
   for face in 1..=12 { expect 400 < rolls.count(roll => roll == face) < 600 }
+}
+
+// In turn 6, Zuri is speaking and the player is next. She has one coin to spare, so she can only
+// bid at Owl or Gecko, and one of those has three goods to the other's one.
+fn before_zuri_bids(wants_gecko: Bool = true) -> Game {
+  var played = Game(if wants_gecko { 0 } else { 27 })
+  play_until(edit played, 22, [
+    Raise { turn: 1, trader: :nadira, stall: 1, coins: 1 },
+    Raise { turn: 1, trader: :basim, stall: 2, coins: 1 },
+    Raise { turn: 1, trader: :zuri, stall: 0, coins: 29 },
+  ])
+
+  played
+}
+
+fn line_up_at_gecko(game: Game, coins: Int) -> BrowserTab {
+  tab = open_game(game)
+  tab.click("Gecko stall")
+  for _ in 1..coins { tab.press("up") }
+  expect tab.is_visible("Bid {coins}")
+  tab
+}
+
+fn news(tab: BrowserTab) -> Text { tab.texts(css(".news"))[0] }
+fn bid_looks_available(tab: BrowserTab) -> Bool { not tab.is_disabled(css("#bid")) }
+
+test "a press that comes just after a rival has changed the price is dropped" {
+  tab = line_up_at_gecko(before_zuri_bids(), 1)
+  wait(rival_pause + 100ms)
+  expect news(tab) == "Zuri bids 1 at Gecko." and tab.is_visible("Bid 2")
+  tab.press("b")
+  wait(600ms)
+  press_bid(tab, :pointer)
+  expect news(tab) == "Zuri bids 1 at Gecko." and not bid_looks_available(tab)
+  wait(1300ms)
+  expect tab.texts(css(".speaking")) == ["You"] and bid_looks_available(tab)
+  tab.press("b")
+  expect news(tab) == "You bid 2 at Gecko."
+}
+
+test "while Bid is paused, the player can change the price and pass" {
+  tab = line_up_at_gecko(before_zuri_bids(), 1)
+  wait(rival_pause + 100ms)
+  tab.press("up")
+  tab.press("b")
+  expect tab.texts(css("#bid")) == ["Bid 3"] and news(tab) == "Zuri bids 1 at Gecko."
+  tab.press("p")
+  expect news(tab) == "You pass."
+}
+
+test "a rival's bid that leaves the price as it was causes no pause" {
+  (coins, her_stall) = each((5, "Gecko"), (1, "Owl"))
+  tab = line_up_at_gecko(before_zuri_bids(wants_gecko: her_stall == "Gecko"), coins)
+  wait(rival_pause + 100ms)
+  expect news(tab) == "Zuri bids 1 at {her_stall}." and tab.is_visible("Bid {coins}")
+  tab.press("b")
+  expect news(tab) == "You bid {coins} at Gecko."
 }
