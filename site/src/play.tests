@@ -1,7 +1,9 @@
 import json
+import random
 import test_tabs { BrowserTab, css, open_tab, wait }
 import ./helpers {
-  Raise, open_game, play_until, press_bid, saved_game, skirmish_after, skirmish_closed,
+  Raise, Way, end_press, open_game, play_until, press_bid, saved_game, skirmish_after,
+  skirmish_closed, start_press,
 }
 
 with test_tabs
@@ -177,4 +179,70 @@ test "a rival's bid that leaves the price as it was causes no pause" {
   expect news(tab) == "Zuri bids 1 at {her_stall}." and tab.is_visible("Bid {coins}")
   tab.press("b")
   expect news(tab) == "You bid {coins} at Gecko."
+}
+
+// Another tab makes the next rival's move, as a small raise, or a pass if that would be refused.
+fn move_in_other_tab(tab: BrowserTab, at: StallIndex, is_heard: Bool) {
+  var newer = saved_game(tab)
+  rival = newer.market.speaker() else return
+  if rival == :you { return }
+  raise = Move.raise(at, newer.market.stalls[at].top_price() + 1)
+  newer.play(rival, if newer.market.refusal(rival, raise) is none { raise } else { :pass })
+  tab.store(:local, "game", json.encode(newer), is_heard: is_heard)
+}
+
+test "Bid is paused for just 0.8 seconds after the rivals change its price, from whichever tab" {
+  set_time_limit(120s)
+  seed = each(0..8)
+  tab = open_game(Game(seed))
+  tab.set_frame_rate(1)
+  var rng = random.new(seed), steady_for = 1m, dropped = 0
+  while not tab.is_visible("Turn 12 of 12") {
+    // The player does nothing in this part, so any change of price is a rival's doing.
+    price = tab.texts(css("#bid"))
+    if rng.below(12) == 0 {
+      move_in_other_tab(tab, rng.below(5), rng.below(2) == 0)
+    } else {
+      wait(50ms)
+      steady_for += 50ms
+    }
+
+    if tab.texts(css("#bid")) != price { steady_for = 0s }
+    if rng.below(4) == 0 { tab.press(["left", "right", "up", "down"][rng.below(4)]) }
+    is_yours = tab.texts(css(".speaking")) == ["You"]
+    is_refused = tab.is_visible(css(".refused"))
+    can_bid = is_yours and not is_refused and steady_for >= 800ms
+    expect bid_looks_available(tab) == can_bid
+    moves = saved_game(tab).market.moves_made
+    tab.press("b")
+    expect saved_game(tab).market.moves_made == moves + if can_bid { 1 } else { 0 }
+    if is_yours and is_refused { tab.press("p") } else if is_yours and not can_bid { dropped += 1 }
+  }
+
+  expect dropped > 0
+}
+
+test "a pointer or a finger that's down at any time in the pause bids nothing when it's lifted" {
+  set_time_limit(120s)
+  way = each(Way.pointer, Way.finger)
+
+  // Zuri bids at 750 ms, so a pause lasts until 1550 ms.
+  (lined_up, down_at, up_at, said) = each(
+    (1, 700ms, 1600ms, "Zuri bids 1 at Gecko."),
+    (1, 1500ms, 1600ms, "Zuri bids 1 at Gecko."),
+    (1, 1600ms, 1700ms, "You bid 2 at Gecko."),
+    (3, 700ms, 800ms, "You bid 3 at Gecko."),
+  )
+
+  tab = line_up_at_gecko(before_zuri_bids(), lined_up)
+  tab.set_frame_rate(2)
+  wait(down_at)
+  start_press(tab, way)
+  wait(up_at - down_at)
+  end_press(tab, way)
+  expect news(tab) == said
+
+  // A press that was dropped doesn't take the next one with it.
+  press_bid(tab, way)
+  expect saved_game(tab).market.moves_made == 24
 }
