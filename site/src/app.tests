@@ -98,7 +98,7 @@ fn play_market(tab: BrowserTab) {
     expect tab.is_visible("Turn {turn} of 12")
     tab.click("{["Fox", "Ibis", "Camel", "Owl", "Gecko"][turn % 5]} stall")
     tab.click(if tab.is_visible(css(".refused")) { "Pass" } else { css("#bid") })
-    wait(5s)
+    wait(6s)
   }
 
   tab.click("Roll the dice")

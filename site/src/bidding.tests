@@ -2,7 +2,7 @@ import json
 import test_tabs { BrowserTab, css, role, wait }
 import ./helpers {
   Way, open_game, open_new_game, play_until, press_bid, saved_game, skirmish, skirmish_after,
-  untouched_market,
+  stall_on_show, untouched_market,
 }
 import ./rules/game { Game }
 
@@ -50,7 +50,7 @@ test "a bid that the dice could make too dear is refused, and the page says how"
   for _ in 1..29 { tab.click("Offer more") }
   expect tab.is_visible("With this bid, the dice could cost you up to 29 of your 30 coins.")
   tab.click("Bid 29")
-  wait(5s)
+  wait(6s)
   tab.click("Gecko stall")
   tab.click("Offer more")
   expect tab.has_text(css(".refused"), "Too dear. If Camel closed on turn 1 and Gecko on turn 2,")
@@ -122,8 +122,7 @@ test "a purse that has grown past 30 can be bid whole" {
 // Presses Bid in this game, and expects the stall and the price that the page showed to be saved.
 // If it showed a refusal, nothing is.
 fn expect_bid_as_shown(tab: BrowserTab, take game: Game, way: Way) {
-  at = stall_names.find_where(name => tab.texts(css(".choice strong")) == ["{name} stall"])
-    else panic("no stall is on show")
+  at = stall_on_show(tab)
   coins = tab.texts(css("#bid"))[0].replace("Bid ", "").to_int() else panic("no price is on show")
   expect tab.attribute("{stall_names[at]} stall", "aria-pressed") == "true"
   if not tab.is_visible(css(".refused")) { game.play(:you, :raise(at, coins)) }

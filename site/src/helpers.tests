@@ -1,6 +1,7 @@
 // Games with known bids, for page tests to start from.
 import json
 import test_tabs { BrowserTab, css, open_blank_tab, wait }
+import ./look { stall_names }
 import ./rules/game { Game }
 import ./rules/market { Move, StallIndex }
 import ./rules/stall { Turn }
@@ -89,6 +90,11 @@ pub fn three_markets(raises: [Raise]) -> Game {
   }
 
   game
+}
+
+pub fn stall_on_show(tab: BrowserTab) -> Int {
+  stall_names.find_where(name => tab.texts(css(".choice strong")) == ["{name} stall"])
+    else panic("no stall is on show")
 }
 
 // The ways to press Bid. None of them minds if it looks unavailable.

@@ -10,6 +10,7 @@ import ./rules/traders { Trader }
 import ./sounds
 
 const arrival_pause = 800ms
+const price_pause = 800ms
 const rival_pause = 750ms
 const tumble_time = 800ms
 const sale_pause = 1300ms
@@ -47,14 +48,19 @@ pub live highest_offer = max(@market.purse(:you), @lowest_offer)
 pub live offer = @wanted_price.clamp(@lowest_offer, @highest_offer)
 pub live is_too_dear = @offer > @market.bid_limit(:you, @chosen)
 
+// The latest offer that the player has set, or that Bid has paused for.
+var known_offer = @offer
+pub live is_bid_paused = pause_bid.running
+
 fn new_seed() -> Int { Random.below(1_000_000_000) }
 
 // This is the only way to the saved game, as app.stet claims. `seen` is the game that the step was
 // chosen for. If a newer one has been saved, this tab just catches up, and the result is false.
 fn save(seen: Game, step: Step) -> ignorable Bool {
-  // The player only bids in the game on show, at the chosen stall, and for the button's price.
+  // The player only bids in the game on show, at the chosen stall and for the button's price, and
+  // never while Bid is paused.
   proved require if step is :move(:you, :raise(at, coins)) {
-    seen == @game and at == @chosen and coins == @offer
+    seen == @game and at == @chosen and coins == @offer and not pause_bid.running
   }
 
   claim if succeeds { Game.apply_to_seen(_, seen, step) returned _ }
@@ -76,14 +82,35 @@ action arrive() {
 }
 
 pub fn choose(stall: StallIndex) {
-  if stall != @chosen { @wanted_price = 0 }
+  if stall == @chosen { return }
   @chosen = stall
+  want_price(0)
 }
 
-pub fn change_offer(step: Int) { @wanted_price = @offer + step }
+pub fn change_offer(step: Int) { want_price(@offer + step) }
+
+fn want_price(coins: Int) {
+  @wanted_price = coins
+  @known_offer = @offer
+}
+
+// This watches the price and not the rivals' moves, since another tab may be the one to make those.
+task watch_offer {
+  restart on @offer
+
+  if @offer != @known_offer { pause_bid() }
+  @known_offer = @offer
+}
+
+// A press that comes now was meant for the old price.
+action pause_bid() {
+  restart if running
+
+  await sleep(price_pause)
+}
 
 pub fn bid() {
-  if @is_your_move { make_move(@game, :you, :raise(@chosen, @offer)) }
+  if @is_your_move and not @is_bid_paused { make_move(@game, :you, :raise(@chosen, @offer)) }
 }
 
 pub fn pass() {
@@ -93,11 +120,11 @@ pub fn pass() {
 // A move that's refused changes nothing, and the page already says why.
 fn make_move(seen: Game, trader: Trader, move: Move) {
   proved require if trader == :you and move is :raise(at, coins) {
-    seen == @game and at == @chosen and coins == @offer
+    seen == @game and at == @chosen and coins == @offer and not pause_bid.running
   }
 
   was_made = save(seen, :move(trader, move)) catch _ { return }
-  if trader == :you { @wanted_price = 0 }
+  if trader == :you { want_price(0) }
   if was_made {
     if move is :pass { sounds.pass() } else { sounds.bid(trader) }
   } else if trader == :you {
@@ -186,6 +213,7 @@ pub action cross_desert(destination: Destination) {
     :new_game => save(@game, :new_game(seed))
   }
 
-  (@wants_results, @wanted_price) = (false, 0)
+  @wants_results = false
+  want_price(0)
   arrive()
 }

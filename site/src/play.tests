@@ -3,7 +3,7 @@ import random
 import test_tabs { BrowserTab, css, open_tab, wait }
 import ./helpers {
   Raise, Way, end_press, open_game, play_until, press_bid, saved_game, skirmish_after,
-  skirmish_closed, start_press,
+  skirmish_closed, stall_on_show, start_press,
 }
 
 with test_tabs
@@ -200,8 +200,9 @@ test "Bid is paused for just 0.8 seconds after the rivals change its price, from
   while not tab.is_visible("Turn 12 of 12") {
     // The player does nothing in this part, so any change of price is a rival's doing.
     price = tab.texts(css("#bid"))
-    if rng.below(12) == 0 {
-      move_in_other_tab(tab, rng.below(5), rng.below(2) == 0)
+    if rng.below(6) == 0 {
+      at = if rng.below(3) == 0 { rng.below(5) } else { stall_on_show(tab) }
+      move_in_other_tab(tab, at, rng.below(2) == 0)
     } else {
       wait(50ms)
       steady_for += 50ms
