@@ -1,5 +1,5 @@
 import test_tabs { BrowserTab, css, wait }
-import ./helpers { open_game, saved_game, skirmish_after }
+import ./helpers { open_game, saved_game, skirmish_after, skirmish_closed, three_markets }
 
 with test_tabs
 
@@ -46,4 +46,62 @@ test "a held arrow repeats" {
   tab.key_down("up")
   for _ in 0..5 { tab.key_repeat("up") }
   expect tab.texts(css("#bid")) == ["Bid 18"]
+}
+
+// Each key that makes a move, with the button that has the focus.
+const move_keys: List<(Text, Text)> = [
+  ("b", "Pass"),
+  ("p", "Bid 12"),
+  ("enter", "Bid 12"),
+  ("space", "Bid 12"),
+  ("enter", "Pass"),
+  ("space", "Pass"),
+]
+
+test "a key makes its move as it goes down, and no other however long it's held" {
+  (key, button) = move_keys[each(0..6)]
+
+  // After the move in turn 12, the focus goes to the button that rolls the dice.
+  (moves, next_wait) = each((16, 23), (45, 48))
+  tab = open_game(skirmish_after(moves))
+  tab.set_frame_rate(1)
+  tab.focus(button)
+  tab.key_down(key)
+  expect saved_game(tab).market.moves_made == moves + 1
+  keep_holding(tab, key, 8)
+  wait(2s)
+  market = saved_game(tab).market
+  expect market.moves_made == next_wait and market.stalls[0].closed_at is none
+}
+
+test "a key that goes down before the player's move makes none when that comes" {
+  (key, button) = move_keys[each(0..6)]
+  tab = open_game(skirmish_after(22))
+  tab.set_frame_rate(1)
+  tab.focus(button)
+  tab.key_down(key)
+  keep_holding(tab, key, 3)
+  expect saved_game(tab).market.moves_made == 23
+}
+
+test "after the bidding, a key takes one step as it goes down, and no other however long it's held" {
+  key = each("enter", "space")
+  (game, earlier_clicks, next_button) = each(
+    (skirmish_after(48), 0, "Next market"),
+    (skirmish_closed([2, 3, 12, 2, 7]), 0, "Bid 1"),
+    (three_markets([]), 0, "Play again"),
+    (three_markets([]), 1, "Bid 1"),
+  )
+
+  tab = open_game(game)
+  tab.set_frame_rate(1)
+  for _ in 0..earlier_clicks {
+    tab.click(css(".moves .primary"))
+    wait(2s)
+  }
+
+  tab.key_down(key)
+  expect tab.is_disabled(css(".moves .primary"))
+  keep_holding(tab, key, 12)
+  expect tab.texts(css(".moves .primary")) == [next_button] and tab.is_enabled(next_button)
 }
