@@ -1,6 +1,7 @@
 // The controls for the twelve turns of bidding.
 import icons { Icon }
 import ./look { cloth, ink, stall_names }
+import ./move_button { MoveButton }
 import ./play
 import ./rules/stall { turn_count }
 import ./rules/traders { Trader, speaking_order }
@@ -18,39 +19,21 @@ pub view Bidding(speaker: Trader) {
   </div>
   <div class="moves">
     <Stepper/>
-    <BidButton/>
-    <button aria-disabled={not play.is_your_move} on.click={play.pass()}>"Pass"</button>
+    <MoveButton
+      class="primary"
+      id="bid"
+      autofocus
+      aria-disabled={not play.is_your_move or play.is_too_dear or play.is_bid_paused}
+      is_paused={play.is_bid_paused}
+      on.press={play.bid()}
+    >
+      "Bid {play.offer}"
+    </MoveButton>
+    <MoveButton aria-disabled={not play.is_your_move} on.press={play.pass()}>"Pass"</MoveButton>
   </div>
   <p class="note" class.refused={play.is_too_dear}>
     {bid_note(play.market, play.chosen, play.offer)}
   </p>
-}
-
-type Pointer = up | down | dropped
-
-// A click only comes as the pointer lifts, so one that was down during a pause has to be dropped.
-view BidButton() {
-  var pointer = Pointer.up
-
-  task drop_press {
-    run while @pointer == :down and play.is_bid_paused
-
-    @pointer = :dropped
-  }
-
-  <button
-    class="primary"
-    id="bid"
-    autofocus
-    aria-disabled={not play.is_your_move or play.is_too_dear or play.is_bid_paused}
-    on.pointerdown={@pointer = :down}
-    on.click={
-      if @pointer != :dropped { play.bid() }
-      @pointer = :up
-    }
-  >
-    "Bid {play.offer}"
-  </button>
 }
 
 view SpeakingOrder(speaker: Trader) {

@@ -1,6 +1,7 @@
 // The controls from the end of a market's bidding until the next market, or the next game.
 import ./best
 import ./look { market_names }
+import ./move_button { MoveButton }
 import ./play
 import ./rules/game { allowance }
 import ./wording { luck_text, odds_text }
@@ -23,14 +24,14 @@ live is_busy = play.roll_dice.running or play.count_fortunes.running or play.sta
 pub view Closing() {
   <div class="turn"><Summary/></div>
   <div class="moves">
-    <button class="primary" autofocus aria-disabled={@is_busy} on.click={take_step()}>
+    <MoveButton class="primary" autofocus aria-disabled={@is_busy} on.press={take_step()}>
       match @step {
         :roll => "Roll the dice"
         :next_market => "Next market"
         :count_fortunes => "Count the fortunes"
         :play_again => "Play again"
       }
-    </button>
+    </MoveButton>
   </div>
 }
 

@@ -24,8 +24,8 @@ pub fn hear(event: KeyEvent) {
     :right => play.choose(min(play.chosen + 1, stall_count - 1))
     :more => play.change_offer(1)
     :less => play.change_offer(-1)
-    :bid => play.bid()
-    :pass => play.pass()
+    :bid => if not event.repeat { play.bid() }
+    :pass => if not event.repeat { play.pass() }
   }
 }
 
