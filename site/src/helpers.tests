@@ -53,12 +53,14 @@ fn quiet_tab() -> BrowserTab {
   tab
 }
 
-pub fn open_game(game: Game) -> BrowserTab {
+pub fn open_save(text: Str) -> BrowserTab {
   tab = quiet_tab()
-  tab.store(:local, "game", json.encode(game))
+  tab.store(:local, "game", text)
   tab.visit("/")
   tab
 }
+
+pub fn open_game(game: Game) -> BrowserTab { open_save(json.encode(game)) }
 
 pub fn open_new_game() -> BrowserTab {
   tab = quiet_tab()

@@ -2,7 +2,7 @@ import json
 import random
 import test_tabs { BrowserTab, css, open_tab, wait }
 import ./helpers {
-  Raise, Way, end_press, open_game, play_until, press_bid, saved_game, skirmish_after,
+  Raise, Way, end_press, open_game, open_save, play_until, press_bid, saved_game, skirmish_after,
   skirmish_closed, stall_on_show, start_press,
 }
 
@@ -92,6 +92,24 @@ test "a save whose markets don't follow from each other gives way to a new game"
   tab.click("Enter the market")
   expect tab.texts(css(".where")) == ["The Dawn Market 1 of 3"] and tab.is_visible("Turn 1 of 12")
   expect tab.texts(css(".purse span:first-child")) == List.filled(4, "30 coins")
+}
+
+const lost_game = "Your saved game couldn't be read, so this will be a new one."
+
+test "the title says so if the save can't be read, and a new game takes its place" {
+  tab = open_save(`{"past":[`)
+  expect tab.is_visible(lost_game)
+  tab.click("Enter the market")
+  expect tab.texts(css(".where")) == ["The Dawn Market 1 of 3"] and tab.is_visible("Turn 1 of 12")
+  begun = saved_game(tab)
+  tab.reload()
+  expect tab.is_visible("Turn 1 of 12") and not tab.is_visible(lost_game)
+  expect saved_game(tab) == begun and tab.stored(:local, "game.unread") == `{"past":[`
+}
+
+test "a first visitor isn't told of a lost game" {
+  tab = open_tab("/")
+  expect tab.is_visible("Enter the market") and not tab.is_visible(lost_game)
 }
 
 test "the game goes on when nothing can be saved" {
