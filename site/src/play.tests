@@ -3,7 +3,7 @@ import random
 import test_tabs { BrowserTab, css, open_tab, wait }
 import ./helpers {
   Raise, Way, end_press, open_game, open_save, play_until, press_bid, saved_game, skirmish_after,
-  skirmish_closed, stall_on_show, start_press,
+  skirmish_closed, stall_on_show, start_press, three_markets,
 }
 
 with test_tabs
@@ -105,6 +105,36 @@ test "the title says so if the save can't be read, and a new game takes its plac
   tab.reload()
   expect tab.is_visible("Turn 1 of 12") and not tab.is_visible(lost_game)
   expect saved_game(tab) == begun and tab.stored(:local, "game.unread") == `{"past":[`
+}
+
+// The text with a piece cut out, cut short, or with a character changed.
+fn damaged(text: Str, edit rng: random.Rng) -> Text {
+  at = rng.below(text.size)
+  match rng.below(3) {
+    0 => "{text[..at]}{text[min(at + 1 + rng.below(40), text.size)..]}"
+    1 => Text(text[..at])
+    _ => "{text[..at]}{rng.below(10)}{text[at + 1..]}"
+  }
+}
+
+test "whatever is saved, the page either plays it or says that it couldn't be read" {
+  set_time_limit(120s)
+  seed = each(0..3)
+  var rng = random.new(seed)
+  whole = json.encode([skirmish_after(16), skirmish_after(48), three_markets([])][seed])
+  odd: List<Text> = [whole, "", "null", "[]", "7", whole.replace("[30,", "[0,")]
+  for text in odd + List.filled_by(12, _ => damaged(whole, edit rng)) {
+    tab = open_save(text)
+
+    // A player who leaves at the title is told again the next time.
+    for _ in 0..2 {
+      expect tab.is_visible(lost_game) != tab.is_visible(css(".controls"))
+      expect tab.stored(:local, "game") == text
+      tab.reload()
+    }
+
+    tab.close()
+  }
 }
 
 test "a first visitor isn't told of a lost game" {
