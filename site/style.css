@@ -222,6 +222,9 @@ body { background: var(--night); color: var(--cream) }
 .title button { height: 52px; padding: 0 32px; background: #5a1f22; color: var(--cream); font-size: 1.15rem; font-weight: 700; outline-color: #5a1f22 }
 .title button:hover { background: #7a2c2f }
 
+/* This stands on the dune's edge, since a small phone has no room to spare on the sand. */
+.unread { position: absolute; bottom: 100%; margin: 0 8px 4px; padding: 4px 12px; border-radius: 10px; background: var(--night); color: var(--cream); font-size: 0.9rem; line-height: 1.25; text-wrap: balance }
+
 /* The dialogs */
 
 dialog { border-color: var(--line); background: var(--panel); color: var(--cream) }

@@ -28,9 +28,12 @@ claim never uses Game.play except [Game.apply]
 claim never uses Game.close_next except [Game.apply]
 claim never uses Game.open_next_market except [Game.apply]
 
-// A game that isn't over is only thrown away once the player has agreed to that.
+// A game that isn't over is only thrown away once the player has agreed to that. The stand-in for a
+// lost save has never been played.
 claim before play.save(seen, step) {
-  if step is :new_game(_) { seen.is_over() or dialog.confirm returned true }
+  if step is :new_game(_) {
+    seen.is_over() or dialog.confirm returned true or play.is_stand_in(seen) returned true
+  }
 }
 
 // A stall only closes on a die that was drawn for that stall, and only `land_die` can draw one.

@@ -1,5 +1,7 @@
 import test_tabs { BrowserTab, css, open_tab, wait }
-import ./helpers { Raise, open_game, open_new_game, saved_game, skirmish_after, three_markets }
+import ./helpers {
+  Raise, open_game, open_new_game, open_save, saved_game, skirmish_after, three_markets,
+}
 
 with test_tabs
 
@@ -75,6 +77,19 @@ test "nothing that's written on the sand is cut off, in a window of any common s
     expect_inside(title, ".title > *", ".board")
     expect_inside(ended, ".results > *", ".board")
     expect_inside(ended, "td", ".results > div")
+  }
+}
+
+test "the word of a lost game is on the screen, whole, and clear of the title's other words" {
+  set_time_limit(120s)
+  tab = open_save(`{"past":[`)
+  tab.set_frame_rate(1)
+  for (width, height) in [(320, 568), (360, 640), (390, 800), (667, 375), (844, 390), (1280, 720)] {
+    tab.resize(width, height)
+    word = tab.bounding_box(css(".unread"))
+    expect_inside(tab, ".unread", ".board")
+    expect not tab.overflows_horizontally(css(".unread"))
+    expect word.y + word.height <= min(tab.bounding_box(css("h1")).y, F64(height))
   }
 }
 

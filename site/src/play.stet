@@ -24,6 +24,7 @@ pub type Destination = next_market | next_game | new_game
 // Every move is saved as it's made, so a reload can't take one back.
 var first_seed = new_seed()
 live saved = storage.slot("game", Game(@first_seed))
+pub live is_save_lost = @saved.is_unreadable and @saved.found is none
 pub live game = @saved.value
 pub live market = @game.market
 pub live is_your_move = @market.speaker() == Trader.you and @stage == :market and not arrive.running
@@ -68,10 +69,18 @@ fn save(seen: Game, step: Step) -> ignorable Bool {
   @saved.change(it => it.apply_to_seen(seen, step))
 }
 
-// Saving the first game is what leaves the title behind.
+// Saving the first game is what leaves the title behind. The slot only writes over unreadable text
+// if its value changes, so that takes a new deal.
 pub fn begin() {
-  save(@game, :begin)
+  save(@game, if is_stand_in(@game) { :new_game(new_seed()) } else { :begin })
   arrive()
+}
+
+// Whether this is just the game behind the title, in place of one that couldn't be read.
+fn is_stand_in(seen: Game) -> Bool {
+  claim if result { @saved.found is none and seen == @game }
+
+  @is_save_lost and seen == @game
 }
 
 // The player can't move for a moment, so that a second press doesn't bid on a market unseen.

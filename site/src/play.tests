@@ -137,6 +137,13 @@ test "whatever is saved, the page either plays it or says that it couldn't be re
   }
 }
 
+test "a title that tells of a lost game doesn't save over the one that another tab has since begun" {
+  tab = open_save(`{"past":[`)
+  save_unheard(tab, skirmish_after(16))
+  tab.click("Enter the market")
+  expect saved_game(tab) == skirmish_after(16) and tab.is_visible("Turn 5 of 12")
+}
+
 test "a first visitor isn't told of a lost game" {
   tab = open_tab("/")
   expect tab.is_visible("Enter the market") and not tab.is_visible(lost_game)
@@ -161,7 +168,7 @@ test "moves that couldn't be saved aren't taken for out of date once there's roo
 }
 
 test "a game can be begun when nothing can be saved" {
-  tab = open_tab("/")
+  tab = if each(false, true) { open_save(`{"past":[`) } else { open_tab("/") }
   tab.set_storage_full(true)
   tab.click("Enter the market")
   expect tab.is_visible("Turn 1 of 12")

@@ -3,6 +3,11 @@ import ./play
 
 pub view Title() {
   <section class="title">
+    if play.is_save_lost {
+      <p class="unread" role="alert">
+        "Your saved game couldn't be read, so this will be a new one."
+      </p>
+    }
     <h1>"Before the Sand Returns"</h1>
     <p class="tagline">"An auction that has ended before you know it."</p>
     <ol>
