@@ -133,5 +133,14 @@ test "the captions say who paid what, and the player is told how lucky they were
   tab = open_game(skirmish_closed([3, 3, 2, 3, 12]))
   expect tab.texts(css(".caption strong")) == ["Nadira", "Basim", "You", "Zuri", "Unsold"]
   expect tab.texts(css(".caption small")) == ["paid 6", "paid 2", "paid 11", "paid 3", "no leader"]
-  expect tab.is_visible("You bought 1 stall for 11 coins. Your leads would buy 1.1 on average.")
+  expect tab.is_visible(
+    "You bought 1 stall for 11 coins. With average dice, you'd have bought 1.1."
+  )
+}
+
+test "after the dice, the player's luck is told in the past tense" {
+  tab = open_game(skirmish_closed([2, 3, 12, 2, 7]))
+  expect tab.is_visible(
+    "You bought 2 stalls for 15 coins. With average dice, you'd have bought 1.1."
+  )
 }

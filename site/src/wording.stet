@@ -61,7 +61,7 @@ pub fn odds_text(market: Market) -> Text {
 pub fn luck_text(market: Market) -> Text {
   spent = market.purse(:you) - market.coins_left(:you)
   "You bought {market.stalls_bought(:you).with_noun("stall", "stalls")} for {spent.with_noun("coin", "coins")}. "
-    + "Your leads would buy {market.stalls_expected(:you).to_fixed(1)} on average."
+    + "With average dice, you'd have bought {market.stalls_expected(:you).to_fixed(1)}."
 }
 
 pub fn sets_text(goods: [Good]) -> Text {
