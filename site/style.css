@@ -127,6 +127,11 @@ body { background: var(--night); color: var(--cream) }
 .note { grid-area: note; margin: 0; color: var(--faded); font-size: 0.88rem; line-height: 1.2; text-align: end }
 .note.refused { color: #ffa596 }
 
+/* This is for phones, where the player's own card is below the screen. */
+.own-goods { display: none; grid-column: 1 / -1; align-items: center; gap: 10px; padding-top: 4px; border-top: 1px solid var(--line); font-size: 0.88rem; white-space: nowrap }
+.own-goods .holdings { flex: 1 }
+.own-goods .holdings .lacking { opacity: 0.6 }
+
 /* The traders' cards */
 
 .roster { grid-area: roster; display: flex; flex-direction: column; gap: 8px; overflow-y: auto }
@@ -283,6 +288,11 @@ dialog { border-color: var(--line); background: var(--panel); color: var(--cream
   .title li strong { font-size: 1.05rem }
   .who { gap: 6px; font-size: 0.95rem }
   .who .portrait { width: 28px; height: 28px }
+}
+
+@media (max-width: 760px) and (min-height: 700px) {
+  .controls { min-height: 219px }
+  .own-goods { display: flex }
 }
 
 @media (max-width: 350px) {

@@ -9,7 +9,7 @@ import ./help { Help }
 import ./keys
 import ./look { market_names }
 import ./play
-import ./roster { Roster }
+import ./roster { Holdings, Roster }
 import ./rules/game { Game, market_count }
 import ./rules/rivals { choose_move }
 import ./sounds
@@ -109,6 +109,7 @@ view Controls() {
     <p class="news" role="status">
       if play.stage == :results { "{verdict_text(play.game)}." } else { {news_text(play.market)} }
     </p>
+    <div class="own-goods">"You have" <Holdings goods={play.game.goods(:you)}/></div>
   </section>
 }
 

@@ -36,16 +36,20 @@ view TraderCard(trader: Trader) {
     </div>
     <p class="fortune"><strong>{play.game.fortune(trader)}</strong> <small>"fortune"</small></p>
     <Purse coins={play.market.coins_left(trader)} at_stake={play.market.still_at_stake(trader)}/>
-    <ul class="holdings">
-      for kind in Good.all key kind.name {
-        count = how_many(@goods, kind)
-        <li class.lacking={count == 0} class.matched={count >= matched_set_size}>
-          <GoodPicture good={kind}/>
-          "{count}"
-        </li>
-      }
-    </ul>
+    <Holdings goods={@goods}/>
   </article>
+}
+
+pub view Holdings(goods: List<Good>) {
+  <ul class="holdings">
+    for kind in Good.all key kind.name {
+      count = how_many(goods, kind)
+      <li class.lacking={count == 0} class.matched={count >= matched_set_size}>
+        <GoodPicture good={kind}/>
+        "{count}"
+      </li>
+    }
+  </ul>
 }
 
 view Purse(coins: Int, at_stake: Int) {
