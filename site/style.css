@@ -128,7 +128,7 @@ body { background: var(--night); color: var(--cream) }
 .note.refused { color: #ffa596 }
 
 /* This is for phones, where the player's own card is below the screen. */
-.own-goods { display: none; grid-column: 1 / -1; align-items: center; gap: 10px; padding-top: 4px; border-top: 1px solid var(--line); font-size: 0.88rem; white-space: nowrap }
+.own-goods { display: none; grid-area: 6 / 1 / auto / -1; align-items: center; gap: 10px; padding-top: 4px; border-top: 1px solid var(--line); font-size: 0.88rem; white-space: nowrap }
 .own-goods .holdings { flex: 1 }
 .own-goods .holdings .lacking { opacity: 0.6 }
 
@@ -255,7 +255,7 @@ dialog { border-color: var(--line); background: var(--panel); color: var(--cream
   .trader { padding-block: 8px }
 }
 
-@media (max-width: 760px) {
+@media (max-width: 760px), (max-width: 960px) and (max-height: 500px) {
   .game, .game.unbegun { gap: 6px; padding: 6px }
   .game > main { gap: 6px }
   .game > header h1 { position: absolute; clip-path: inset(50%); width: 1px; overflow: hidden }
@@ -299,4 +299,34 @@ dialog { border-color: var(--line); background: var(--panel); color: var(--cream
   .title { padding: 0 8px }
   .title h1 { font-size: 1.55rem }
   .who .portrait { display: none }
+}
+
+/* A phone on its side has the controls beside the canvas, and the traders' cards below both. */
+
+@media (min-width: 640px) and (max-width: 960px) and (max-height: 500px) {
+  .game {
+    grid-template: "main header" 36px "main controls" minmax(calc(100svh - 54px), auto) "roster roster" auto / minmax(0, 1fr) clamp(256px, 34vw, 300px);
+    min-height: 360px;
+  }
+
+  .game > main { display: contents }
+  .board { grid-area: main }
+  .game .wide-only { display: none }
+  .game > header { gap: 0 }
+  .where { padding: 0; font-size: 0.9rem }
+  .stalls button { padding-bottom: 2px }
+
+  /* The note takes the spare room, so that Bid stays put however long that is. */
+  .controls { grid-area: controls; grid-template-rows: auto auto auto 1fr auto auto; align-items: start }
+  .turn { display: grid }
+  .moves { gap: 4px; margin-block: 2px }
+  .moves button { min-width: 42px; padding-inline: 8px }
+  .moves .primary { min-width: 0 }
+  .own-goods { display: flex; gap: 2px; font-size: 0.78rem }
+  .own-goods .holdings li { gap: 1px; padding-inline: 2px }
+
+  .title ol { grid-template-columns: repeat(3, minmax(0, 250px)); gap: 12px }
+  .results { top: 21%; gap: 6px }
+  .results h2 { font-size: 1.3rem }
+  .results :is(th, td) { padding: 2px 5px }
 }

@@ -72,7 +72,9 @@ test "nothing that's written on the sand is cut off, in a window of any common s
   ended = open_game(three_markets([Raise { turn: 1, trader: :nadira, stall: 2, coins: 1 }]))
   for tab in [title, ended] { tab.set_frame_rate(1) }
   ended.click("Count the fortunes")
-  for (width, height) in [(320, 568), (340, 600), (360, 640), (640, 360), (800, 360), (1000, 620)] {
+  upright = [(320, 568), (340, 600), (360, 640)]
+  for (width, height) in upright[..]
+      + [(640, 330), (640, 360), (667, 375), (800, 360), (1000, 620)] {
     for tab in [title, ended] { tab.resize(width, height) }
     expect_inside(title, ".title > *", ".board")
     expect_inside(ended, ".results > *", ".board")

@@ -1,7 +1,8 @@
 // What a phone shows without scrolling.
-import test_tabs { BrowserTab, css, wait }
+import test_tabs { BrowserTab, css, open_tab, wait }
 import ./helpers { Raise, open_game, play_until, skirmish_closed }
 import ./rules/game { Game }
+import ./scene/layout { Layout }
 
 with test_tabs
 
@@ -55,4 +56,43 @@ test "a smaller phone keeps its room for the stalls" {
   set_time_limit(120s)
   (width, height) = each((375, 667), (360, 640), (320, 568))
   expect not open_phone(last_turn(), width, height).is_visible(css(".own-goods"))
+}
+
+test "a phone on its side shows the whole market, the controls and the longest refusal together" {
+  set_time_limit(120s)
+  (width, height) = each((844, 390), (667, 375))
+  tab = open_phone(last_turn(), width, height)
+  first_bid = tab.bounding_box(css("#bid"))
+  tab.click("Gecko stall")
+  expect tab.count(css(".caption")) == 5 and tab.bounding_box(css("#bid")) == first_bid
+  for parts in ["canvas", ".caption", ".moves button", ".refused", ".own-goods li"] {
+    expect_on_screen(tab, parts, width, height)
+  }
+
+  for part in ["html", ".controls", "#bid"] { expect not tab.overflows_horizontally(css(part)) }
+
+  // The goods and the stripes are about as large as on an upright phone, and nothing covers them.
+  canvas = tab.bounding_box(css("canvas"))
+  layout = Layout { width: canvas.width, height: canvas.height }
+  expect layout.booth_scale() >= 0.64 and layout.booth_floor() >= 103.0 * layout.booth_scale()
+  expect layout.row_height() >= 18.0
+  expect canvas.x + canvas.width <= tab.bounding_box(css(".controls")).x
+  for caption in tab.bounding_boxes(css(".caption")) {
+    expect canvas.y + layout.below_turn(12.0) <= caption.y
+  }
+
+  twelfth = layout.stripe(0, 12)
+  your_color = tab.color_at(css("canvas"), twelfth.x + 11.0, twelfth.center_y())
+  expect your_color.g > 200 and your_color.r < 80
+}
+
+test "a phone on its side is never scrolled, from the title to the first bid" {
+  set_time_limit(120s)
+  (width, height) = each((844, 390), (667, 375))
+  tab = open_tab("/")
+  tab.set_frame_rate(2)
+  tab.resize(width, height)
+  expect_on_screen(tab, ".title > *", width, height)
+  tab.click("Enter the market")
+  for parts in ["canvas", ".moves button", ".note"] { expect_on_screen(tab, parts, width, height) }
 }

@@ -7,14 +7,22 @@ import ./paint { Box }
 pub const left_margin_percent = 7.0
 pub const right_margin_percent = 2.0
 
-// The room below the rugs, for those buttons' captions.
-const caption_height = 58.0
-
 pub data Layout { width: F64, height: F64 }
 
-pub fn Layout.horizon(self) -> F64 { @height * 0.27 }
-pub fn Layout.booth_floor(self) -> F64 { @height * 0.335 }
-pub fn Layout.rug_top(self) -> F64 { @height * 0.4 }
+// On a phone that's on its side, the sky and the captions give up some room to the stripes.
+fn Layout.is_low(self) -> Bool { @height < 430.0 and @height < @width }
+
+// The room below the rugs, for the buttons' captions.
+fn Layout.caption_height(self) -> F64 {
+  if @is_low() { 44.0 } else { 58.0 }
+}
+
+pub fn Layout.horizon(self) -> F64 {
+  @height * if @is_low() { 0.14 } else { 0.27 }
+}
+
+pub fn Layout.booth_floor(self) -> F64 { @horizon() + @height * 0.065 }
+pub fn Layout.rug_top(self) -> F64 { @booth_floor() + @height * 0.065 }
 
 pub fn Layout.column_width(self) -> F64 {
   @width * (100.0 - left_margin_percent - right_margin_percent) / 100.0 / F64(stall_count)
@@ -26,9 +34,13 @@ pub fn Layout.column_x(self, column: F64) -> F64 {
 }
 
 // A booth is drawn 100 wide and 100 high, and then scaled by this.
-pub fn Layout.booth_scale(self) -> F64 { min(@column_width() * 0.94, @height * 0.225) / 100.0 }
+pub fn Layout.booth_scale(self) -> F64 {
+  min(@column_width() * 0.94, @height * if @is_low() { 0.19 } else { 0.225 }) / 100.0
+}
 
-pub fn Layout.row_height(self) -> F64 { (@height - caption_height - @rug_top()) / F64(turn_count) }
+pub fn Layout.row_height(self) -> F64 {
+  (@height - @caption_height() - @rug_top()) / F64(turn_count)
+}
 
 // How far down the rugs this many turns reach.
 pub fn Layout.below_turn(self, turns: F64) -> F64 { @rug_top() + turns * @row_height() }
