@@ -64,3 +64,9 @@ test "the rivals are still fighting in the last third of most markets" {
 
   expect lively >= 15
 }
+
+test "the rivals play as they did before there were shrewd ones" {
+  played = List.filled_by(50, seed => play_out(seed, :like_a_rival))
+  expect Trader.all.map(trader => played.sum(game => game.fortune(trader)))
+    == [3975, 3702, 3902, 3819]
+}
