@@ -1,4 +1,5 @@
-// The four traders, in the order of their seats.
+// The four traders, in the order of their seats. `you` is the first seat, whoever sits in it, and
+// seats.stet says what each is called in a game.
 import json { Json }
 
 pub table Trader | label: Str {
