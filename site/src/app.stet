@@ -31,7 +31,7 @@ claim never uses Game.open_next_market except [Game.apply]
 // A game that isn't over is only thrown away once the player has agreed to that. The stand-in for a
 // lost save has never been played.
 claim before play.save(seen, step) {
-  if step is :new_game(_) {
+  if step is :new_game(_, _) {
     seen.is_over() or dialog.confirm returned true or play.is_stand_in(seen) returned true
   }
 }

@@ -4,6 +4,7 @@ import test_tabs { BrowserTab, css, open_blank_tab, wait }
 import ./look { stall_names }
 import ./rules/game { Game }
 import ./rules/market { Move, StallIndex }
+import ./rules/seats { Role, Seats }
 import ./rules/stall { Turn }
 import ./rules/traders { Trader }
 
@@ -140,3 +141,16 @@ pub fn untouched_market(number: Int) -> Game {
 
   game
 }
+
+// Each seat is "rival", "shrewd" or a person's name.
+pub fn seats_of(sitters: [Text]) -> Seats {
+  var plan = Seats().plan
+  for seat, sitter in sitters {
+    plan.roles[seat] = Role.from_name(sitter) else :person
+    plan.names[seat] = sitter
+  }
+
+  Seats.from_plan(plan) else panic("those seats are refused")
+}
+
+pub fn amira_and_jo() -> Seats { seats_of(["Amira", "Jo", "rival", "shrewd"]) }

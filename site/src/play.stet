@@ -27,6 +27,7 @@ live saved = storage.slot("game", Game(@first_seed))
 pub live is_save_lost = @saved.is_unreadable and @saved.found is none
 pub live game = @saved.value
 pub live market = @game.market
+pub live seats = @game.seats
 pub live is_your_move = @market.speaker() == Trader.you and @stage == :market and not arrive.running
 
 pub var wants_results = false
@@ -72,7 +73,7 @@ fn save(seen: Game, step: Step) -> ignorable Bool {
 // Saving the first game is what leaves the title behind. The slot only writes over unreadable text
 // if its value changes, so that takes a new deal.
 pub fn begin() {
-  save(@game, if is_stand_in(@game) { :new_game(new_seed()) } else { :begin })
+  save(@game, if is_stand_in(@game) { :new_game(new_seed(), @seats) } else { :begin })
   arrive()
 }
 
@@ -218,8 +219,8 @@ pub action cross_desert(destination: Destination) {
   seed = new_seed()
   match destination {
     :next_market => save(@game, :next_market(seed))
-    :next_game => if @game.is_over() { save(@game, :new_game(seed)) }
-    :new_game => save(@game, :new_game(seed))
+    :next_game => if @game.is_over() { save(@game, :new_game(seed, @seats)) }
+    :new_game => save(@game, :new_game(seed, @seats))
   }
 
   @wants_results = false

@@ -19,6 +19,18 @@ test "a reload keeps the bid that was just made, and the rivals carry on" {
   expect tab.is_visible("Turn 6 of 12") and tab.texts(css(".speaking")) == ["You"]
 }
 
+// The skirmish in turn 5, as the page saved it before there were seats.
+const save_without_seats = `{"past":[],"market":{"stalls":[{"goods":["jar"],"bids":[{"turn":1,"trader":"you","coins":4},{"turn":3,"trader":"nadira","coins":6}]},{"goods":["silk","silk"],"bids":[{"turn":1,"trader":"basim","coins":2},{"turn":4,"trader":"you","coins":8},{"turn":4,"trader":"basim","coins":9}]},{"goods":["spice","spice","gem"],"bids":[{"turn":2,"trader":"you","coins":11}]},{"goods":["lamp","jar"],"bids":[{"turn":3,"trader":"zuri","coins":3}]},{"goods":["lamp","gem"],"bids":[]}],"purses":[30,30,30,30],"moves_made":16}}`
+
+test "a save from before there were seats opens at the same move, with one person and three rivals" {
+  tab = open_save(save_without_seats)
+  expect tab.is_visible("Turn 5 of 12") and tab.texts(css(".speaking")) == ["You"]
+  expect tab.texts(css(".trader h2"))
+    == ["You the newcomer", "Nadira the bold", "Basim the patient", "Zuri the sly"]
+  tab.click("Pass")
+  expect saved_game(tab) == skirmish_after(17)
+}
+
 test "two tabs play one game, and nobody moves twice" {
   first = open_game(skirmish_after(16))
   second = open_tab("/")

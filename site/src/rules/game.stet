@@ -4,6 +4,7 @@ import random
 import ./goods { Good, how_many, worth }
 import ./market { Market, Move, stall_count }
 import ./sale_rule { goods_for }
+import ./seats { Seats }
 import ./stall { Coins, Turn }
 import ./steps { Step, is_after, is_after_die, is_after_move }
 import ./traders { Trader, trader_count }
@@ -20,6 +21,8 @@ const stall_sizes = [1, 2, 2, 2, 3]
 pub type Game {
   pub readonly past: List<Market> where it.size < market_count,
   pub readonly market: Market,
+  // A save from before there were seats gets this default.
+  pub readonly seats: Seats = Seats(),
 }
   // Everyone begins with the same purse.
   claim is_first_market(@past.first() else @market)
@@ -45,8 +48,8 @@ fn has_whole_deal(market: Market) -> Bool {
 }
 
 // The seed only lays out the goods. The dice come from elsewhere, after the bidding.
-pub fn Game.new(seed: Int) -> Game {
-  Game { past: [], market: dealt_market(seed, [starting_purse; trader_count]) }
+pub fn Game.new(seed: Int, seats: Seats = Seats()) -> Game {
+  Game { past: [], market: dealt_market(seed, [starting_purse; trader_count]), seats }
 }
 
 fn dealt_market(seed: Int, purses: [Coins; trader_count]) -> Market {
@@ -130,18 +133,22 @@ pub fn Game.apply(edit self, step: Step) {
   claim fails == (step is :move(trader, move) and old @market.refusal(trader, move) is not none)
   claim if fails { identical(self, old self) } else { is_after(self, old self, step) }
 
+  // The seats never change during a game.
+  claim @seats == old @seats or (@past.is_empty() and @market.moves_made == 0)
+
   match step {
     :begin => {}
     :move(trader, move) => @play(trader, move)
     :die(at, face) => if @market.next_to_close() == at { @close_next(face) }
     :next_market(seed) => @open_next_market(seed)
-    :new_game(seed) => self = Game(seed)
+    :new_game(seed, seats) => self = Game(seed, seats)
   }
 }
 
 pub fn Game.play(edit self, trader: Trader, move: Move) {
   claim succeeds == (old @market.refusal(trader, move) is none)
   claim if fails { identical(self, old self) }
+  claim @seats == old @seats
   claim if succeeds {
     @past == old @past and is_after_move(@market, old @market, trader, move)
   }
@@ -151,6 +158,7 @@ pub fn Game.play(edit self, trader: Trader, move: Move) {
 
 pub fn Game.close_next(edit self, die: Turn) {
   claim @past == old @past and is_after_die(@market, old @market, die)
+  claim @seats == old @seats
 
   @market.close_next(die)
 }
@@ -159,6 +167,7 @@ pub fn Game.close_next(edit self, die: Turn) {
 pub fn Game.open_next_market(edit self, seed: Int) {
   spec moves_on = old (@market.is_settled() and not @is_last_market())
   claim if not moves_on { identical(self, old self) } else { @past == old @past + [old @market] }
+  claim @seats == old @seats
   claim if moves_on {
     every trader: Trader {
       @market.purse(trader) == old @market.coins_left(trader) + allowance

@@ -1,3 +1,5 @@
+import ../helpers { amira_and_jo }
+
 // The buyer bids at every stall in order, one each turn, and every die shows 12.
 fn buy_everything(edit game: Game, buyer: Trader, coins: Int) {
   while game.market.speaker() is some(trader) {
@@ -121,4 +123,11 @@ test "a save isn't read if a stall has closed during the bidding, or before the 
   while game.market.speaker() is some(trader) { game.play(trader, :pass) }
   expect survives_edit(game, `["jar"]`, `["jar"],"closed_at":3`)
   expect not survives_edit(game, `["silk","silk"]`, `["silk","silk"],"closed_at":3`)
+}
+
+test "a save isn't read if its seats would have been refused" {
+  game = Game(1, amira_and_jo())
+  expect survives_edit(game, "Jo", "Pablo")
+  expect not survives_edit(game, "Jo", each("", "Wilhelmina", "basim", "YOU"))
+  expect not survives_edit(game, `["person",`, `["rival",`)
 }

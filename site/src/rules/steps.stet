@@ -1,6 +1,7 @@
 // The steps by which a game may change. Each says all that differs between before and after.
 import ./game { Game, market_count }
 import ./market { Market, Move, StallIndex }
+import ./seats { Seats }
 import ./stall { Turn }
 import ./traders { Trader }
 
@@ -9,10 +10,11 @@ pub type Step =
   | move(trader: Trader, move: Move)
   | die(stall: StallIndex, face: Turn)
   | next_market(seed: Int)
-  | new_game(seed: Int)
+  | new_game(seed: Int, seats: Seats)
 
 // A market with no moves has no bids or dice, and Game's own claims fix its purses and its goods.
 pub spec fn is_after(now: Game, was: Game, step: Step) -> Bool {
+  if now.seats != if step is :new_game(_, seats) { seats } else { was.seats } { return false }
   match step {
     :begin => identical(now, was)
     :move(trader, move) =>
@@ -27,7 +29,7 @@ pub spec fn is_after(now: Game, was: Game, step: Step) -> Bool {
     } else {
       identical(now, was)
     }
-    :new_game(_) => now.past.is_empty() and now.market.moves_made == 0
+    :new_game(_, _) => now.past.is_empty() and now.market.moves_made == 0
   }
 }
 

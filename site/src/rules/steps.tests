@@ -2,6 +2,7 @@
 // model takes each market's goods from the game, and calls none of its rules.
 import json
 import random { Rng }
+import ../helpers { seats_of }
 import ./goods { Good }
 import ./market { Refusal }
 
@@ -76,7 +77,11 @@ fn speak(edit game: Game, edit model: Model, edit rng: Rng, turn: Int, seat: Int
 }
 
 test "whole games agree with a plain model, and can be saved and read at every step" (seed: Int) {
-  var rng = random.new(seed), game = Game(seed)
+  var rng = random.new(seed)
+  others = ["Jo", "Kit", "Lee"].map(name => Text([name, "rival", "shrewd"][rng.below(3)]))
+  seats = seats_of([Text("Amira")][..] + others)
+  var game = Game(0)
+  game.apply(:new_game(seed, seats))
   var model = Model { seats: List.filled(4, Seat {}), rugs: [] }
   for number in 1..=3 {
     if number > 1 {
@@ -102,5 +107,5 @@ test "whole games agree with a plain model, and can be saved and read at every s
     }
   }
 
-  expect game.is_over()
+  expect game.is_over() and game.seats == seats
 }
