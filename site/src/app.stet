@@ -107,7 +107,7 @@ view Controls() {
   <section class="controls" aria-label="Controls">
     if play.market.speaker() is some(speaker) { <Bidding speaker={speaker}/> } else { <Closing/> }
     <p class="news" role="status">
-      if play.stage == :results { "{verdict_text(play.game)}." } else { {news_text(play.market)} }
+      if play.stage == :results { "{verdict_text(play.game)}." } else { {news_text(play.seats, play.market)} }
     </p>
     <div class="own-goods">"You have" <Holdings goods={play.game.goods(:you)}/></div>
   </section>

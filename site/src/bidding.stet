@@ -15,7 +15,7 @@ pub view Bidding(speaker: Trader) {
   </div>
   <div class="choice">
     <strong>"{stall_names[play.chosen]} stall"</strong>
-    <span>{lead_text(play.market.stalls[play.chosen])}</span>
+    <span>{lead_text(play.seats, play.market.stalls[play.chosen])}</span>
   </div>
   <div class="moves">
     <Stepper/>
@@ -45,7 +45,7 @@ view SpeakingOrder(speaker: Trader) {
         style.--cloth={cloth(trader)}
         style.--ink={ink(trader)}
       >
-        {trader.label}
+        {play.seats.name(trader)}
       </li>
     }
   </ol>

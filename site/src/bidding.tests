@@ -1,7 +1,7 @@
 import json
 import test_tabs { BrowserTab, css, role, wait }
 import ./helpers {
-  Way, open_game, open_new_game, play_until, press_bid, saved_game, skirmish, skirmish_after,
+  Way, amira_and_jo, open_game, open_new_game, play_until, press_bid, saved_game, skirmish, skirmish_after,
   stall_on_show, untouched_market,
 }
 import ./rules/game { Game }
@@ -64,6 +64,13 @@ test "each move is announced" {
   expect open_game(skirmish_after(8)).texts(role(:status)) == ["You bid 11 at Camel."]
   expect open_game(skirmish_after(12)).texts(role(:status)) == ["Nadira bids 6 at Fox."]
   expect open_game(skirmish_after(15)).texts(role(:status)) == ["Nadira passes."]
+}
+
+test "several people's moves, leads and places in the order go by their names" {
+  tab = open_game(skirmish_after(8, amira_and_jo()))
+  expect tab.texts(role(:status)) == ["Amira bids 11 at Camel."]
+  expect tab.texts(css(".choice > *")) == ["Camel stall", "Amira leads at 11"]
+  expect tab.texts(css(".order li")) == ["Basim", "Zuri", "Amira", "Jo"]
 }
 
 test "the note counts lost leads, but not a bid beaten in its own turn or one at the same stall" {

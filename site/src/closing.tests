@@ -1,7 +1,7 @@
 import json
 import test_tabs { BrowserTab, css, open_tab, role, wait }
 import ./rules/game { Game }
-import ./helpers { Raise, open_game, play_until, saved_game, skirmish_after, skirmish_closed }
+import ./helpers { Raise, amira_and_jo, open_game, play_until, saved_game, skirmish_after, skirmish_closed }
 
 with test_tabs
 
@@ -143,4 +143,10 @@ test "after the dice, the player's luck is told in the past tense" {
   expect tab.is_visible(
     "You bought 2 stalls for 15 coins. With average dice, you'd have bought 1.1."
   )
+}
+
+test "several people's purchases go by their names" {
+  tab = open_game(skirmish_closed([3, 3, 2], amira_and_jo()))
+  expect tab.texts(css(".caption strong"))[..3] == ["Jo", "Basim", "Amira"]
+  expect tab.texts(role(:status)) == ["Camel closed on turn 2. Amira buys 2 spices and 1 gem for 11."]
 }

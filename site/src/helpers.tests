@@ -40,8 +40,8 @@ pub const skirmish: List<Raise> = [
 ]
 
 // After 16 moves it's the player's move in turn 5, and after 48 the bidding is over.
-pub fn skirmish_after(moves: Int) -> Game {
-  var game = Game(1)
+pub fn skirmish_after(moves: Int, seats: Seats = Seats()) -> Game {
+  var game = Game(1, seats)
   play_until(edit game, moves, skirmish)
   game
 }
@@ -77,15 +77,15 @@ pub fn saved_game(tab: BrowserTab) -> Game {
 
 // The skirmish, closed by these dice. Its stalls sell a jar; two silks; two spices and a gem; a
 // lamp and a jar; and a lamp and a gem.
-pub fn skirmish_closed(dice: [Turn]) -> Game {
-  var game = skirmish_after(48)
+pub fn skirmish_closed(dice: [Turn], seats: Seats = Seats()) -> Game {
+  var game = skirmish_after(48, seats)
   for die in dice { game.close_next(die) }
   game
 }
 
 // Every market is dealt as the skirmish was, and every die shows 12.
-pub fn three_markets(raises: [Raise]) -> Game {
-  var game = Game(1)
+pub fn three_markets(raises: [Raise], seats: Seats = Seats()) -> Game {
+  var game = Game(1, seats)
   for _ in 0..3 {
     game.open_next_market(1)
     play_until(edit game, 48, raises)

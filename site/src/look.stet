@@ -1,5 +1,6 @@
 // The names, colors and little pictures that the canvas and the markup share.
 import ./rules/goods { Good }
+import ./rules/seats { Role }
 import ./rules/traders { Trader }
 
 pub const stall_names: List<Text> = ["Fox", "Ibis", "Camel", "Owl", "Gecko"]
@@ -54,11 +55,12 @@ pub fn shapes(good: Good) -> List<Shape> {
   }
 }
 
-pub table epithet(trader: Trader) -> Str {
-  :you    => "the newcomer"
-  :nadira => "the bold"
-  :basim  => "the patient"
-  :zuri   => "the sly"
+pub table epithet(trader: Trader, role: Role) -> Str {
+  _ | :shrewd => "the shrewd"
+  :nadira | :rival => "the bold"
+  :basim | :rival => "the patient"
+  :zuri | :rival => "the sly"
+  _ | _ => "the newcomer"
 }
 
 // A trader stands on the origin, and is about 50 high.

@@ -168,7 +168,7 @@ pub action roll_dice() {
     await sleep(tumble_time)
     land_die(at)
     @rolling = none
-    sounds.sale(@market.stalls[at].sale()?.trader)
+    sounds.sale(@seats, @market.stalls[at].sale()?.trader)
     if @game.is_over() { best.note(@game.fortune(:you)) }
     await sleep(sale_pause)
   }

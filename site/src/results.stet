@@ -45,7 +45,7 @@ pub view Results() {
         if field == "trader" {
           <span class="who" style.--cloth={cloth(row.trader)}>
             <Portrait trader={row.trader}/>
-            "{row.place}. {row.trader.label}"
+            "{row.place}. {play.seats.name(row.trader)}"
           </span>
         } else {
           "{@table.cell_text(row, field)}"

@@ -25,7 +25,9 @@ view TraderCard(trader: Trader) {
   >
     <Portrait trader={trader}/>
     <div class="name">
-      <h2>"{trader.label} " <small>{epithet(trader)}</small></h2>
+      <h2>
+        "{play.seats.name(trader)} " <small>{epithet(trader, play.seats.role(trader))}</small>
+      </h2>
       <p class="latest">
         if play.market.speaker() is none {
           {sets_text(@goods)}

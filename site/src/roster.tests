@@ -1,5 +1,5 @@
 import test_tabs { css }
-import ./helpers { open_game, skirmish_after, skirmish_closed }
+import ./helpers { amira_and_jo, open_game, skirmish_after, skirmish_closed }
 
 with test_tabs
 
@@ -18,6 +18,11 @@ test "after the dice, the cards show what each trader bought and has left" {
   expect tab.texts(css(".purse span:last-child")) == List.filled(4, "0 at stake")
   expect tab.texts(css(".holdings li")).join("") == "20011" + "00000" + "02000" + "00000"
   expect tab.texts(css(".fortune strong")) == ["39", "30", "40", "30"]
+}
+
+test "the cards have people's names, and say who is shrewd" {
+  expect open_game(skirmish_after(0, amira_and_jo())).texts(css(".trader h2"))
+    == ["Amira the newcomer", "Jo the newcomer", "Basim the patient", "Zuri the shrewd"]
 }
 
 test "the prices of goods and sets are listed" {

@@ -2,6 +2,7 @@
 import browser
 import random
 import storage
+import ./rules/seats { Seats }
 import ./rules/traders { Trader }
 
 live saved_muting = storage.slot("is-muted", false)
@@ -41,10 +42,11 @@ pub fn tumble() {
   }
 }
 
-pub fn sale(buyer: Trader?) {
+pub fn sale(seats: Seats, sold_to: Trader?) {
   gust(1.3)
-  root = note(buyer else return)
-  steps = if buyer == Trader.you { [1.0, 1.25, 1.5, 2.0][..] } else { [1.0, 0.75][..] }
+  buyer = sold_to else return
+  root = note(buyer)
+  steps = if seats.is_person(buyer) { [1.0, 1.25, 1.5, 2.0][..] } else { [1.0, 0.75][..] }
   for at, step in steps { pluck(root * step, F64(at) * 0.1, 0.6, 0.11) }
 }
 

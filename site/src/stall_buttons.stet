@@ -23,7 +23,7 @@ view StallButton(at: StallIndex, stall: Stall) {
     on.click={play.choose(at)}
   >
     <span id="goods-{at}" class="sr-only">
-      "Sells {goods_text(stall.goods)}. {lead_text(stall)}."
+      "Sells {goods_text(stall.goods)}. {lead_text(play.seats, stall)}."
     </span>
     <span id="caption-{at}" class="caption">
       if stall.closed_at is none { <Prospects stall={stall}/> } else { <Outcome stall={stall}/> }
@@ -49,7 +49,7 @@ view Prospects(stall: Stall) {
 
 view Outcome(stall: Stall) {
   if stall.sale() is some(sale) {
-    <strong>{sale.trader.label}</strong>
+    <strong>{play.seats.name(sale.trader)}</strong>
     <small>"paid {sale.coins}"</small>
   } else {
     <strong>"Unsold"</strong>

@@ -3,6 +3,7 @@ import ./look { stall_names }
 import ./rules/game { Game }
 import ./rules/goods { Good, how_many, matched_sets, mixed_sets }
 import ./rules/market { Market, StallIndex }
+import ./rules/seats { Seats }
 import ./rules/stall { Stall, Turn, all_turns }
 import ./rules/traders { Trader }
 
@@ -17,14 +18,14 @@ pub fn goods_text(goods: [Good]) -> Text {
   listed(kinds.map(kind => how_many(goods, kind).with_noun(kind.name, "{kind.name}s")))
 }
 
-pub fn lead_text(stall: Stall) -> Text {
+pub fn lead_text(seats: Seats, stall: Stall) -> Text {
   top = stall.bids.last() else return "No bids yet"
-  "{subject(top.trader, "lead", "leads")} at {top.coins}"
+  "{subject(seats, top.trader, "lead", "leads")} at {top.coins}"
 }
 
 // A trader's name and a verb that agrees with it, as in "You lead" and "Zuri leads".
-pub fn subject(trader: Trader, yours: Str, theirs: Str) -> Text {
-  "{trader.label} {if trader == :you { yours } else { theirs }}"
+pub fn subject(seats: Seats, trader: Trader, yours: Str, theirs: Str) -> Text {
+  "{seats.name(trader)} {if seats.is_solo() and trader == :you { yours } else { theirs }}"
 }
 
 pub fn last_move_text(market: Market, trader: Trader) -> Text {
@@ -37,20 +38,20 @@ pub fn last_move_text(market: Market, trader: Trader) -> Text {
 }
 
 // The latest thing to have happened.
-pub fn news_text(market: Market) -> Text {
+pub fn news_text(seats: Seats, market: Market) -> Text {
   if market.stalls.find_last_where(stall => stall.closed_at is not none) is some(at) {
-    return sale_text(stall_names[at], market.stalls[at])
+    return sale_text(seats, stall_names[at], market.stalls[at])
   }
 
   trader = market.last_speaker() else return "Choose a stall, and open the bidding."
-  (at, bid) = market.last_raise() else return "{subject(trader, "pass", "passes")}."
-  "{subject(trader, "bid", "bids")} {bid.coins} at {stall_names[at]}."
+  (at, bid) = market.last_raise() else return "{subject(seats, trader, "pass", "passes")}."
+  "{subject(seats, trader, "bid", "bids")} {bid.coins} at {stall_names[at]}."
 }
 
-fn sale_text(name: Str, stall: Stall) -> Text {
+fn sale_text(seats: Seats, name: Str, stall: Stall) -> Text {
   closing = "{name} closed on turn {stall.closed_at else return ""}"
   sale = stall.sale() else return "{closing}, before anyone had bid."
-  "{closing}. {subject(sale.trader, "buy", "buys")} {goods_text(stall.goods)} for {sale.coins}."
+  "{closing}. {subject(seats, sale.trader, "buy", "buys")} {goods_text(stall.goods)} for {sale.coins}."
 }
 
 pub fn odds_text(market: Market) -> Text {
@@ -100,6 +101,6 @@ fn worst_closings(market: Market, chosen: StallIndex, bid_turn: Turn) -> Text {
 
 pub fn verdict_text(game: Game) -> Text {
   winners = Trader.all.filter(trader => game.place(trader) == 1)
-  if winners is [winner] { return "{subject(winner, "ride", "rides")} home richest" }
-  "{listed(winners.map(winner => winner.label))} share the win"
+  if winners is [winner] { return "{subject(game.seats, winner, "ride", "rides")} home richest" }
+  "{listed(winners.map(winner => game.seats.name(winner)))} share the win"
 }

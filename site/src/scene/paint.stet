@@ -50,12 +50,13 @@ pub fn blend_down(pen: Pen, colors: [Text], top: F64, bottom: F64) {
   pen.fill_style = blend
 }
 
-pub fn write(pen: Pen, color: Str, text: Str, x: F64, y: F64, size: F64) {
+// Text that would be wider than `room` is squeezed.
+pub fn write(pen: Pen, color: Str, text: Str, x: F64, y: F64, size: F64, room: F64 = 1000.0) {
   pen.font = "700 {size.to_fixed(1)}px 'Iowan Old Style', Palatino, 'Palatino Linotype', serif"
   pen.text_align = :center
   pen.text_baseline = :middle
   pen.fill_style = color
-  pen.fill_text(text, x, y + size * 0.06)
+  pen.fill_text(text, x, y + size * 0.06, max_width: room)
 }
 
 // Draws with the origin at (x, y), and everything `scale` times as large.

@@ -2,14 +2,16 @@
 // the color of whoever led when that turn ended.
 import browser
 import ../look { cloth, ink }
+import ../rules/seats { Seats, key_of, letters }
 import ../rules/stall { Bid, Stall, all_turns }
+import ../rules/traders { Trader }
 import ./layout { Layout }
 import ./paint { Box, Pen, fill_box, fill_path, placed, write }
 
 const border_color = "#2e1a1c"
 const bare_color = "#5d4038"
 
-pub fn draw_rug(pen: Pen, layout: Layout, at: Int, stall: Stall, current_turn: Int) {
+pub fn draw_rug(pen: Pen, layout: Layout, names: [Text], at: Int, stall: Stall, current_turn: Int) {
   rug = layout.rug(at)
   draw_fringe(pen, rug)
   fill_box(pen, border_color, rug.grown(3.0), radius: 3.0)
@@ -17,7 +19,7 @@ pub fn draw_rug(pen: Pen, layout: Layout, at: Int, stall: Stall, current_turn: I
     stripe = layout.stripe(at, turn)
     leader = stall.leader_at(turn)
     weave(pen, stripe, leader)
-    if turn <= current_turn and leader is some(bid) { label(pen, stripe, bid) }
+    if turn <= current_turn and leader is some(bid) { label(pen, stripe, names, bid) }
 
     // Once a stall has closed, the turns before that no longer matter.
     if turn < (stall.closed_at else 0) { fill_box(pen, "rgb(46 26 28 / 0.5)", stripe) }
@@ -52,20 +54,33 @@ fn weave(pen: Pen, stripe: Box, leader: Bid?) {
   pen.global_alpha = 1
 }
 
-fn label(pen: Pen, stripe: Box, bid: Bid) {
-  size = min(stripe.height * 0.68, 16.0)
-  text = stripe_text(bid, is_narrow: stripe.width < 6.0 * size)
-  write(pen, ink(bid.trader), text, stripe.center_x(), stripe.center_y(), size)
+fn letter_size(stripe: Box) -> F64 { min(stripe.height * 0.68, 16.0) }
+
+fn label(pen: Pen, stripe: Box, names: [Text], bid: Bid) {
+  (x, y, size) = (stripe.center_x(), stripe.center_y(), letter_size(stripe))
+  write(pen, ink(bid.trader), stripe_text(names, bid), x, y, size, room: stripe.width * 0.86)
 }
 
-// The name is there for those who can't tell the colors apart. A narrow rug has just its initial.
-fn stripe_text(bid: Bid, is_narrow: Bool = false) -> Text {
-  name = bid.trader.label
-  "{if is_narrow { name[..1] } else { name }} {bid.coins}"
+fn stripe_text(names: [Text], bid: Bid) -> Text { "{names[Int(bid.trader)]} {bid.coins}" }
+
+// The names are there for those who can't tell the colors apart. A narrow rug has just initials.
+pub fn stripe_names(layout: Layout, seats: Seats) -> List<Text> {
+  stripe = layout.stripe(0, 1)
+  names = Trader.all.map(trader => seats.name(trader))
+  if stripe.width >= 6.0 * letter_size(stripe) { return names }
+  keys = names.map(name => letters(name).map(letter => key_of(letter)))
+  List.filled_by(names.size, seat => initial(letters(names[seat]), keys, seat))
 }
 
-expect stripe_text(Bid { turn: 3, trader: :zuri, coins: 14 }) == "Zuri 14"
-expect stripe_text(Bid { turn: 3, trader: :zuri, coins: 14 }, is_narrow: true) == "Z 14"
+// An initial that's shared is followed by a letter that those other names lack, or else by the
+// seat's number. `keys` has each seat's letters, without their capitals.
+fn initial(name: [Text], keys: [List<Text>], seat: Int) -> Text {
+  own = keys[seat]
+  alike = keys.filter(other => other != own and other[0] == own[0])
+  if alike.is_empty() { return name[0] }
+  rare = own.find_where(key => not key.is_empty() and not alike.any(other => other.has(key)))
+  "{name[0]}{if rare is some(at) { name[at][..] } else { ["¹", "²", "³", "⁴"][seat] }}"
+}
 
 pub fn outline_stripe(pen: Pen, stripe: Box, color: Str) {
   frame = stripe.grown(1.5)

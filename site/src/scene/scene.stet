@@ -7,7 +7,7 @@ import ./dune { draw_blown_sand, draw_dune, draw_great_dune, draw_turn_numbers }
 import ./layout { Layout }
 import ./motion { Motion, Scene }
 import ./paint { Pen, glow }
-import ./rugs { draw_rug, outline_stripe }
+import ./rugs { draw_rug, outline_stripe, stripe_names }
 import ./walkers { draw_walkers }
 
 pub fn draw_scene(pen: Pen, layout: Layout, scene: Scene, motion: Motion) {
@@ -25,7 +25,8 @@ pub fn draw_scene(pen: Pen, layout: Layout, scene: Scene, motion: Motion) {
 
 fn draw_auctions(pen: Pen, layout: Layout, light: Light, scene: Scene, motion: Motion) {
   market = scene.game.market
-  for at, stall in market.stalls { draw_rug(pen, layout, at, stall, market.turn()) }
+  names = stripe_names(layout, scene.game.seats)
+  for at, stall in market.stalls { draw_rug(pen, layout, names, at, stall, market.turn()) }
   draw_dune(pen, layout, light, motion)
   draw_turn_numbers(pen, layout, motion, market.speaker().map(_ => market.turn()))
   if scene.chosen is some(at) {
