@@ -95,6 +95,15 @@ body { background: var(--night); color: var(--cream) }
 .turn { grid-area: turn; display: grid; gap: 4px }
 .turn:has(p) { grid-column: turn / choice }
 .turn p { margin: 0; color: var(--faded); font-size: 0.88rem }
+
+/* With several people, the controls wear the name and the color of whoever holds them. */
+.controls:has(.holder) { box-shadow: inset 0 0 0 3px var(--cloth) }
+.turn:has(.holder) { display: grid; grid-template-columns: auto minmax(0, 1fr); align-items: center; column-gap: 10px }
+.turn:has(.holder) .order { grid-column: 1 / -1 }
+.holder { justify-self: start; display: flex; align-items: center; gap: 6px; max-width: 100%; padding: 1px 12px 1px 1px; border-radius: 99px; background: var(--cloth); color: var(--ink) }
+.holder strong { overflow: hidden; font: 700 1.15rem/1.3 var(--font-heading); text-overflow: ellipsis; white-space: nowrap }
+.holder .portrait { flex: none; width: 26px; height: 26px }
+
 .order { display: flex; gap: 4px; margin: 0; padding: 0; list-style: none }
 
 .order li {
@@ -127,7 +136,7 @@ body { background: var(--night); color: var(--cream) }
 .note { grid-area: note; margin: 0; color: var(--faded); font-size: 0.88rem; line-height: 1.2; text-align: end }
 .note.refused { color: #ffa596 }
 
-/* This is for phones, where the player's own card is below the screen. */
+/* This is for phones, where the holder's own card is below the screen. */
 .own-goods { display: none; grid-area: 6 / 1 / auto / -1; align-items: center; gap: 10px; padding-top: 4px; border-top: 1px solid var(--line); font-size: 0.88rem; white-space: nowrap }
 .own-goods .holdings { flex: 1 }
 .own-goods .holdings .lacking { opacity: 0.6 }

@@ -7,13 +7,13 @@ import ./board { Board }
 import ./closing { Closing }
 import ./help { Help }
 import ./keys
-import ./look { market_names }
+import ./look { cloth, ink, market_names }
 import ./play
 import ./roster { Holdings, Roster }
 import ./rules/game { Game, market_count }
 import ./rules/rivals { choose_move }
 import ./sounds
-import ./wording { news_text, verdict_text }
+import ./wording { news_text, subject, verdict_text }
 
 // These claims cover every handler, action and task, including those that are added later.
 
@@ -46,11 +46,13 @@ claim before play.save(_, step) {
 
 // A rival only makes a move that was chosen for them in that game, so no button or key can.
 claim before play.save(seen, step) {
-  if step is :move(trader, move) { trader == :you or choose_move(seen, trader) returned move }
+  if step is :move(trader, move) {
+    seen.seats.is_person(trader) or choose_move(seen, trader) returned move
+  }
 }
 
-// The rivals' code never spends the player's coins.
-claim before choose_move(_, trader) { trader != :you }
+// The rivals' code never spends a person's coins.
+claim before choose_move(seen, trader) { not seen.seats.is_person(trader) }
 
 var shows_help = false
 
@@ -60,6 +62,7 @@ view Page() {
   <div
     class="game dark"
     class.unbegun={not @has_begun}
+    class.company={not play.seats.is_solo()}
     on.pointerup={sounds.wake()}
     on.keydown={
       sounds.wake()
@@ -104,12 +107,24 @@ view Header() {
 }
 
 view Controls() {
-  <section class="controls" aria-label="Controls">
+  <section
+    class="controls"
+    aria-label="Controls"
+    style.--cloth={cloth(play.holder)}
+    style.--ink={ink(play.holder)}
+  >
     if play.market.speaker() is some(speaker) { <Bidding speaker={speaker}/> } else { <Closing/> }
     <p class="news" role="status">
-      if play.stage == :results { "{verdict_text(play.game)}." } else { {news_text(play.seats, play.market)} }
+      if play.stage == :results {
+        "{verdict_text(play.game)}."
+      } else {
+        {news_text(play.seats, play.market)}
+      }
     </p>
-    <div class="own-goods">"You have" <Holdings goods={play.game.goods(:you)}/></div>
+    <div class="own-goods">
+      <span>{subject(play.seats, play.holder, "have", "has")}</span>
+      <Holdings goods={play.game.goods(play.holder)}/>
+    </div>
   </section>
 }
 

@@ -2,6 +2,7 @@
 import icons { Icon }
 import ./look { cloth, ink, stall_names }
 import ./move_button { MoveButton }
+import ./pictures { Portrait }
 import ./play
 import ./rules/stall { turn_count }
 import ./rules/traders { Trader, speaking_order }
@@ -11,6 +12,7 @@ import ./wording { bid_note, lead_text }
 pub view Bidding(speaker: Trader) {
   <div class="turn">
     <h2>"Turn {play.market.turn()} of {turn_count}"</h2>
+    if not play.seats.is_solo() { <Holder/> }
     <SpeakingOrder speaker={speaker}/>
   </div>
   <div class="choice">
@@ -23,17 +25,24 @@ pub view Bidding(speaker: Trader) {
       class="primary"
       id="bid"
       autofocus
-      aria-disabled={not play.is_your_move or play.is_too_dear or play.is_bid_paused}
+      aria-disabled={not play.can_move or play.is_too_dear or play.is_bid_paused}
       is_paused={play.is_bid_paused}
       on.press={play.bid()}
     >
       "Bid {play.offer}"
     </MoveButton>
-    <MoveButton aria-disabled={not play.is_your_move} on.press={play.pass()}>"Pass"</MoveButton>
+    <MoveButton aria-disabled={not play.can_move} on.press={play.pass()}>"Pass"</MoveButton>
   </div>
   <p class="note" class.refused={play.is_too_dear}>
-    {bid_note(play.market, play.chosen, play.offer)}
+    {bid_note(play.game, play.chosen, play.offer)}
   </p>
+}
+
+view Holder() {
+  <div class="holder" role="group" aria-label="At the controls" aria-live="polite">
+    <Portrait trader={play.holder}/>
+    <strong>{play.seats.name(play.holder)}</strong>
+  </div>
 }
 
 view SpeakingOrder(speaker: Trader) {

@@ -1,8 +1,8 @@
 import json
 import test_tabs { BrowserTab, css, role, wait }
 import ./helpers {
-  Way, amira_and_jo, open_game, open_new_game, play_until, press_bid, saved_game, skirmish, skirmish_after,
-  stall_on_show, untouched_market,
+  Way, amira_and_jo, open_game, open_new_game, play_until, press_bid, saved_game, skirmish,
+  skirmish_after, stall_on_show, untouched_market,
 }
 import ./rules/game { Game }
 

@@ -1,7 +1,9 @@
 import json
 import test_tabs { BrowserTab, css, open_tab, role, wait }
 import ./rules/game { Game }
-import ./helpers { Raise, amira_and_jo, open_game, play_until, saved_game, skirmish_after, skirmish_closed }
+import ./helpers {
+  Raise, amira_and_jo, open_game, play_until, saved_game, skirmish_after, skirmish_closed,
+}
 
 with test_tabs
 
@@ -148,5 +150,6 @@ test "after the dice, the player's luck is told in the past tense" {
 test "several people's purchases go by their names" {
   tab = open_game(skirmish_closed([3, 3, 2], amira_and_jo()))
   expect tab.texts(css(".caption strong"))[..3] == ["Jo", "Basim", "Amira"]
-  expect tab.texts(role(:status)) == ["Camel closed on turn 2. Amira buys 2 spices and 1 gem for 11."]
+  expect tab.texts(role(:status))
+    == ["Camel closed on turn 2. Amira buys 2 spices and 1 gem for 11."]
 }

@@ -154,3 +154,4 @@ pub fn seats_of(sitters: [Text]) -> Seats {
 }
 
 pub fn amira_and_jo() -> Seats { seats_of(["Amira", "Jo", "rival", "shrewd"]) }
+pub fn four_friends() -> Seats { seats_of(["Amira", "Jo", "Kit", "Lee"]) }

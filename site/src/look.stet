@@ -56,11 +56,11 @@ pub fn shapes(good: Good) -> List<Shape> {
 }
 
 pub table epithet(trader: Trader, role: Role) -> Str {
-  _ | :shrewd => "the shrewd"
-  :nadira | :rival => "the bold"
-  :basim | :rival => "the patient"
-  :zuri | :rival => "the sly"
-  _ | _ => "the newcomer"
+  _       | :shrewd => "the shrewd"
+  :nadira | :rival  => "the bold"
+  :basim  | :rival  => "the patient"
+  :zuri   | :rival  => "the sly"
+  _       | _       => "the newcomer"
 }
 
 // A trader stands on the origin, and is about 50 high.

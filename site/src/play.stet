@@ -6,7 +6,7 @@ import ./rules/market { Move, StallIndex }
 import ./rules/rivals { choose_move }
 import ./rules/stall { Turn, turn_count }
 import ./rules/steps { Step }
-import ./rules/traders { Trader }
+import ./rules/traders { Trader, trader_count }
 import ./sounds
 
 const arrival_pause = 800ms
@@ -28,7 +28,8 @@ pub live is_save_lost = @saved.is_unreadable and @saved.found is none
 pub live game = @saved.value
 pub live market = @game.market
 pub live seats = @game.seats
-pub live is_your_move = @market.speaker() == Trader.you and @stage == :market and not arrive.running
+pub live holder = @game.holder()
+pub live can_move = @market.speaker() == @holder and @stage == :market and not arrive.running
 
 pub var wants_results = false
 
@@ -42,15 +43,19 @@ pub live stage: Stage = if @saved.found is none {
   :market
 }
 
-// The player can line up a bid while the rivals speak. It's kept above the stall's top price.
-pub var chosen: StallIndex = 2
-var wanted_price = 0
-pub live lowest_offer = @market.stalls[@chosen].top_price() + 1
-pub live highest_offer = max(@market.purse(:you), @lowest_offer)
-pub live offer = @wanted_price.clamp(@lowest_offer, @highest_offer)
-pub live is_too_dear = @offer > @market.bid_limit(:you, @chosen)
+// Each person's own stall and price, by seat. They start at Camel.
+data Choice { stall: StallIndex = 2, price: Int = 0 }
 
-// The latest offer that the player has set, or that Bid has paused for.
+var choices = [Choice {}; trader_count]
+
+// The holder can line up a bid while the rivals speak. It's kept above the stall's top price.
+pub live chosen = @choices[Int(@holder)].stall
+pub live lowest_offer = @market.stalls[@chosen].top_price() + 1
+pub live highest_offer = max(@market.purse(@holder), @lowest_offer)
+pub live offer = @choices[Int(@holder)].price.clamp(@lowest_offer, @highest_offer)
+pub live is_too_dear = @offer > @market.bid_limit(@holder, @chosen)
+
+// The latest offer that a person has set, or that Bid has paused for.
 var known_offer = @offer
 pub live is_bid_paused = pause_bid.running
 
@@ -59,10 +64,14 @@ fn new_seed() -> Int { Random.below(1_000_000_000) }
 // This is the only way to the saved game, as app.stet claims. `seen` is the game that the step was
 // chosen for. If a newer one has been saved, this tab just catches up, and the result is false.
 fn save(seen: Game, step: Step) -> ignorable Bool {
-  // The player only bids in the game on show, at the chosen stall and for the button's price, and
-  // never while Bid is paused.
-  proved require if step is :move(:you, :raise(at, coins)) {
-    seen == @game and at == @chosen and coins == @offer and not pause_bid.running
+  // A person only moves in the game on show, and while the controls are theirs.
+  proved require if step is :move(trader, _) and seen.seats.is_person(trader) {
+    seen == @game and trader == @holder
+  }
+
+  // They only bid at the chosen stall and for the button's price, and never while Bid is paused.
+  proved require if step is :move(trader, :raise(at, coins)) and seen.seats.is_person(trader) {
+    at == @chosen and coins == @offer and not pause_bid.running
   }
 
   claim if succeeds { Game.apply_to_seen(_, seen, step) returned _ }
@@ -93,14 +102,23 @@ action arrive() {
 
 pub fn choose(stall: StallIndex) {
   if stall == @chosen { return }
-  @chosen = stall
+  @choices[Int(@holder)].stall = stall
   want_price(0)
 }
 
 pub fn change_offer(step: Int) { want_price(@offer + step) }
 
 fn want_price(coins: Int) {
-  @wanted_price = coins
+  @choices[Int(@holder)].price = coins
+  @known_offer = @offer
+}
+
+// Those who sit down together don't inherit the last game's choices, whichever tab seated them.
+task seat_people {
+  run while not @seats.is_solo() and @game.market_number() == 1 and @market.moves_made == 0
+  restart on @game
+
+  @choices = [Choice {}; trader_count]
   @known_offer = @offer
 }
 
@@ -120,36 +138,44 @@ action pause_bid() {
 }
 
 pub fn bid() {
-  if @is_your_move and not @is_bid_paused { make_move(@game, :you, :raise(@chosen, @offer)) }
+  if @can_move and not @is_bid_paused { make_move(@game, @holder, :raise(@chosen, @offer)) }
 }
 
 pub fn pass() {
-  if @is_your_move { make_move(@game, :you, :pass) }
+  if @can_move { make_move(@game, @holder, :pass) }
 }
 
 // A move that's refused changes nothing, and the page already says why.
 fn make_move(seen: Game, trader: Trader, move: Move) {
-  proved require if trader == :you and move is :raise(at, coins) {
-    seen == @game and at == @chosen and coins == @offer and not pause_bid.running
+  proved require if seen.seats.is_person(trader) { seen == @game and trader == @holder }
+  proved require if seen.seats.is_person(trader) and move is :raise(at, coins) {
+    at == @chosen and coins == @offer and not pause_bid.running
   }
 
   was_made = save(seen, :move(trader, move)) catch _ { return }
-  if trader == :you { want_price(0) }
+  is_person = seen.seats.is_person(trader)
+  if is_person {
+    // One person's price starts over after each move, but each of several keeps their own.
+    if seen.seats.is_solo() { want_price(0) } else { @known_offer = @offer }
+  }
+
   if was_made {
     if move is :pass { sounds.pass() } else { sounds.bid(trader) }
-  } else if trader == :you {
-    // The player is now looking at another game, or a later point in this one.
+  } else if is_person {
+    // The person is now looking at another game, or a later point in this one.
     arrive()
   }
 }
 
 task play_rivals {
-  run while @stage == :market and @market.speaker() is some(speaker) and speaker != :you
+  run while @stage == :market
+    and @market.speaker() is some(speaker)
+    and not @seats.is_person(speaker)
   restart on @game
 
   await sleep(rival_pause)
   rival = @market.speaker() else return
-  if rival != :you {
+  if not @seats.is_person(rival) {
     make_move(@game, rival, choose_move(@game, rival, new_seed()))
   }
 }
@@ -224,6 +250,7 @@ pub action cross_desert(destination: Destination) {
   }
 
   @wants_results = false
-  want_price(0)
+  for edit choice in @choices { choice.price = 0 }
+  @known_offer = @offer
   arrive()
 }

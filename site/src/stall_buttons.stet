@@ -5,7 +5,7 @@ import ./rules/goods { added_worth, coins_per_good }
 import ./rules/market { StallIndex, stall_count }
 import ./rules/stall { Stall, turn_count }
 import ./scene/layout { left_margin_percent, right_margin_percent }
-import ./wording { goods_text, lead_text }
+import ./wording { goods_text, lead_text, object }
 
 pub view StallButtons() {
   <div class="stalls" style.left="{left_margin_percent}%" style.right="{right_margin_percent}%">
@@ -32,18 +32,19 @@ view StallButton(at: StallIndex, stall: Stall) {
 }
 
 view Prospects(stall: Stall) {
-  live worth = added_worth(play.game.goods(:you), stall.goods)
+  live name = play.seats.name(play.holder)
+  live worth = added_worth(play.game.goods(play.holder), stall.goods)
   live completes_set = @worth > stall.goods.size * coins_per_good
 
   <strong class.completes-set={@completes_set}>
     "Worth {@worth}"
     <span class="wide-only">
-      if @completes_set { ", a set!" } else { " to you" }
+      if @completes_set { ", a set!" } else { " to {object(play.seats, play.holder)}" }
     </span>
   </strong>
   <small>
-    <span class="wide-only">"You "</span>
-    "led {stall.turns_led(:you, play.market.turns_ended())} of {turn_count}"
+    <span class="wide-only">"{@name} "</span>
+    "led {stall.turns_led(play.holder, play.market.turns_ended())} of {turn_count}"
   </small>
 }
 

@@ -28,6 +28,11 @@ pub fn subject(seats: Seats, trader: Trader, yours: Str, theirs: Str) -> Text {
   "{seats.name(trader)} {if seats.is_solo() and trader == :you { yours } else { theirs }}"
 }
 
+// A person's name in the middle of a sentence.
+pub fn object(seats: Seats, person: Trader) -> Text {
+  if seats.is_solo() { "you" } else { seats.name(person) }
+}
+
 pub fn last_move_text(market: Market, trader: Trader) -> Text {
   turn = all_turns.last_where(turn => market.has_spoken(trader, turn)) else return "Looking around"
   if market.latest_bid(trader) is some((at, bid)) and bid.turn == turn {
@@ -73,26 +78,32 @@ pub fn sets_text(goods: [Good]) -> Text {
   if parts.is_empty() { "No sets" } else { parts.join(", ") }
 }
 
-// What this bid could cost the player at their next word, or else the closings for which it's
+// What this bid could cost the holder at their next word, or else the closings for which it's
 // refused.
-pub fn bid_note(market: Market, chosen: StallIndex, coins: Int) -> Text {
-  bid_turn = all_turns.first_where(turn => not market.has_spoken(:you, turn))
-    else return "You've had your last word in this market."
-
-  stake = market.stake_with_bid(:you, chosen, coins)
-  purse = market.purse(:you)
-  if stake <= purse {
-    return "With this bid, the dice could cost you up to {stake} of your {purse} coins."
+pub fn bid_note(game: Game, chosen: StallIndex, coins: Int) -> Text {
+  (market, holder) = (game.market, game.holder())
+  (is_solo, name) = (game.seats.is_solo(), object(game.seats, holder))
+  bid_turn = all_turns.first_where(turn => not market.has_spoken(holder, turn)) else {
+    if is_solo { return "You've had your last word in this market." }
+    return "{name} has had their last word in this market."
   }
 
-  "Too dear. If {worst_closings(market, chosen, bid_turn)}, you'd owe {stake} and have only {purse}."
+  stake = market.stake_with_bid(holder, chosen, coins)
+  purse = market.purse(holder)
+  if stake <= purse {
+    whose = if is_solo { "your" } else { "their" }
+    return "With this bid, the dice could cost {name} up to {stake} of {whose} {purse} coins."
+  }
+
+  debt = if is_solo { "you'd owe {stake} and have" } else { "{name} would owe {stake} and has" }
+  "Too dear. If {worst_closings(market, holder, chosen, bid_turn)}, {debt} only {purse}."
 }
 
-fn worst_closings(market: Market, chosen: StallIndex, bid_turn: Turn) -> Text {
+fn worst_closings(market: Market, holder: Trader, chosen: StallIndex, bid_turn: Turn) -> Text {
   var parts = List<Text>()
   for at, stall in market.stalls {
-    if at != chosen and stall.most_owed(:you) == 0 { continue }
-    turn = if at == chosen { bid_turn } else { stall.dearest_turn(:you) }
+    if at != chosen and stall.most_owed(holder) == 0 { continue }
+    turn = if at == chosen { bid_turn } else { stall.dearest_turn(holder) }
     parts.push("{stall_names[at]}{if parts.is_empty() { " closed" } else { "" }} on turn {turn}")
   }
 
@@ -101,6 +112,9 @@ fn worst_closings(market: Market, chosen: StallIndex, bid_turn: Turn) -> Text {
 
 pub fn verdict_text(game: Game) -> Text {
   winners = Trader.all.filter(trader => game.place(trader) == 1)
-  if winners is [winner] { return "{subject(game.seats, winner, "ride", "rides")} home richest" }
+  if winners is [winner] {
+    return "{subject(game.seats, winner, "ride", "rides")} home richest"
+  }
+
   "{listed(winners.map(winner => game.seats.name(winner)))} share the win"
 }

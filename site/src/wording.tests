@@ -18,9 +18,10 @@ fn closing_in(note: Str, name: Str) -> Int? {
 }
 
 test "at any point in the bidding, the closings that a refusal names cost just what it says" {
-  market = skirmish_after(each(0..48)).market
+  game = skirmish_after(each(0..48))
+  market = game.market
   for chosen in 0..5 {
-    note = bid_note(market, chosen, 31)
+    note = bid_note(game, chosen, 31)
     turn = turn_of_next_word(market) else {
       expect not note.contains("owe") and not note.contains("cost")
       continue

@@ -5,9 +5,9 @@ import ./goods { Good, how_many, worth }
 import ./market { Market, Move, stall_count }
 import ./sale_rule { goods_for }
 import ./seats { Seats }
-import ./stall { Coins, Turn }
+import ./stall { Coins, Turn, turn_count }
 import ./steps { Step, is_after, is_after_die, is_after_move }
-import ./traders { Trader, trader_count }
+import ./traders { Trader, speaking_order, trader_count }
 
 pub const market_count = 3
 pub const starting_purse = 30
@@ -107,6 +107,19 @@ pub fn Game.is_over(self) -> Bool {
     == (@past.size == 2 and every stall in @market.stalls { stall.closed_at is not none })
 
   @is_last_market() and @market.is_settled()
+}
+
+// Who holds the controls: the next person to speak, or the last if none is left to.
+pub fn Game.holder(self) -> Trader {
+  claim @seats.is_person(result)
+  claim if @market.speaker() is some(speaker) and @seats.is_person(speaker) { result == speaker }
+
+  if @market.speakers_to_come().first_where(trader => @seats.is_person(trader)) is some(next) {
+    return next
+  }
+
+  speaking_order(turn_count).last_where(trader => @seats.is_person(trader))
+    else panic("the first seat is always a person")
 }
 
 // Every change that the page makes to a game comes through here. `seen` is the game that the step

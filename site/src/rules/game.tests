@@ -1,4 +1,4 @@
-import ../helpers { amira_and_jo }
+import ../helpers { amira_and_jo, seats_of }
 
 // The buyer bids at every stall in order, one each turn, and every die shows 12.
 fn buy_everything(edit game: Game, buyer: Trader, coins: Int) {
@@ -130,4 +130,21 @@ test "a save isn't read if its seats would have been refused" {
   expect survives_edit(game, "Jo", "Pablo")
   expect not survives_edit(game, "Jo", each("", "Wilhelmina", "basim", "YOU"))
   expect not survives_edit(game, `["person",`, `["rival",`)
+}
+
+test "in any seats, the controls are with the next person to speak, and then stay with the last" {
+  seats = seats_of(["Amira", each("Jo", "rival"), each("Kit", "shrewd"), each("Lee", "rival")])
+  var game = Game(1, seats), last = Trader.you, holders_since = List<Trader>()
+  while game.market.speaker() is some(speaker) {
+    holders_since.push(game.holder())
+    if seats.is_person(speaker) {
+      expect holders_since.all(holder => holder == speaker)
+      holders_since.clear()
+      last = speaker
+    }
+
+    game.play(speaker, :pass)
+  }
+
+  expect holders_since.all(holder => holder == last) and game.holder() == last
 }

@@ -82,8 +82,15 @@ pub fn Market.speaker(self) -> Trader? {
 // Who made the latest move, or none before the first.
 pub fn Market.last_speaker(self) -> Trader? {
   if @moves_made == 0 { return none }
-  speaker_at((@moves_made - 1) / trader_count + 1, (@moves_made - 1) % trader_count)
+  speaker_of(@moves_made - 1)
 }
+
+// Who makes each of the moves that are left, starting with this one.
+pub fn Market.speakers_to_come(self) -> List<Trader> {
+  List.filled_by(move_count - @moves_made, ahead => speaker_of(@moves_made + ahead))
+}
+
+fn speaker_of(move: Int) -> Trader { speaker_at(move / trader_count + 1, move % trader_count) }
 
 pub fn Market.has_spoken(self, trader: Trader, turn: Turn) -> Bool {
   moves_before(trader, turn) < @moves_made

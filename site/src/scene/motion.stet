@@ -87,9 +87,10 @@ fn Motion.move_traders(edit self, scene: Scene, seconds: F64) {
   }
 }
 
-// The player stands at the stall that they've chosen, and a rival where they last bid.
+// Whoever holds the controls stands at the stall that they've chosen, and the rest where they last
+// bid.
 fn haunt(scene: Scene, trader: Trader) -> F64 {
-  if trader == :you and scene.chosen is some(at) { return F64(at) }
+  if trader == scene.game.holder() and scene.chosen is some(at) { return F64(at) }
   F64(scene.game.market.latest_bid(trader)?.0 else [2, 0, 3, 4][Int(trader)])
 }
 

@@ -1,0 +1,98 @@
+// Several people at one screen.
+import json
+import test_tabs { BrowserTab, css, wait }
+import ./helpers {
+  amira_and_jo, four_friends, open_game, play_until, saved_game, skirmish_after, Raise,
+}
+import ./rules/game { Game }
+import ./rules/goods { Good }
+
+with test_tabs
+
+// Whose the controls are, and what they offer.
+fn controls(tab: BrowserTab) -> Text { tab.texts(css(".holder, .choice strong, #bid")).join(", ") }
+
+fn news(tab: BrowserTab) -> Text { tab.texts(css(".news"))[0] }
+fn note(tab: BrowserTab) -> Text { tab.texts(css(".note"))[0] }
+fn moves_made(tab: BrowserTab) -> Int { saved_game(tab).market.moves_made }
+
+fn line_up(tab: BrowserTab, stall: Str, coins: Int) {
+  tab.click("{stall} stall")
+  for _ in 1..coins {
+    if not tab.is_visible("Bid {coins}") { tab.press("up") }
+  }
+}
+
+// Presses each key, and gives the next person time to take the controls.
+fn take_turns(tab: BrowserTab, keys: [Text]) {
+  for key in keys {
+    tab.press(key)
+    wait(1s)
+  }
+}
+
+test "four people each bid from their own purse" {
+  tab = open_game(Game(1, four_friends()))
+  line_up(tab, "Fox", 20)
+  expect note(tab) == "With this bid, the dice could cost Amira up to 20 of their 30 coins."
+  take_turns(tab, ["b", "p", "p", "p"])
+  line_up(tab, "Fox", 21)
+  take_turns(tab, ["b"])
+  line_up(tab, "Ibis", 10)
+  take_turns(tab, ["b", "p"])
+  expect controls(tab) == "Amira, Fox stall, Bid 22"
+  line_up(tab, "Ibis", 11)
+  take_turns(tab, ["b"])
+  expect moves_made(tab) == 7
+    and note(tab)
+      == "Too dear. If Fox closed on turn 1 and Ibis on turn 2, Amira would owe 31 and has only 30."
+  take_turns(tab, ["p", "p"])
+  line_up(tab, "Ibis", 11)
+  take_turns(tab, ["b"])
+  expect news(tab) == "Lee bids 11 at Ibis." and tab.is_visible("Turn 3 of 12")
+}
+
+test "each person has their own color, stall and price, until a new game starts them at Camel" {
+  tab = open_game(Game(1, four_friends()))
+  line_up(tab, "Fox", 5)
+  expect (tab.attribute(css(".controls"), "style") else "").contains("#3fd6c0")
+  take_turns(tab, ["p"])
+  expect controls(tab) == "Jo, Camel stall, Bid 1"
+  expect (tab.attribute(css(".controls"), "style") else "").contains("#c23445")
+  line_up(tab, "Owl", 3)
+  take_turns(tab, ["p", "p", "p"])
+  expect controls(tab) == "Jo, Owl stall, Bid 3"
+  take_turns(tab, ["p", "p", "p"])
+  expect controls(tab) == "Amira, Fox stall, Bid 5"
+  tab.store(:local, "game", json.encode(Game(2, four_friends())))
+  expect controls(tab) == "Amira, Camel stall, Bid 1"
+}
+
+test "the controls stay with the last person to have spoken" {
+  tab = open_game(skirmish_after(47, amira_and_jo()))
+  expect tab.texts(css(".holder")) == ["Jo"]
+  expect note(tab) == "Jo has had their last word in this market."
+}
+
+test "the captions and the phone's row of goods follow the controls" {
+  var game = Game(dealing([:spice, :spice]), amira_and_jo())
+  play_until(edit game, 48, [Raise { turn: 1, trader: :you, stall: 0, coins: 1 }])
+  for _ in 0..5 { game.close_next(12) }
+  game.open_next_market(dealing([:spice]))
+  play_until(edit game, 16, [Raise { turn: 2, trader: :nadira, stall: 0, coins: 1 }])
+  tab = open_game(game)
+  expect tab.texts(css("#caption-0 > *")) == ["Worth 21, a set!", "Amira led 0 of 12"]
+  tab.resize(390, 800)
+  expect tab.texts(css(".own-goods > span, .own-goods li")).join(" ") == "Amira has 2 0 0 0 0"
+  tab.press("p")
+  expect tab.texts(css(".own-goods > span, .own-goods li")).join(" ") == "Jo has 0 0 0 0 0"
+  tab.resize(1280, 720)
+  expect tab.texts(css("#caption-0 > *")) == ["Worth 6 to Jo", "Jo led 3 of 12"]
+}
+
+// A seed by which Fox sells just these goods.
+fn dealing(goods: [Good]) -> Int {
+  var seed = 0
+  while Game(seed).market.stalls[0].goods != goods { seed += 1 }
+  seed
+}
