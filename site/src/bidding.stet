@@ -26,12 +26,18 @@ pub view Bidding(speaker: Trader) {
       id="bid"
       autofocus
       aria-disabled={not play.can_move or play.is_too_dear or play.is_bid_paused}
-      is_paused={play.is_bid_paused}
+      is_paused={play.is_bid_paused or play.is_handing_over}
       on.press={play.bid()}
     >
       "Bid {play.offer}"
     </MoveButton>
-    <MoveButton aria-disabled={not play.can_move} on.press={play.pass()}>"Pass"</MoveButton>
+    <MoveButton
+      aria-disabled={not play.can_move}
+      is_paused={play.is_handing_over}
+      on.press={play.pass()}
+    >
+      "Pass"
+    </MoveButton>
   </div>
   <p class="note" class.refused={play.is_too_dear}>
     {bid_note(play.game, play.chosen, play.offer)}

@@ -103,17 +103,17 @@ pub fn stall_on_show(tab: BrowserTab) -> Int {
 // The ways to press Bid. None of them minds if it looks unavailable.
 pub type Way = b | enter | space | pointer | finger
 
-pub fn start_press(tab: BrowserTab, way: Way) {
+pub fn start_press(tab: BrowserTab, way: Way, button: Str = "#bid") {
   match way {
     :b | :enter | :space => {
-      tab.focus(css("#bid"))
+      tab.focus(css(button))
       tab.key_down(way.name)
     }
     :pointer => {
-      tab.point_at(css("#bid"), 20.0, 20.0)
+      tab.point_at(css(button), 20.0, 20.0)
       tab.pointer_down()
     }
-    :finger => tab.finger_down(css("#bid"), 20.0, 20.0)
+    :finger => tab.finger_down(css(button), 20.0, 20.0)
   }
 }
 

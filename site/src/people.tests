@@ -1,8 +1,10 @@
 // Several people at one screen.
 import json
-import test_tabs { BrowserTab, css, wait }
+import random
+import test_tabs { BrowserTab, css, open_tab, wait }
 import ./helpers {
-  amira_and_jo, four_friends, open_game, play_until, saved_game, skirmish_after, Raise,
+  amira_and_jo, four_friends, open_game, play_until, saved_game, skirmish_after, Raise, Way,
+  end_press, start_press, seats_of,
 }
 import ./rules/game { Game }
 import ./rules/goods { Good }
@@ -95,4 +97,112 @@ fn dealing(goods: [Good]) -> Int {
   var seed = 0
   while Game(seed).market.stalls[0].goods != goods { seed += 1 }
   seed
+}
+
+const pass_button = ".moves > :last-child"
+
+fn click_anyway(tab: BrowserTab, button: Str) {
+  start_press(tab, :pointer, button)
+  end_press(tab, :pointer)
+}
+
+test "a second press doesn't move for a friend, and nor does the computer" {
+  set_time_limit(120s)
+  tab = open_game(Game(1, amira_and_jo()))
+  tab.set_frame_rate(1)
+  line_up(tab, "Fox", 4)
+  tab.press("b")
+  expect news(tab) == "Amira bids 4 at Fox." and controls(tab) == "Jo, Camel stall, Bid 1"
+  wait(100ms)
+  tab.press("b")
+  wait(600ms)
+  click_anyway(tab, pass_button)
+  expect tab.is_disabled("Bid 1") and tab.is_disabled("Pass")
+  wait(1m)
+  expect tab.is_enabled("Bid 1") and tab.is_enabled("Pass")
+  tab.reload()
+  expect moves_made(tab) == 1 and tab.texts(css(".holder, .speaking")) == ["Jo", "Jo"]
+
+  // Jo opens turn 2, and Amira closes it.
+  for holder in ["Jo", "Amira"] {
+    tab.click("Pass")
+    for speaker in ["Basim", "Zuri"] {
+      expect tab.texts(css(".holder, .speaking")) == [holder, speaker]
+      wait(760ms)
+    }
+
+    expect tab.texts(css(".holder, .speaking")) == [holder, holder]
+  }
+}
+
+test "a press that's down at any time in the handover is dropped, on Bid or on Pass" {
+  set_time_limit(120s)
+  (way, button) = (Way.all[each(0..5)], each("#bid", pass_button))
+  tab = open_game(Game(1, four_friends()))
+  tab.set_frame_rate(1)
+  tab.press("p")
+  wait(700ms)
+  start_press(tab, way, button)
+  wait(200ms)
+  end_press(tab, way)
+  expect moves_made(tab) == 1
+
+  // A key moves for Jo as it goes down. A pointer is still down when Jo passes by key.
+  start_press(tab, way, button)
+  tab.press("p")
+  wait(900ms)
+  end_press(tab, way)
+  expect moves_made(tab) == 2
+
+  // Neither takes Kit's own press with it.
+  start_press(tab, way, button)
+  end_press(tab, way)
+  expect moves_made(tab) == 3
+}
+
+test "the controls pass in every tab, and each pauses" {
+  first = open_game(Game(1, amira_and_jo()))
+  second = open_tab("/")
+  first.click("Bid 1")
+  expect news(second) == "Amira bids 1 at Camel." and second.texts(css(".holder")) == ["Jo"]
+  wait(100ms)
+  for key in ["b", "p"] { second.press(key) }
+  expect moves_made(second) == 1
+  wait(700ms)
+  second.press("b")
+  expect news(first) == "Jo bids 2 at Camel."
+}
+
+test "a tab that still shows the last person's name moves for nobody, and catches up" {
+  tab = open_game(skirmish_after(0, amira_and_jo()))
+  newer = skirmish_after(1, amira_and_jo())
+  tab.store(:local, "game", json.encode(newer), is_heard: false)
+  expect tab.texts(css(".holder")) == ["Amira"]
+  key = each("b", "p")
+  for _ in 0..2 { tab.press(key) }
+  expect saved_game(tab) == newer
+  expect news(tab) == "Amira bids 4 at Fox." and tab.texts(css(".holder")) == ["Jo"]
+}
+
+test "in any seats, a press moves just for the name on the controls, and time just for rivals" {
+  set_time_limit(120s)
+  seats = seats_of(["Amira", each("Jo", "rival"), each("Kit", "shrewd"), "Lee"])
+  tab = open_game(skirmish_after(24, seats))
+  tab.set_frame_rate(1)
+  var rng = random.new(1), held_for = 1m
+  while saved_game(tab).market.speaker() is some(speaker) {
+    (name, moves) = (tab.texts(css(".holder")), moves_made(tab))
+    if rng.below(2) == 0 {
+      can_move = name == [seats.name(speaker)] and held_for >= 800ms
+      expect tab.is_enabled("Pass") == can_move
+      tab.press("p")
+      expect moves_made(tab) == moves + if can_move { 1 } else { 0 }
+    } else {
+      wait(200ms)
+      held_for += 200ms
+      expect moves_made(tab) == moves or not seats.is_person(speaker)
+    }
+
+    if tab.texts(css(".holder")) != name { held_for = 0s }
+  }
 }

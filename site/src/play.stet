@@ -10,6 +10,7 @@ import ./rules/traders { Trader, trader_count }
 import ./sounds
 
 const arrival_pause = 800ms
+const handover_pause = 800ms
 const price_pause = 800ms
 const rival_pause = 750ms
 const tumble_time = 800ms
@@ -29,7 +30,13 @@ pub live game = @saved.value
 pub live market = @game.market
 pub live seats = @game.seats
 pub live holder = @game.holder()
-pub live can_move = @market.speaker() == @holder and @stage == :market and not arrive.running
+
+pub live can_move =
+  @market.speaker() == @holder and @stage == :market and not arrive.running and not @is_handing_over
+
+// The person who has had the controls for long enough to use them.
+var settled_holder: Trader? = @holder
+pub live is_handing_over = @settled_holder != @holder
 
 pub var wants_results = false
 
@@ -64,9 +71,10 @@ fn new_seed() -> Int { Random.below(1_000_000_000) }
 // This is the only way to the saved game, as app.stet claims. `seen` is the game that the step was
 // chosen for. If a newer one has been saved, this tab just catches up, and the result is false.
 fn save(seen: Game, step: Step) -> ignorable Bool {
-  // A person only moves in the game on show, and while the controls are theirs.
+  // A person only moves in the game on show, while the controls are theirs, and not in the pause
+  // after they got them.
   proved require if step is :move(trader, _) and seen.seats.is_person(trader) {
-    seen == @game and trader == @holder
+    seen == @game and trader == @holder and not @is_handing_over
   }
 
   // They only bid at the chosen stall and for the button's price, and never while Bid is paused.
@@ -98,6 +106,16 @@ action arrive() {
   restart if running
 
   await sleep(arrival_pause)
+}
+
+// A press that comes now may be a second one from the person before.
+task hand_over {
+  restart on @holder
+
+  if not @is_handing_over { return }
+  @settled_holder = none
+  await sleep(handover_pause)
+  @settled_holder = @holder
 }
 
 pub fn choose(stall: StallIndex) {
@@ -147,7 +165,10 @@ pub fn pass() {
 
 // A move that's refused changes nothing, and the page already says why.
 fn make_move(seen: Game, trader: Trader, move: Move) {
-  proved require if seen.seats.is_person(trader) { seen == @game and trader == @holder }
+  proved require if seen.seats.is_person(trader) {
+    seen == @game and trader == @holder and not @is_handing_over
+  }
+
   proved require if seen.seats.is_person(trader) and move is :raise(at, coins) {
     at == @chosen and coins == @offer and not pause_bid.running
   }
