@@ -95,6 +95,7 @@ body { background: var(--night); color: var(--cream) }
 .turn { grid-area: turn; display: grid; gap: 4px }
 .turn:has(p) { grid-column: turn / choice }
 .turn p { margin: 0; color: var(--faded); font-size: 0.88rem }
+.figures { display: grid; grid-template-columns: repeat(auto-fit, minmax(min(100%, 340px), 1fr)); column-gap: 18px; width: 100% }
 
 /* With several people, the controls wear the name and the color of whoever holds them. */
 .controls:has(.holder) { box-shadow: inset 0 0 0 3px var(--cloth) }

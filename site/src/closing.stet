@@ -6,6 +6,8 @@ import ./play
 import ./rules/game { allowance }
 import ./wording { luck_text, odds_text }
 
+const dice_rule = "Each stall's die picks the turn that counts."
+
 type Step = roll | next_market | count_fortunes | play_again
 
 live step: Step = if not play.market.is_settled() {
@@ -46,22 +48,36 @@ fn take_step() {
 }
 
 view Summary() {
+  live luck = play.seats.people().map(person => luck_text(play.game, person))
+
   match @step {
     :roll => {
       <h2>"The sand returns"</h2>
-      <p>{odds_text(play.market)}</p>
+      if play.seats.is_solo() {
+        <p>"{dice_rule} {odds_text(play.game, :you)}"</p>
+      } else {
+        <p>{dice_rule}</p>
+        <Figures lines={play.seats.people().map(person => odds_text(play.game, person))}/>
+      }
     }
     :next_market => {
       <h2>"{market_names[play.game.market_number()]} is next, with {allowance} more coins each"</h2>
-      <p>{luck_text(play.market)}</p>
+      <Figures lines={@luck}/>
     }
     :count_fortunes => {
       <h2>"The last market has closed"</h2>
-      <p>{luck_text(play.market)}</p>
+      <Figures lines={@luck}/>
     }
     :play_again => {
       <h2>"The wind will rise again"</h2>
       <p>"Your best fortune so far is {best.fortune}."</p>
     }
   }
+}
+
+// A line for each person.
+view Figures(lines: List<Text>) {
+  <div class="figures">
+    for at, line in lines key at { <p>{line}</p> }
+  </div>
 }

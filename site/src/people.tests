@@ -206,3 +206,36 @@ test "in any seats, a press moves just for the name on the controls, and time ju
     if tab.texts(css(".holder")) != name { held_for = 0s }
   }
 }
+
+test "every person gets their own figures, before and after the dice" {
+  var game = Game(1, four_friends())
+  play_until(edit game, 48, [
+    Raise { turn: 1, trader: :you, stall: 0, coins: 20 },
+    Raise { turn: 2, trader: :nadira, stall: 0, coins: 21 },
+    Raise { turn: 2, trader: :basim, stall: 1, coins: 10 },
+    Raise { turn: 3, trader: :zuri, stall: 1, coins: 11 },
+  ])
+
+  tab = open_game(game)
+  expect tab.texts(css(".figures p")) == [
+    "Amira's leads would buy 0.1 stalls on average.",
+    "Jo's leads would buy 0.9 stalls on average.",
+    "Kit's leads would buy 0.1 stalls on average.",
+    "Lee's leads would buy 0.8 stalls on average.",
+  ]
+
+  for die in [1, 12] { game.close_next(die) }
+  tab.store(:local, "game", json.encode(game))
+  tab.click("Roll the dice")
+  wait(7s)
+  expect tab.texts(css(".figures p")) == [
+    "Amira bought 1 stall for 20 coins (0.1 stalls with average dice).",
+    "Jo bought 0 stalls for 0 coins (0.9 stalls with average dice).",
+    "Kit bought 0 stalls for 0 coins (0.1 stalls with average dice).",
+    "Lee bought 1 stall for 11 coins (0.8 stalls with average dice).",
+  ]
+
+  tab.click("Next market")
+  wait(2s)
+  expect tab.texts(css(".purse span:first-child")) == [15, 35, 35, 24].map(coins => "{coins} coins")
+}

@@ -59,15 +59,23 @@ fn sale_text(seats: Seats, name: Str, stall: Stall) -> Text {
   "{closing}. {subject(seats, sale.trader, "buy", "buys")} {goods_text(stall.goods)} for {sale.coins}."
 }
 
-pub fn odds_text(market: Market) -> Text {
-  "Each stall's die picks the turn that counts. "
-    + "Your leads would buy {market.stalls_expected(:you).to_fixed(1)} stalls on average."
+pub fn odds_text(game: Game, person: Trader) -> Text {
+  whose: Text = if game.seats.is_solo() { "Your" } else { "{game.seats.name(person)}'s" }
+  "{whose} leads would buy {game.market.stalls_expected(person).to_fixed(1)} stalls on average."
 }
 
-pub fn luck_text(market: Market) -> Text {
-  spent = market.purse(:you) - market.coins_left(:you)
-  "You bought {market.stalls_bought(:you).with_noun("stall", "stalls")} for {spent.with_noun("coin", "coins")}. "
-    + "With average dice, you'd have bought {market.stalls_expected(:you).to_fixed(1)}."
+pub fn luck_text(game: Game, person: Trader) -> Text {
+  market = game.market
+  stalls = market.stalls_bought(person).with_noun("stall", "stalls")
+  coins = (market.purse(person) - market.coins_left(person)).with_noun("coin", "coins")
+  bought = "{game.seats.name(person)} bought {stalls} for {coins}"
+  average = market.stalls_expected(person).to_fixed(1)
+  if game.seats.is_solo() {
+    return "{bought}. With average dice, you'd have bought {average}."
+  }
+
+  // Four of these have to fit on a phone.
+  "{bought} ({average} stalls with average dice)."
 }
 
 pub fn sets_text(goods: [Good]) -> Text {
