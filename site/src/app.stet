@@ -13,7 +13,7 @@ import ./roster { Holdings, Roster }
 import ./rules/game { Game, market_count }
 import ./rules/rivals { choose_move }
 import ./sounds
-import ./wording { news_text, subject, verdict_text }
+import ./wording { news_text, subject }
 
 // These claims cover every handler, action and task, including those that are added later.
 
@@ -115,11 +115,7 @@ view Controls() {
   >
     if play.market.speaker() is some(speaker) { <Bidding speaker={speaker}/> } else { <Closing/> }
     <p class="news" role="status">
-      if play.stage == :results {
-        "{verdict_text(play.game)}."
-      } else {
-        {news_text(play.seats, play.market)}
-      }
+      if play.stage != :results { {news_text(play.seats, play.market)} }
     </p>
     <div class="own-goods">
       <span>{subject(play.seats, play.holder, "have", "has")}</span>

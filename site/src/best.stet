@@ -1,4 +1,5 @@
-// The player's best fortune. It's kept apart from play.stet so that it can't reach the game's slot.
+// The best fortune from games with one person. It's kept apart from play.stet so that it can't
+// reach the game's slot.
 import storage
 
 live saved = storage.slot("best-fortune", 0)

@@ -70,7 +70,7 @@ view Summary() {
     }
     :play_again => {
       <h2>"The wind will rise again"</h2>
-      <p>"Your best fortune so far is {best.fortune}."</p>
+      if play.seats.is_solo() { <p>"Your best fortune so far is {best.fortune}."</p> }
     }
   }
 }

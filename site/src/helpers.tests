@@ -85,11 +85,17 @@ pub fn skirmish_closed(dice: [Turn], seats: Seats = Seats()) -> Game {
 
 // Every market is dealt as the skirmish was, and every die shows 12.
 pub fn three_markets(raises: [Raise], seats: Seats = Seats()) -> Game {
+  var game = before_last_die(raises, seats)
+  game.close_next(12)
+  game
+}
+
+pub fn before_last_die(raises: [Raise], seats: Seats) -> Game {
   var game = Game(1, seats)
-  for _ in 0..3 {
+  for dice in [5, 5, 4] {
     game.open_next_market(1)
     play_until(edit game, 48, raises)
-    for _ in 0..5 { game.close_next(12) }
+    for _ in 0..dice { game.close_next(12) }
   }
 
   game

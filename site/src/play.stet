@@ -216,7 +216,7 @@ pub action roll_dice() {
     land_die(at)
     @rolling = none
     sounds.sale(@seats, @market.stalls[at].sale()?.trader)
-    if @game.is_over() { best.note(@game.fortune(:you)) }
+    if @game.is_over() and @seats.is_solo() { best.note(@game.fortune(:you)) }
     await sleep(sale_pause)
   }
 }

@@ -39,7 +39,7 @@ pub view Results() {
   live table = data_table.table(standings(play.game), row => row.trader.name, @columns)
 
   <section class="results">
-    <h2>{verdict_text(play.game)}</h2>
+    <h2><span role="alert">{verdict_text(play.game)}</span></h2>
     <data_table.Table table={@table} label="Final standings" cards={false}>
       view cell(row, field) {
         if field == "trader" {

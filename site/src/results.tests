@@ -1,7 +1,8 @@
 import json
 import test_tabs { css, open_tab, wait }
 import ./helpers {
-  Raise, open_game, play_until, saved_game, skirmish_after, skirmish_closed, three_markets,
+  Raise, before_last_die, seats_of, open_game, play_until, saved_game, skirmish_after,
+  skirmish_closed, three_markets,
 }
 
 with test_tabs
@@ -96,6 +97,27 @@ test "a poorer game doesn't replace the best fortune" {
   wait(3s)
   tab.click("Count the fortunes")
   expect tab.is_visible("Your best fortune so far is {after}.")
+}
+
+test "the verdict shows once" {
+  tab = open_game(three_markets([Raise { turn: 1, trader: :you, stall: 2, coins: 1 }]))
+  tab.click("Count the fortunes")
+  wait(2s)
+  expect tab.screen().split_text("You ride home richest").list().size == 2
+}
+
+test "a game of several people neither sets the best fortune nor shows it" {
+  // Amira buys two spices and a gem for 5 in each market, and ends with 124.
+  seats = seats_of(["Amira", "Jo", "rival", "rival"])
+  tab = open_game(before_last_die([Raise { turn: 1, trader: :you, stall: 2, coins: 5 }], seats))
+  tab.store(:local, "best-fortune", "81")
+  tab.click("Roll the dice")
+  wait(3s)
+  tab.click("Count the fortunes")
+  wait(2s)
+  expect tab.texts(css("td"))[..6] == ["1. Amira", "54", "45", "25", "124", "2. Jo"]
+  expect tab.screen().split_text("Amira rides home richest").list().size == 2
+  expect not tab.screen().contains("best fortune") and tab.stored(:local, "best-fortune") == "81"
 }
 
 test "no bid is taken while the next market is still under the dune" {
