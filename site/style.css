@@ -236,6 +236,12 @@ body { background: var(--night); color: var(--cream) }
 .title li strong { display: block; color: #5a1f22; font: 700 1.25rem/1.5 var(--font-heading) }
 .title button { height: 52px; padding: 0 32px; background: #5a1f22; color: var(--cream); font-size: 1.15rem; font-weight: 700; outline-color: #5a1f22 }
 .title button:hover { background: #7a2c2f }
+.ways-in { display: flex; gap: 12px }
+.title .choose-seats { gap: 0 10px; padding: 0 16px; border: 2px solid #5a1f22; background: none; color: #5a1f22; font-size: 1rem }
+.title .choose-seats:hover { background: rgb(255 246 230 / 0.55) }
+.faces, .faces span { display: flex }
+.faces span + span { margin-left: -5px }
+.faces .portrait { width: 30px; height: 30px }
 
 /* This stands on the dune's edge, since a small phone has no room to spare on the sand. */
 .unread { position: absolute; bottom: 100%; margin: 0 8px 4px; padding: 4px 12px; border-radius: 10px; background: var(--night); color: var(--cream); font-size: 0.9rem; line-height: 1.25; text-wrap: balance }
@@ -250,6 +256,41 @@ dialog { border-color: var(--line); background: var(--panel); color: var(--cream
 .help .prices { max-width: 280px; padding: 8px 0 0 }
 .help .shortcuts { display: grid; grid-auto-flow: column; grid-template-rows: auto auto; gap: 2px 28px; margin: 0; font-size: 0.85rem }
 .help footer { display: flex; justify-content: end; margin-top: 12px }
+
+/* The seats. Each is a rug in its trader's color. */
+
+.seating { display: grid; gap: 16px; width: min(760px, 100% - 12px); max-width: none; max-height: calc(100dvh - 12px); padding: 20px }
+.seating h2 { margin: 0; color: var(--gold); font: 700 1.6rem var(--font-heading); text-align: center }
+.seating footer { display: flex; justify-content: end; gap: 10px; margin: 0; padding: 0 }
+.seating footer button { height: 44px; font-size: 1rem }
+.seating footer button:not(.primary) { border: 0; background: var(--line); color: var(--cream) }
+.seats { display: grid; grid-template-columns: repeat(4, minmax(0, 1fr)); gap: 10px }
+
+.seat {
+  display: grid;
+  grid-template-columns: minmax(0, 1fr);
+  align-content: start;
+  gap: 8px;
+  padding: 12px 10px 4px;
+  border: 2px solid var(--cloth);
+  border-radius: 14px;
+  background: linear-gradient(color-mix(in srgb, var(--cloth) 28%, var(--night)), var(--night) 70%);
+  text-align: center;
+}
+
+.seat .portrait { justify-self: center; width: 76px; height: 76px }
+.sitter { display: grid; align-items: center; min-height: 42px }
+.sitter h3 { margin: 0; font: 700 1.15rem/1.1 var(--font-heading) }
+.sitter small { display: block; color: var(--faded); font-size: 0.85rem; font-style: italic; font-weight: 400 }
+.sitter input { width: 100%; min-width: 0; height: 36px; min-height: 0; padding: 0 4px; background: var(--cream); color: #44260f; font: 700 1rem var(--font-heading); text-align: inherit }
+.roles { display: grid; gap: 4px }
+.roles p { margin: 0; color: var(--faded); font-size: 0.85rem }
+.roles label { position: relative; display: flex; align-items: center; justify-content: center; height: 34px; min-height: 0; margin: 0; border-radius: 8px; background: var(--panel); color: var(--cream); font-size: 0.88rem; white-space: nowrap }
+.roles label:hover { background: var(--line) }
+.roles label:has(:checked) { background: var(--cloth); color: var(--ink); font-weight: 700 }
+.roles label:has(:focus-visible) { outline: 2px solid var(--gold); outline-offset: 1px }
+.roles input { position: absolute; inset: 0; width: 100%; height: 100%; margin: 0; border-radius: 0; opacity: 0; cursor: pointer }
+.fault { margin: 0; color: #ffa596; font-size: 0.8rem; line-height: 1.2 }
 
 /* Smaller screens */
 
@@ -303,6 +344,29 @@ dialog { border-color: var(--line); background: var(--panel); color: var(--cream
 @media (max-width: 760px) and (min-height: 700px) {
   .controls { min-height: 219px }
   .own-goods { display: flex }
+}
+
+@media (max-width: 560px), (max-height: 500px) {
+  .seating { padding: 8px 10px 10px }
+  .seating, .seats { gap: 6px }
+  .seating h2 { font-size: 1.2rem }
+  .seat { gap: 4px; padding: 6px 6px 2px }
+  .seat .portrait { width: 44px; height: 44px }
+  .sitter { min-height: 36px }
+}
+
+/* An upright phone has a row for each seat. */
+
+@media (max-width: 560px) {
+  .title button { padding: 0 14px; font-size: 1.05rem }
+  .title .choose-seats { flex-direction: column-reverse; padding: 0 10px; font-size: 0.8rem; line-height: 1.1 }
+  .faces .portrait { width: 22px; height: 22px }
+
+  .seats { grid-template-columns: minmax(0, 1fr) }
+  .seat { grid-template-columns: auto minmax(0, 1fr); column-gap: 10px; text-align: start }
+  .sitter input { padding-inline: 10px }
+  .roles, .fault { grid-column: 1 / -1 }
+  .roles { grid-auto-flow: column; grid-auto-columns: 1fr }
 }
 
 @media (max-width: 350px) {

@@ -12,6 +12,8 @@ import ./play
 import ./roster { Holdings, Roster }
 import ./rules/game { Game, market_count }
 import ./rules/rivals { choose_move }
+import ./rules/seats { Seats }
+import ./seating { Seating }
 import ./sounds
 import ./wording { news_text, subject }
 
@@ -28,8 +30,8 @@ claim never uses Game.play except [Game.apply]
 claim never uses Game.close_next except [Game.apply]
 claim never uses Game.open_next_market except [Game.apply]
 
-// A game that isn't over is only thrown away once the player has agreed to that. The stand-in for a
-// lost save has never been played.
+// A game that isn't over is only thrown away once the player has agreed to that. The stand-in
+// behind the title has never been played.
 claim before play.save(seen, step) {
   if step is :new_game(_, _) {
     seen.is_over() or dialog.confirm returned true or play.is_stand_in(seen) returned true
@@ -76,6 +78,9 @@ view Page() {
     </main>
     if @has_begun { <Roster/> }
     if @shows_help { <Help on.close={@shows_help = false}/> }
+    if play.is_seating {
+      <Seating last={play.seats} on.start={start_game(value)} on.close={play.close_seating()}/>
+    }
     <dialog.ConfirmDialog/>
   </div>
 }
@@ -99,7 +104,7 @@ view Header() {
       <Icon name={icons.book_open}/>
       <span class="wide-only">"How to play"</span>
     </button>
-    <button class="ghost small" aria-label="New game" on.click={await start_over()}>
+    <button class="ghost small" aria-label="New game" on.click={play.open_seating()}>
       <Icon name={icons.rotate_ccw}/>
       <span class="wide-only">"New game"</span>
     </button>
@@ -124,11 +129,18 @@ view Controls() {
   </section>
 }
 
-fn start_over() {
-  if play.game.is_over() {
-    play.cross_desert(:next_game)
+// Another tab may have begun or ended a game while the seats were being chosen, so it's only now
+// that this looks at what would be left.
+action start_game(seats: Seats) {
+  skip if running
+
+  play.close_seating()
+  if play.stage == :title {
+    play.begin(seats)
+  } else if play.game.is_over() {
+    play.cross_desert(:next_game(seats))
   } else if await is_sure_of_leaving() {
-    play.cross_desert(:new_game)
+    play.cross_desert(:new_game(seats))
   }
 }
 

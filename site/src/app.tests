@@ -19,10 +19,12 @@ test "the title leads to the first market, under a blue morning sky, and isn't s
 test "a new game is asked about first, and stops the dice that were rolling" {
   tab = open_game(skirmish_after(48))
   tab.click("New game")
+  tab.click("Start the game")
   tab.click("Keep playing")
   wait(2s)
   tab.click("Roll the dice")
   tab.click("New game")
+  tab.click("Start the game")
   tab.click("Start a new game")
   wait(1s)
   expect saved_game(tab).market.next_to_close() == 0
@@ -136,6 +138,7 @@ test "a whole game can be played to its standings, and then another begun" {
   expect tab.count(css("tbody tr")) == 4
     and tab.is_visible("Your best fortune so far is {fortune}.")
   tab.click("Play again")
+  tab.click("Start the game")
   wait(2s)
   expect tab.texts(css(".where")) == ["The Dawn Market 1 of 3"]
   expect tab.texts(css(".fortune strong")) == ["30", "30", "30", "30"]

@@ -43,7 +43,7 @@ fn take_step() {
     :roll => play.roll_dice()
     :next_market => play.cross_desert(:next_market)
     :count_fortunes => play.count_fortunes()
-    :play_again => play.cross_desert(:next_game)
+    :play_again => play.open_seating()
   }
 }
 

@@ -161,3 +161,8 @@ pub fn seats_of(sitters: [Text]) -> Seats {
 
 pub fn amira_and_jo() -> Seats { seats_of(["Amira", "Jo", "rival", "shrewd"]) }
 pub fn four_friends() -> Seats { seats_of(["Amira", "Jo", "Kit", "Lee"]) }
+
+// Chooses who sits in a seat, which is numbered from 1 as on the page.
+pub fn sit(tab: BrowserTab, seat: Int, role: Role) {
+  tab.click(css("[name=role-{seat - 1}][value={role.name}]"))
+}

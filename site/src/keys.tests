@@ -86,22 +86,31 @@ test "a key that goes down before the player's move makes none when that comes" 
 
 test "after the bidding, a key takes one step as it goes down, and no other however long it's held" {
   key = each("enter", "space")
-  (game, earlier_clicks, next_button) = each(
-    (skirmish_after(48), 0, "Next market"),
-    (skirmish_closed([2, 3, 12, 2, 7]), 0, "Bid 1"),
-    (three_markets([]), 0, "Play again"),
-    (three_markets([]), 1, "Bid 1"),
+  (game, next_button) = each(
+    (skirmish_after(48), "Next market"),
+    (skirmish_closed([2, 3, 12, 2, 7]), "Bid 1"),
+    (three_markets([]), "Play again"),
   )
 
   tab = open_game(game)
   tab.set_frame_rate(1)
-  for _ in 0..earlier_clicks {
-    tab.click(css(".moves .primary"))
-    wait(2s)
-  }
-
   tab.key_down(key)
   expect tab.is_disabled(css(".moves .primary"))
   keep_holding(tab, key, 12)
   expect tab.texts(css(".moves .primary")) == [next_button] and tab.is_enabled(next_button)
+}
+
+test "a held key takes one step from the standings to the seats, and one from those to the market" {
+  key = each("enter", "space")
+  tab = open_game(three_markets([]))
+  tab.set_frame_rate(1)
+  tab.click("Count the fortunes")
+  wait(2s)
+  for next_button in ["Start the game", "Bid 1"] {
+    tab.key_down(key)
+    keep_holding(tab, key, 12)
+    expect tab.is_focused(next_button) and tab.is_enabled(next_button)
+  }
+
+  expect saved_game(tab).market.moves_made == 0
 }

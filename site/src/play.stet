@@ -4,6 +4,7 @@ import ./best
 import ./rules/game { Game }
 import ./rules/market { Move, StallIndex }
 import ./rules/rivals { choose_move }
+import ./rules/seats { Seats }
 import ./rules/stall { Turn, turn_count }
 import ./rules/steps { Step }
 import ./rules/traders { Trader, trader_count }
@@ -20,7 +21,7 @@ const burial_time = 1400ms
 pub type Stage = title | market | crossing | results
 
 // `next_game` only follows a game that's over, and `new_game` leaves one that may not be.
-pub type Destination = next_market | next_game | new_game
+pub type Destination = next_market | next_game(Seats) | new_game(Seats)
 
 // Every move is saved as it's made, so a reload can't take one back.
 var first_seed = new_seed()
@@ -39,6 +40,7 @@ var settled_holder: Trader? = @holder
 pub live is_handing_over = @settled_holder != @holder
 
 pub var wants_results = false
+pub var is_seating = false
 
 pub live stage: Stage = if @saved.found is none {
   :title
@@ -89,19 +91,23 @@ fn save(seen: Game, step: Step) -> ignorable Bool {
 
 // Saving the first game is what leaves the title behind. The slot only writes over unreadable text
 // if its value changes, so that takes a new deal.
-pub fn begin() {
-  save(@game, if is_stand_in(@game) { :new_game(new_seed(), @seats) } else { :begin })
+pub fn begin(seats: Seats) {
+  seed = if @is_save_lost { new_seed() } else { @first_seed }
+  if is_stand_in(@game) { save(@game, :new_game(seed, seats)) }
   arrive()
 }
 
-// Whether this is just the game behind the title, in place of one that couldn't be read.
+// Whether this is just the game behind the title, because none that can be read is saved.
 fn is_stand_in(seen: Game) -> Bool {
   claim if result { @saved.found is none and seen == @game }
 
-  @is_save_lost and seen == @game
+  @saved.found is none and seen == @game
 }
 
-// The player can't move for a moment, so that a second press doesn't bid on a market unseen.
+pub fn open_seating() { @is_seating = true }
+pub fn close_seating() { @is_seating = false }
+
+// Nobody can move for a moment, so that a second press doesn't bid on a market unseen.
 action arrive() {
   restart if running
 
@@ -266,8 +272,8 @@ pub action cross_desert(destination: Destination) {
   seed = new_seed()
   match destination {
     :next_market => save(@game, :next_market(seed))
-    :next_game => if @game.is_over() { save(@game, :new_game(seed, @seats)) }
-    :new_game => save(@game, :new_game(seed, @seats))
+    :next_game(seats) => if @game.is_over() { save(@game, :new_game(seed, seats)) }
+    :new_game(seats) => save(@game, :new_game(seed, seats))
   }
 
   @wants_results = false

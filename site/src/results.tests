@@ -65,8 +65,10 @@ test "playing again in a second tab doesn't throw away the game that the first h
   second.click("Count the fortunes")
   wait(2s)
   first.click("New game")
+  first.click("Start the game")
   wait(1200ms)
   second.click(each("Play again", "New game"))
+  second.click("Start the game")
   wait(1100ms)
   first.click("Bid 1")
   wait(500ms)
@@ -77,6 +79,7 @@ test "a tab that still shows a finished game doesn't throw away a newer one" {
   tab = open_game(three_markets([]))
   tab.store(:local, "game", json.encode(skirmish_after(16)), is_heard: false)
   tab.click("New game")
+  tab.click("Start the game")
   wait(3s)
   expect saved_game(tab) == skirmish_after(16) and tab.is_visible("Turn 5 of 12")
 }

@@ -1,5 +1,8 @@
 // What a first visitor sees, written on the sand that still covers the rugs.
+import ./look { cloth }
+import ./pictures { Portrait }
 import ./play
+import ./rules/traders { Trader }
 
 pub view Title() {
   <section class="title">
@@ -24,6 +27,18 @@ pub view Title() {
         "After three markets, the trader with the most in goods, sets and coins wins."
       </li>
     </ol>
-    <button class="primary" autofocus on.click={play.begin()}>"Enter the market"</button>
+    <div class="ways-in">
+      <button class="primary" autofocus on.click={play.begin(play.seats)}>
+        "Enter the market"
+      </button>
+      <button class="choose-seats" on.click={play.open_seating()}>
+        <span class="faces">
+          for trader in Trader.all key trader.name {
+            <span style.--cloth={cloth(trader)}><Portrait trader={trader}/></span>
+          }
+        </span>
+        "Choose seats"
+      </button>
+    </div>
   </section>
 }

@@ -3,7 +3,7 @@ import ./look { stall_names }
 import ./rules/game { Game }
 import ./rules/goods { Good, how_many, matched_sets, mixed_sets }
 import ./rules/market { Market, StallIndex }
-import ./rules/seats { Seats }
+import ./rules/seats { NameFault, Seats, longest_name }
 import ./rules/stall { Stall, Turn, all_turns }
 import ./rules/traders { Trader }
 
@@ -125,4 +125,13 @@ pub fn verdict_text(game: Game) -> Text {
   }
 
   "{listed(winners.map(winner => game.seats.name(winner)))} share the win"
+}
+
+pub fn fault_text(fault: NameFault) -> Text {
+  match fault {
+    :empty => "A name can't be empty."
+    :too_long => "A name has at most {longest_name} characters."
+    :is_you => "A name can't be “You”."
+    :taken => "Another seat has that name."
+  }
 }

@@ -150,7 +150,6 @@ pub fn Game.apply(edit self, step: Step) {
   claim @seats == old @seats or (@past.is_empty() and @market.moves_made == 0)
 
   match step {
-    :begin => {}
     :move(trader, move) => @play(trader, move)
     :die(at, face) => if @market.next_to_close() == at { @close_next(face) }
     :next_market(seed) => @open_next_market(seed)

@@ -6,7 +6,6 @@ import ./stall { Turn }
 import ./traders { Trader }
 
 pub type Step =
-  | begin
   | move(trader: Trader, move: Move)
   | die(stall: StallIndex, face: Turn)
   | next_market(seed: Int)
@@ -16,7 +15,6 @@ pub type Step =
 pub spec fn is_after(now: Game, was: Game, step: Step) -> Bool {
   if now.seats != if step is :new_game(_, seats) { seats } else { was.seats } { return false }
   match step {
-    :begin => identical(now, was)
     :move(trader, move) =>
       now.past == was.past and is_after_move(now.market, was.market, trader, move)
     :die(at, face) => if was.market.next_to_close() == at {
