@@ -404,3 +404,64 @@ dialog { border-color: var(--line); background: var(--panel); color: var(--cream
   .results h2 { font-size: 1.3rem }
   .results :is(th, td) { padding: 2px 5px }
 }
+
+/* Several people. A name can be twice as wide as a rival's, and each person has a line of figures.
+   A name that's wider still than eight Ws is cut short or broken, so that it covers nothing. */
+
+.company :is(.note, .news, .figures, .results h2, .buyer) { overflow-wrap: anywhere }
+.company :is(.order li, .lead, .own-goods > span, .who span, .trader h2, .caption small span, .buyer) { overflow: hidden; text-overflow: ellipsis }
+.company .trader h2 { white-space: normal }
+.company .trader h2 small { white-space: nowrap }
+.company .who span { max-width: 11em }
+.company .results h2 { font-size: 1.9rem }
+.company .results h2:where(.shared) { font-size: 1.2rem }
+
+.company .caption { grid-template-columns: minmax(0, 1fr); width: min(100%, 170px) }
+.company .caption .buyer { padding-inline: 3px; font-size: 0.88rem }
+.company .caption small { display: flex; justify-content: center; white-space: pre }
+.company .caption small span { margin-left: 6px }
+
+.company .controls:has(.holder) { grid-template-columns: minmax(0, 2fr) minmax(0, 1fr) auto }
+.company .order { flex-wrap: wrap }
+.company .order li { max-width: 10em; white-space: nowrap }
+.company .lead { font-size: 0.88rem }
+.company .own-goods > span { max-width: 10.5em }
+
+@media (min-width: 761px) and (max-width: 1240px) and (min-height: 501px) {
+  .company .controls:has(.holder) { grid-template-areas: "turn turn turn" "choice choice moves" "news note note"; grid-template-columns: minmax(0, 1fr) minmax(0, 1fr) auto }
+  .turn:has(.holder) { display: flex; flex-wrap: wrap }
+}
+
+@media (max-width: 760px), (max-width: 960px) and (max-height: 500px) {
+  .company .caption .buyer { max-height: 2.1em; font-size: 0.72rem; line-height: 1; white-space: normal }
+  .company .controls:has(.holder) { grid-template-columns: minmax(0, 1fr) 0 }
+  .holder { justify-self: end; padding-right: 8px }
+  .holder strong { font-size: 1rem }
+  .holder .portrait { width: 20px; height: 20px }
+  .company .lead { font-size: 0.8rem }
+  .company .figures p { font-size: 0.78rem; line-height: 1.3 }
+  .company .own-goods { gap: 0 2px; font-size: 0.78rem }
+  .company .own-goods .holdings li { gap: 1px; padding-inline: 2px }
+  .company .results h2 { font-size: 1.2rem }
+  .company .results :is(th, td) { padding: 2px 4px }
+  .company .results th { font-size: 0.7rem }
+  .company .who span { max-width: 9.2em; font-size: 0.8rem }
+}
+
+@media (max-width: 380px) {
+  .company .who .portrait { display: none }
+  .company .who span { font-size: 0.72rem }
+  .company .results h2 { font-size: 1rem }
+}
+
+@media (min-width: 640px) and (max-width: 960px) and (max-height: 500px) {
+  .company .controls { row-gap: 2px; padding: 6px 8px }
+  .turn:has(.holder) { gap: 2px 6px }
+  .holder { padding: 0 8px }
+  .holder strong { font-size: 0.95rem }
+  .holder .portrait { display: none }
+  .company .order { gap: 2px }
+  .company :is(.order li, .lead, .turn p, .note, .news, .own-goods) { font-size: 0.72rem; line-height: 1.2 }
+  .company .own-goods { flex-wrap: wrap }
+  .company .results h2 { font-size: 1rem }
+}

@@ -17,7 +17,7 @@ pub view Bidding(speaker: Trader) {
   </div>
   <div class="choice">
     <strong>"{stall_names[play.chosen]} stall"</strong>
-    <span>{lead_text(play.seats, play.market.stalls[play.chosen])}</span>
+    <span class="lead">{lead_text(play.seats, play.market.stalls[play.chosen])}</span>
   </div>
   <div class="moves">
     <Stepper/>

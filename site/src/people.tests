@@ -89,7 +89,7 @@ test "the captions and the phone's row of goods follow the controls" {
   tab.press("p")
   expect tab.texts(css(".own-goods > span, .own-goods li")).join(" ") == "Jo has 0 0 0 0 0"
   tab.resize(1280, 720)
-  expect tab.texts(css("#caption-0 > *")) == ["Worth 6 to Jo", "Jo led 3 of 12"]
+  expect tab.texts(css("#caption-0 > *")) == ["Worth 6", "Jo led 3 of 12"]
 }
 
 // A seed by which Fox sells just these goods.

@@ -1,7 +1,8 @@
 // What a phone shows without scrolling.
-import test_tabs { BrowserTab, css, open_tab, wait }
-import ./helpers { Raise, open_game, play_until, skirmish_closed }
+import test_tabs { BoundingBox, BrowserTab, css, open_tab, wait }
+import ./helpers { Raise, open_game, play_until, seats_of, skirmish_closed, three_markets }
 import ./rules/game { Game }
+import ./rules/seats { Seats }
 import ./scene/layout { Layout }
 
 with test_tabs
@@ -9,8 +10,8 @@ with test_tabs
 // The player has two spices, a jar and a gem, and it's their move in the second market's last turn.
 // They have all their 20 coins at stake, over four stalls, so a bid at Gecko gets the longest
 // refusal.
-fn last_turn() -> Game {
-  var game = skirmish_closed([2, 3, 12, 2, 7])
+fn last_turn(seats: Seats = Seats()) -> Game {
+  var game = skirmish_closed([2, 3, 12, 2, 7], seats)
   game.open_next_market(1)
   play_until(edit game, 45, [
     Raise { turn: 2, trader: :nadira, stall: 4, coins: 10 },
@@ -95,4 +96,105 @@ test "a phone on its side is never scrolled, from the title to the first bid" {
   expect_on_screen(tab, ".title > *", width, height)
   tab.click("Enter the market")
   for parts in ["canvas", ".moves button", ".note"] { expect_on_screen(tab, parts, width, height) }
+}
+
+fn named(start: Str) -> Seats { seats_of(["A", "B", "C", "D"].map(end => "{start}{end}")) }
+
+const wide = "WWWWWWW"
+
+// Each of these parts is within the frame, and none covers another.
+fn expect_apart(tab: BrowserTab, parts: Str, frame: Str) {
+  (boxes, outer) = (tab.bounding_boxes(css(parts)), tab.bounding_box(css(frame)))
+  expect not boxes.is_empty()
+  for at, box in boxes {
+    inner = BoundingBox {
+      x: box.x + 0.5,
+      y: box.y + 0.5,
+      width: box.width - 1.0,
+      height: box.height - 1.0,
+    }
+
+    expect outer.x <= inner.x and inner.x + inner.width <= outer.x + outer.width
+    expect outer.y <= inner.y and inner.y + inner.height <= outer.y + outer.height
+    expect not boxes[..at].any(earlier => earlier.overlaps(inner))
+  }
+}
+
+fn expect_controls_to_fit(tab: BrowserTab, width: Int, height: Int) {
+  tab.resize(width, height)
+  expect_on_screen(tab, "canvas, .controls", width, height)
+  expect_apart(tab, ".caption > *", ".board")
+  expect_apart(
+    tab,
+    ".controls :is(h2, p, li, button, .holder, .choice > *, .own-goods > span)",
+    ".controls",
+  )
+  expect not tab.overflows_horizontally(css("html"))
+  canvas = tab.bounding_box(css("canvas"))
+  expect (Layout { width: canvas.width, height: canvas.height }).row_height() >= 13.0
+}
+
+const windows = [
+  (390, 800), (360, 700), (360, 640), (844, 390), (667, 375), (640, 360), (1000, 620), (1280, 720),
+]
+
+test "with the widest names, the controls and the longest refusal fit, and no name is cut short" {
+  set_time_limit(120s)
+  tab = open_phone(last_turn(named(wide)), 390, 800)
+  tab.click("Gecko stall")
+  expect tab.has_text(css(".refused"), "Owl on turn 11 and Gecko on turn 12, WWWWWWWA would owe")
+  for (width, height) in windows {
+    expect_controls_to_fit(tab, width, height)
+    expect tab.is_visible(css(".own-goods")) == (width < 1000 and height != 640)
+    for part in [
+      ".holder strong",
+      ".speaking",
+      ".lead",
+      ".note",
+      ".news",
+      ".trader:first-child h2",
+    ] {
+      expect not tab.overflows_horizontally(css(part))
+    }
+  }
+}
+
+test "with the widest names, everyone's figures fit, and so do the buyers' captions" {
+  set_time_limit(120s)
+  var game = last_turn(named(wide))
+  play_until(edit game, 48, [])
+  for _ in 0..each(3, 5) { game.close_next(12) }
+  tab = open_phone(game, 390, 800)
+  expect tab.count(css(".figures p")) == 4
+  for (width, height) in windows {
+    expect_controls_to_fit(tab, width, height)
+    expect not tab.overflows_horizontally(css("#caption-0 .buyer"))
+  }
+}
+
+test "with the widest names, the standings and the seats fit" {
+  set_time_limit(120s)
+  raises: List<Raise> = each([], [Raise { turn: 1, trader: :nadira, stall: 2, coins: 1 }])
+  tab = open_phone(three_markets(raises, named(wide)), 390, 800)
+  tab.click("Count the fortunes")
+  wait(2s)
+  tab.click("Play again")
+  tab.type("Name in seat 2", "Wilhelmina")
+  for (width, height) in windows[..] + [(320, 568)] {
+    tab.resize(width, height)
+    expect_apart(tab, ".results > *", ".board")
+    expect_apart(tab, "td", ".results > div")
+    expect not tab.overflows_horizontally(css("tr:last-child .who span"))
+    expect_on_screen(tab, ".seating", width, height)
+    expect_apart(tab, ".seating :is(h2, .portrait, input, .fault:not(:empty), button)", ".seating")
+  }
+}
+
+test "names that are wider than any letter's still cover nothing" {
+  set_time_limit(120s)
+  tab = open_phone(last_turn(named("‱".repeat(7))), 390, 800)
+  tab.click("Gecko stall")
+  for (width, height) in [(390, 800), (844, 390), (667, 375)] {
+    expect_controls_to_fit(tab, width, height)
+  }
 }

@@ -39,13 +39,15 @@ pub view Results() {
   live table = data_table.table(standings(play.game), row => row.trader.name, @columns)
 
   <section class="results">
-    <h2><span role="alert">{verdict_text(play.game)}</span></h2>
+    <h2 class.shared={Trader.all.count(trader => play.game.place(trader) == 1) > 1}>
+      <span role="alert">{verdict_text(play.game)}</span>
+    </h2>
     <data_table.Table table={@table} label="Final standings" cards={false}>
       view cell(row, field) {
         if field == "trader" {
           <span class="who" style.--cloth={cloth(row.trader)}>
             <Portrait trader={row.trader}/>
-            "{row.place}. {play.seats.name(row.trader)}"
+            <span>"{row.place}. {play.seats.name(row.trader)}"</span>
           </span>
         } else {
           "{@table.cell_text(row, field)}"

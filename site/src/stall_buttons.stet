@@ -5,7 +5,7 @@ import ./rules/goods { added_worth, coins_per_good }
 import ./rules/market { StallIndex, stall_count }
 import ./rules/stall { Stall, turn_count }
 import ./scene/layout { left_margin_percent, right_margin_percent }
-import ./wording { goods_text, lead_text, object }
+import ./wording { goods_text, lead_text }
 
 pub view StallButtons() {
   <div class="stalls" style.left="{left_margin_percent}%" style.right="{right_margin_percent}%">
@@ -39,7 +39,7 @@ view Prospects(stall: Stall) {
   <strong class.completes-set={@completes_set}>
     "Worth {@worth}"
     <span class="wide-only">
-      if @completes_set { ", a set!" } else { " to {object(play.seats, play.holder)}" }
+      if @completes_set { ", a set!" } else if play.seats.is_solo() { " to you" }
     </span>
   </strong>
   <small>
@@ -50,7 +50,7 @@ view Prospects(stall: Stall) {
 
 view Outcome(stall: Stall) {
   if stall.sale() is some(sale) {
-    <strong>{play.seats.name(sale.trader)}</strong>
+    <strong class="buyer">{play.seats.name(sale.trader)}</strong>
     <small>"paid {sale.coins}"</small>
   } else {
     <strong>"Unsold"</strong>

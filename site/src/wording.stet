@@ -28,11 +28,6 @@ pub fn subject(seats: Seats, trader: Trader, yours: Str, theirs: Str) -> Text {
   "{seats.name(trader)} {if seats.is_solo() and trader == :you { yours } else { theirs }}"
 }
 
-// A person's name in the middle of a sentence.
-pub fn object(seats: Seats, person: Trader) -> Text {
-  if seats.is_solo() { "you" } else { seats.name(person) }
-}
-
 pub fn last_move_text(market: Market, trader: Trader) -> Text {
   turn = all_turns.last_where(turn => market.has_spoken(trader, turn)) else return "Looking around"
   if market.latest_bid(trader) is some((at, bid)) and bid.turn == turn {
@@ -90,7 +85,7 @@ pub fn sets_text(goods: [Good]) -> Text {
 // refused.
 pub fn bid_note(game: Game, chosen: StallIndex, coins: Int) -> Text {
   (market, holder) = (game.market, game.holder())
-  (is_solo, name) = (game.seats.is_solo(), object(game.seats, holder))
+  (is_solo, name) = (game.seats.is_solo(), game.seats.name(holder))
   bid_turn = all_turns.first_where(turn => not market.has_spoken(holder, turn)) else {
     if is_solo { return "You've had your last word in this market." }
     return "{name} has had their last word in this market."
@@ -99,8 +94,8 @@ pub fn bid_note(game: Game, chosen: StallIndex, coins: Int) -> Text {
   stake = market.stake_with_bid(holder, chosen, coins)
   purse = market.purse(holder)
   if stake <= purse {
-    whose = if is_solo { "your" } else { "their" }
-    return "With this bid, the dice could cost {name} up to {stake} of {whose} {purse} coins."
+    (whom, whose) = if is_solo { ("you", "your") } else { (name[..], "their") }
+    return "With this bid, the dice could cost {whom} up to {stake} of {whose} {purse} coins."
   }
 
   debt = if is_solo { "you'd owe {stake} and have" } else { "{name} would owe {stake} and has" }

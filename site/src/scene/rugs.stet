@@ -58,7 +58,8 @@ fn letter_size(stripe: Box) -> F64 { min(stripe.height * 0.68, 16.0) }
 
 fn label(pen: Pen, stripe: Box, names: [Text], bid: Bid) {
   (x, y, size) = (stripe.center_x(), stripe.center_y(), letter_size(stripe))
-  write(pen, ink(bid.trader), stripe_text(names, bid), x, y, size, room: stripe.width * 0.86)
+  room = min(0.86 * stripe.width, 5.6 * size)
+  write(pen, ink(bid.trader), stripe_text(names, bid), x, y, size, room: room)
 }
 
 fn stripe_text(names: [Text], bid: Bid) -> Text { "{names[Int(bid.trader)]} {bid.coins}" }
