@@ -253,6 +253,7 @@ dialog { border-color: var(--line); background: var(--panel); color: var(--cream
 .help h2 { margin: 0; font: 700 1.6rem var(--font-heading); outline: none }
 .help h3 { margin: 12px 0 2px; color: var(--gold); font: 700 1.1rem var(--font-heading) }
 .help p { margin: 0; font-size: 0.92rem; line-height: 1.45 }
+.help p + p { margin-top: 6px }
 .help .prices { max-width: 280px; padding: 8px 0 0 }
 .help .shortcuts { display: grid; grid-auto-flow: column; grid-template-rows: auto auto; gap: 2px 28px; margin: 0; font-size: 0.85rem }
 .help footer { display: flex; justify-content: end; margin-top: 12px }

@@ -31,6 +31,17 @@ pub view Help(on.close) {
       "fortune wins. Every market has two of each good, and a good can be in both kinds of set."
     </p>
     <Prices/>
+    <h3>"The seats"</h3>
+    <p>
+      "You choose the seats before a game, and they stay until it ends. The first is always a person. "
+      "Each other is a person, a rival or a shrewd rival, who is harder to beat, but has the same "
+      "purse and sees only what you see."
+    </p>
+    <p>
+      "Several people share this screen. The controls show the name and color of the next to speak, "
+      "and rest for a moment as they change hands. Anyone may roll the dice. Only a game with one "
+      "person counts toward the best fortune."
+    </p>
     <div class="wide-only">
       <h3>"Keys"</h3>
       <shortcuts.Sheet commands={keys.commands}/>
