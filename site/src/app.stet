@@ -53,6 +53,17 @@ claim before play.save(seen, step) {
   }
 }
 
+// A person's move only comes from Bid or Pass, or from their keys.
+claim never uses play.presser except [play.bid, play.pass]
+claim never uses play.bid except [Bidding, keys.hear]
+claim never uses play.pass except [Bidding, keys.hear]
+
+claim before play.save(seen, step) {
+  if step is :move(trader, _) and seen.seats.is_person(trader) {
+    play.presser returned some(trader)
+  }
+}
+
 // The rivals' code never spends a person's coins.
 claim before choose_move(seen, trader) { not seen.seats.is_person(trader) }
 

@@ -162,11 +162,18 @@ action pause_bid() {
 }
 
 pub fn bid() {
-  if @can_move and not @is_bid_paused { make_move(@game, @holder, :raise(@chosen, @offer)) }
+  if not @is_bid_paused and presser() is some(person) {
+    make_move(@game, person, :raise(@chosen, @offer))
+  }
 }
 
 pub fn pass() {
-  if @can_move { make_move(@game, @holder, :pass) }
+  if presser() is some(person) { make_move(@game, person, :pass) }
+}
+
+// Whom a press moves for, if anyone. app.stet claims that every move of a person's starts here.
+fn presser() -> Trader? {
+  if @can_move { @holder } else { none }
 }
 
 // A move that's refused changes nothing, and the page already says why.
