@@ -359,6 +359,10 @@ dialog { border-color: var(--line); background: var(--panel); color: var(--cream
 /* An upright phone has a row for each seat. */
 
 @media (max-width: 560px) {
+  .help { width: calc(100% - 12px); max-height: calc(100dvh - 12px); padding: 10px 14px }
+  .help :is(h3, footer) { margin-top: 6px }
+  .help p { font-size: 0.84rem; line-height: 1.3 }
+
   .title button { padding: 0 14px; font-size: 1.05rem }
   .title .choose-seats { flex-direction: column-reverse; padding: 0 10px; font-size: 0.8rem; line-height: 1.1 }
   .faces .portrait { width: 22px; height: 22px }

@@ -98,6 +98,14 @@ test "a phone on its side is never scrolled, from the title to the first bid" {
   for parts in ["canvas", ".moves button", ".note"] { expect_on_screen(tab, parts, width, height) }
 }
 
+test "an upright phone shows the whole of the help" {
+  set_time_limit(120s)
+  tab = open_phone(last_turn(), 390, 800)
+  tab.click("How to play")
+  expect_on_screen(tab, ".help", 390, 800)
+  expect_apart(tab, ".help :is(h2, p, footer)", ".help")
+}
+
 fn named(start: Str) -> Seats { seats_of(["A", "B", "C", "D"].map(end => "{start}{end}")) }
 
 const wide = "WWWWWWW"
