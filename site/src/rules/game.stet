@@ -151,6 +151,7 @@ pub fn Game.apply(edit self, step: Step) {
 
   match step {
     :move(trader, move) => @play(trader, move)
+    :take_back => @take_back()
     :die(at, face) => if @market.next_to_close() == at { @close_next(face) }
     :next_market(seed) => @open_next_market(seed)
     :new_game(seed, seats) => self = Game(seed, seats)
@@ -167,6 +168,16 @@ pub fn Game.play(edit self, trader: Trader, move: Move) {
 
   @market.play(trader, move)
 }
+
+// The market just before a person's latest move in it, if that can be taken back.
+pub fn Game.taken_back(self) -> Market? {
+  if @seats.is_solo() { return none }
+  @market.rewound(try @market.speakers_so_far().find_last_where(trader => @seats.is_person(trader)))
+}
+
+pub fn Game.can_take_back(self) -> Bool { @taken_back() is not none }
+
+pub fn Game.take_back(edit self) { @market = @taken_back() else return }
 
 pub fn Game.close_next(edit self, die: Turn) {
   claim @past == old @past and is_after_die(@market, old @market, die)

@@ -132,6 +132,20 @@ test "a save isn't read if its seats would have been refused" {
   expect not survives_edit(game, `["person",`, `["rival",`)
 }
 
+test "a take-back can't uncover a bid that was too dear, in a save that was edited" {
+  var game = Game(1, amira_and_jo())
+  game.play(:you, :raise(0, 20))
+  for trader in [Trader.nadira, :basim, :zuri, :nadira, :basim, :zuri, :you, :basim, :zuri] {
+    game.play(trader, :pass)
+  }
+
+  game.play(:you, :raise(1, 7))
+  game.play(:nadira, :raise(1, 12))
+  coins = each(10, 11)
+  edited = json.decode<Game>(json.encode(game).replace(`"coins":7`, `"coins":` + "{coins}"))
+  expect edited.can_take_back() == (coins == 10)
+}
+
 test "in any seats, the controls are with the next person to speak, and then stay with the last" {
   seats = seats_of(["Amira", each("Jo", "rival"), each("Kit", "shrewd"), each("Lee", "rival")])
   var game = Game(1, seats), last = Trader.you, holders_since = List<Trader>()

@@ -90,6 +90,9 @@ pub fn Market.speakers_to_come(self) -> List<Trader> {
   List.filled_by(move_count - @moves_made, ahead => speaker_of(@moves_made + ahead))
 }
 
+// Who made each of the moves so far, starting with the first.
+pub fn Market.speakers_so_far(self) -> List<Trader> { List.filled_by(@moves_made, speaker_of) }
+
 fn speaker_of(move: Int) -> Trader { speaker_at(move / trader_count + 1, move % trader_count) }
 
 pub fn Market.has_spoken(self, trader: Trader, turn: Turn) -> Bool {
@@ -184,6 +187,25 @@ pub fn Market.play(edit self, trader: Trader, move: Move) {
   }
 
   @moves_made += 1
+}
+
+// The market as it was after this many moves. Each bid says when it was made, so the market is its
+// own history.
+pub fn Market.rewound(self, moves: Int) -> Market? {
+  require 0 <= moves <= @moves_made
+
+  // The bidders would know a closing turn.
+  if @stalls.any(stall => stall.closed_at is not none) { return none }
+  stalls = @stalls.map(stall => stall.with_first_bids(bids_made(stall, moves)))
+
+  // A save that was edited can hide a bid that was too dear behind the one that beat it.
+  if Trader.all.any(trader => stake_in(stalls, trader) > @purse(trader)) { return none }
+  Market { stalls, purses: @purses, moves_made: moves }
+}
+
+// How many of the stall's bids came in the market's first `moves` moves.
+fn bids_made(stall: Stall, moves: Int) -> Int {
+  stall.bids.find_where(bid => moves_before(bid.trader, bid.turn) >= moves) else stall.bids.size
 }
 
 // The stall whose die is rolled next. It's none during the bidding, and once all have closed.

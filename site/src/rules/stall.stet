@@ -105,6 +105,13 @@ pub fn Stall.raise(edit self, bid: Bid) {
   @bids.push(bid)
 }
 
+// The stall with only this many of its bids, from the first.
+pub fn Stall.with_first_bids(self, count: Int) -> Stall {
+  require 0 <= count <= @bids.size
+
+  Stall { ..self, bids: @bids[..count] }
+}
+
 pub fn Stall.close(edit self, turn: Turn) {
   require @closed_at is none
   claim identical(self, Stall { ..old self, closed_at: turn })

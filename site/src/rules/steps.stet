@@ -7,6 +7,7 @@ import ./traders { Trader }
 
 pub type Step =
   | move(trader: Trader, move: Move)
+  | take_back
   | die(stall: StallIndex, face: Turn)
   | next_market(seed: Int)
   | new_game(seed: Int, seats: Seats)
@@ -17,6 +18,11 @@ pub spec fn is_after(now: Game, was: Game, step: Step) -> Bool {
   match step {
     :move(trader, move) =>
       now.past == was.past and is_after_move(now.market, was.market, trader, move)
+    :take_back => if was.can_take_back() {
+      now.past == was.past and is_after_take_back(now.market, was.market, was.seats)
+    } else {
+      identical(now, was)
+    }
     :die(at, face) => if was.market.next_to_close() == at {
       now.past == was.past and is_after_die(now.market, was.market, face)
     } else {
@@ -47,6 +53,23 @@ pub spec fn is_after_move(now: Market, was: Market, trader: Trader, move: Move) 
         } else {
           bids == stall.bids
         }
+    }
+}
+
+// Several people are playing, and no die has landed. Just one person's move has gone, with the
+// rivals' moves since, and it's that person's move again. Every earlier bid stands.
+pub spec fn is_after_take_back(now: Market, was: Market, seats: Seats) -> Bool {
+  not seats.is_solo()
+    and now.moves_made < was.moves_made
+    and now.speaker() is some(speaker)
+    and seats.is_person(speaker)
+    and (every move in now.moves_made + 1..was.moves_made {
+      not seats.is_person(Trader.all[(move / 4 + move) % 4])
+    })
+    and has_same_setting(now, was)
+    and every at, stall in was.stalls {
+      stall.closed_at is none
+        and now.stalls[at].bids == stall.bids.filter(bid => now.has_spoken(bid.trader, bid.turn))
     }
 }
 

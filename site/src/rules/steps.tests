@@ -76,10 +76,60 @@ fn speak(edit game: Game, edit model: Model, edit rng: Rng, turn: Int, seat: Int
   if refusal is not none { game.apply(:move(Trader.all[seat], :pass)) }
 }
 
+fn random_seats(edit rng: Rng) -> Seats {
+  others = ["Jo", "Kit", "Lee"].map(name => Text([name, "rival", "shrewd"][rng.below(3)]))
+  seats_of([Text("Amira")][..] + others)
+}
+
+// A copy of the game and the model from before a person's move.
+data Snapshot { game: Game, model: Model }
+
+test "a take-back restores the game from before a person's move, until the first die" (seed: Int) {
+  var rng = random.new(seed)
+  seats = random_seats(edit rng)
+  var game = Game(seed, seats)
+  var model = Model { seats: List.filled(4, Seat {}), rugs: [] }
+  for _ in 0..2 {
+    model.rugs = rugs_of(game)
+    var history = List<Snapshot>()
+    loop {
+      expect game.can_take_back() == not history.is_empty()
+      moves = game.market.moves_made
+      if rng.below(if moves == 48 { 2 } else { 7 }) == 0 {
+        earlier = history.pop() else Snapshot { game, model }
+        game.apply(:take_back)
+        expect game == earlier.game
+        model = earlier.model
+        expect_alike(game, model)
+      } else if moves == 48 {
+        break
+      } else {
+        seat = (moves / 4 + moves) % 4
+        if seats.people().size > 1 and seats.is_person(Trader.all[seat]) {
+          history.push(Snapshot { game, model })
+        }
+
+        speak(edit game, edit model, edit rng, moves / 4, seat)
+      }
+    }
+
+    for at in 0..5 {
+      face = 1 + rng.below(12)
+      game.apply(:die(at, face))
+      model.close(at, face)
+      rolled = game
+      game.apply(:take_back)
+      expect game == rolled and not game.can_take_back()
+    }
+
+    game.apply(:next_market(seed))
+    for edit seat in model.seats { seat.coins += 5 }
+  }
+}
+
 test "whole games agree with a plain model, and can be saved and read at every step" (seed: Int) {
   var rng = random.new(seed)
-  others = ["Jo", "Kit", "Lee"].map(name => Text([name, "rival", "shrewd"][rng.below(3)]))
-  seats = seats_of([Text("Amira")][..] + others)
+  seats = random_seats(edit rng)
   var game = Game(0)
   game.apply(:new_game(seed, seats))
   var model = Model { seats: List.filled(4, Seat {}), rugs: [] }
