@@ -35,6 +35,10 @@ body { background: var(--night); color: var(--cream) }
 .where { margin: 0 auto 0 0; font: 1.1rem var(--font-heading); white-space: nowrap }
 .where small { color: var(--faded); font-family: var(--font-sans); font-size: 0.8rem }
 
+#take-back { margin-inline: 8px; border: 0; background: var(--line); color: var(--cream); touch-action: manipulation }
+#take-back:hover { background: #654854 }
+#take-back[aria-disabled="true"] { opacity: 0.4; cursor: default }
+
 .game > main { grid-area: main; display: grid; grid-template-rows: minmax(0, 1fr) auto; gap: 10px }
 
 .board { position: relative; border-radius: 14px; overflow: hidden }

@@ -15,6 +15,7 @@ import ./rules/rivals { choose_move }
 import ./rules/seats { Seats }
 import ./seating { Seating }
 import ./sounds
+import ./take_back { TakeBack }
 import ./wording { news_text, subject }
 
 // These claims cover every handler, action and task, including those that are added later.
@@ -102,6 +103,7 @@ view Header() {
   <header>
     <h1>"Before the Sand Returns"</h1>
     <p class="where">"{market_names[@number - 1]} " <small>"{@number} of {market_count}"</small></p>
+    if not play.seats.is_solo() { <TakeBack/> }
     <button
       class="ghost small"
       aria-label="Sound"

@@ -166,3 +166,31 @@ pub fn four_friends() -> Seats { seats_of(["Amira", "Jo", "Kit", "Lee"]) }
 pub fn sit(tab: BrowserTab, seat: Int, role: Role) {
   tab.click(css("[name=role-{seat - 1}][value={role.name}]"))
 }
+
+// Whose the controls are, and what they offer.
+pub fn controls(tab: BrowserTab) -> Text { tab.texts(css(".holder, .choice strong, #bid")).join(", ") }
+
+pub fn news(tab: BrowserTab) -> Text { tab.texts(css(".news"))[0] }
+pub fn moves_made(tab: BrowserTab) -> Int { saved_game(tab).market.moves_made }
+
+pub fn line_up(tab: BrowserTab, stall: Str, coins: Int) {
+  tab.click("{stall} stall")
+  for _ in 1..coins {
+    if not tab.is_visible("Bid {coins}") { tab.press("up") }
+  }
+}
+
+// Presses each key, and gives the next person time to take the controls.
+pub fn take_turns(tab: BrowserTab, keys: [Text]) {
+  for key in keys {
+    tab.press(key)
+    wait(1s)
+  }
+}
+
+pub const pass_button = ".moves > :last-child"
+
+pub fn click_anyway(tab: BrowserTab, button: Str) {
+  start_press(tab, :pointer, button)
+  end_press(tab, :pointer)
+}

@@ -4,34 +4,15 @@ import random
 import test_tabs { BrowserTab, css, open_tab, wait }
 import ./helpers {
   amira_and_jo, four_friends, open_game, play_until, saved_game, skirmish_after, Raise, Way,
-  end_press, start_press, seats_of,
+  end_press, start_press, seats_of, click_anyway, controls, line_up, moves_made, news, pass_button,
+  take_turns,
 }
 import ./rules/game { Game }
 import ./rules/goods { Good }
 
 with test_tabs
 
-// Whose the controls are, and what they offer.
-fn controls(tab: BrowserTab) -> Text { tab.texts(css(".holder, .choice strong, #bid")).join(", ") }
-
-fn news(tab: BrowserTab) -> Text { tab.texts(css(".news"))[0] }
 fn note(tab: BrowserTab) -> Text { tab.texts(css(".note"))[0] }
-fn moves_made(tab: BrowserTab) -> Int { saved_game(tab).market.moves_made }
-
-fn line_up(tab: BrowserTab, stall: Str, coins: Int) {
-  tab.click("{stall} stall")
-  for _ in 1..coins {
-    if not tab.is_visible("Bid {coins}") { tab.press("up") }
-  }
-}
-
-// Presses each key, and gives the next person time to take the controls.
-fn take_turns(tab: BrowserTab, keys: [Text]) {
-  for key in keys {
-    tab.press(key)
-    wait(1s)
-  }
-}
 
 test "four people each bid from their own purse" {
   tab = open_game(Game(1, four_friends()))
@@ -97,13 +78,6 @@ fn dealing(goods: [Good]) -> Int {
   var seed = 0
   while Game(seed).market.stalls[0].goods != goods { seed += 1 }
   seed
-}
-
-const pass_button = ".moves > :last-child"
-
-fn click_anyway(tab: BrowserTab, button: Str) {
-  start_press(tab, :pointer, button)
-  end_press(tab, :pointer)
 }
 
 test "a second press doesn't move for a friend, and nor does the computer" {

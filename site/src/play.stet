@@ -13,6 +13,7 @@ import ./sounds
 const arrival_pause = 800ms
 const handover_pause = 800ms
 const price_pause = 800ms
+const take_back_pause = 800ms
 const rival_pause = 750ms
 const tumble_time = 800ms
 const sale_pause = 1300ms
@@ -32,8 +33,13 @@ pub live market = @game.market
 pub live seats = @game.seats
 pub live holder = @game.holder()
 
-pub live can_move =
-  @market.speaker() == @holder and @stage == :market and not arrive.running and not @is_handing_over
+live takes_presses = @stage == :market and not arrive.running and not @is_rewinding
+pub live can_move = @takes_presses and @market.speaker() == @holder and not @is_handing_over
+pub live can_take_back = @takes_presses and @game.can_take_back()
+
+// The latest game that this tab has reacted to.
+var known_game = @game
+pub live is_rewinding = @game.has_lost_move_of(@known_game) or pause_for_take_back.running
 
 // The person who has had the controls for long enough to use them.
 var settled_holder: Trader? = @holder
@@ -137,13 +143,27 @@ fn want_price(coins: Int) {
   @known_offer = @offer
 }
 
-// Those who sit down together don't inherit the last game's choices, whichever tab seated them.
-task seat_people {
-  run while not @seats.is_solo() and @game.market_number() == 1 and @market.moves_made == 0
+// This watches the game, since another tab may be the one to take a move back or to seat people.
+task watch_game {
   restart on @game
 
-  @choices = [Choice {}; trader_count]
-  @known_offer = @offer
+  if @game.has_lost_move_of(@known_game) {
+    pause_for_take_back()
+    stop_dice()
+  } else if not @seats.is_solo() and @game.market_number() == 1 and @market.moves_made == 0 {
+    // Those who sit down together don't inherit the last game's choices.
+    @choices = [Choice {}; trader_count]
+    @known_offer = @offer
+  }
+
+  @known_game = @game
+}
+
+// A press that comes now may be the second half of a double click.
+action pause_for_take_back() {
+  restart if running
+
+  await sleep(take_back_pause)
 }
 
 // This watches the price and not the rivals' moves, since another tab may be the one to make those.
@@ -201,6 +221,13 @@ fn make_move(seen: Game, trader: Trader, move: Move) {
   }
 }
 
+pub fn take_back() {
+  if not @can_take_back { return }
+
+  // A tab that only catches up is now looking at another move, which nobody asked to take back.
+  if save(@game, :take_back) { sounds.pass() } else { arrive() }
+}
+
 task play_rivals {
   run while @stage == :market
     and @market.speaker() is some(speaker)
@@ -232,6 +259,11 @@ pub action roll_dice() {
     if @game.is_over() and @seats.is_solo() { best.note(@game.fortune(:you)) }
     await sleep(sale_pause)
   }
+}
+
+fn stop_dice() {
+  roll_dice.stop()
+  @rolling = none
 }
 
 fn land_die(at: StallIndex) {
@@ -272,8 +304,7 @@ pub action count_fortunes() {
 pub action cross_desert(destination: Destination) {
   restart if running
 
-  roll_dice.stop()
-  @rolling = none
+  stop_dice()
   sounds.gust(3.0)
   await sleep(burial_time)
   seed = new_seed()

@@ -179,6 +179,17 @@ pub fn Game.can_take_back(self) -> Bool { @taken_back() is not none }
 
 pub fn Game.take_back(edit self) { @market = @taken_back() else return }
 
+// Whether this is the same market as in `earlier`, but a move that was made there has been taken
+// back. Other moves may have been made since.
+pub fn Game.has_lost_move_of(self, earlier: Game) -> Bool {
+  (now, was) = (@market, earlier.market)
+  if @seats.is_solo() or @seats != earlier.seats or @past != earlier.past { return false }
+  if now.stalls.map(stall => stall.goods) != was.stalls.map(stall => stall.goods) { return false }
+  now.moves_made < was.moves_made
+    or now.stalls.map(stall => stall.bids.filter(bid => was.has_spoken(bid.trader, bid.turn)))
+      != was.stalls.map(stall => stall.bids)
+}
+
 pub fn Game.close_next(edit self, die: Turn) {
   claim @past == old @past and is_after_die(@market, old @market, die)
   claim @seats == old @seats

@@ -1,0 +1,243 @@
+import json
+import test_tabs { BrowserTab, css, open_tab, wait }
+import ./helpers {
+  Raise, Way, amira_and_jo, click_anyway, controls, end_press, four_friends, line_up, moves_made,
+  news, open_game, pass_button, play_until, saved_game, skirmish_after, start_press, take_turns,
+}
+import ./rules/game { Game }
+import ./rules/seats { Seats }
+
+with test_tabs
+
+const button = "#take-back"
+
+fn game_after(moves: Int, raises: [Raise], seats: Seats = four_friends()) -> Game {
+  var game = Game(1, seats)
+  play_until(edit game, moves, raises)
+  game
+}
+
+fn open_table(game: Game) -> BrowserTab {
+  tab = open_game(game)
+  tab.set_frame_rate(1)
+  tab
+}
+
+fn lead(tab: BrowserTab) -> Text { tab.texts(css(".lead"))[0] }
+fn stakes(tab: BrowserTab) -> List<Text> { tab.texts(css(".purse span:last-child")) }
+
+// The turn, whose move it is, and who holds the controls.
+fn turn(tab: BrowserTab) -> Text { tab.texts(css(".turn h2, .holder, .speaking")).join(", ") }
+
+fn amira_at_fox(coins: Int) -> Raise { Raise { turn: 1, trader: :you, stall: 0, coins } }
+
+test "the game's first bid is taken back, and its stall and price are still chosen" {
+  tab = open_table(Game(1, four_friends()))
+  line_up(tab, "Fox", 14)
+  tab.press("b")
+  tab.click("Take back")
+  expect lead(tab) == "No bids yet" and stakes(tab)[0] == "0 at stake"
+  expect controls(tab) == "Amira, Fox stall, Bid 14"
+  wait(700ms)
+  tab.press("b")
+  expect saved_game(tab) == Game(1, four_friends())
+  wait(1s)
+  for _ in 0..10 { tab.press("down") }
+  tab.press("b")
+  tab.reload()
+  expect saved_game(tab) == game_after(1, [amira_at_fox(4)]) and turn(tab) == "Turn 1 of 12, Jo, Jo"
+}
+
+test "the rivals' moves go with the person's before them, and the rivals then wait" {
+  set_time_limit(120s)
+  tab = open_table(Game(1, amira_and_jo()))
+  line_up(tab, "Fox", 4)
+  take_turns(tab, ["b"])
+  line_up(tab, "Owl", 2)
+  tab.press("b")
+  rivals = each(0, 1, 2)
+  wait(760ms * rivals)
+  expect moves_made(tab) == 2 + rivals
+  tab.click("Take back")
+  for pause in [0s, 1m] {
+    wait(pause)
+    expect saved_game(tab) == game_after(1, [amira_at_fox(4)], amira_and_jo())
+    expect turn(tab) == "Turn 1 of 12, Jo, Jo" and controls(tab) == "Jo, Owl stall, Bid 2"
+  }
+}
+
+test "a double press or a held key takes back one move, and each later press one more" {
+  set_time_limit(120s)
+  raises = [amira_at_fox(20), Raise { turn: 2, trader: :nadira, stall: 0, coins: 21 }]
+  tab = open_table(game_after(4, raises))
+  line_up(tab, "Fox", 21)
+  tab.press("b")
+  key = each("none", "enter", "space")
+  if key == "none" {
+    tab.click("Take back")
+    wait(100ms)
+    click_anyway(tab, button)
+  } else {
+    tab.focus("Take back")
+    tab.key_down(key)
+    for _ in 0..12 {
+      wait(250ms)
+      tab.key_repeat(key)
+    }
+
+    tab.key_up(key)
+  }
+
+  expect saved_game(tab) == game_after(4, raises)
+  expect stakes(tab)[1] == "0 at stake" and lead(tab) == "Amira leads at 20"
+  for name in ["Lee", "Kit", "Jo", "Amira"] {
+    wait(1s)
+    tab.click("Take back")
+    expect turn(tab) == "Turn 1 of 12, {name}, {name}"
+  }
+
+  wait(1s)
+  expect tab.is_disabled("Take back")
+  click_anyway(tab, button)
+  expect saved_game(tab) == Game(1, four_friends()) and tab.is_enabled("Pass")
+}
+
+const kits_slip = [Raise { turn: 12, trader: :basim, stall: 3, coins: 5 }]
+
+test "the market's very last move can be taken back" {
+  tab = open_table(game_after(47, []))
+  line_up(tab, "Owl", 5)
+  tab.press("b")
+  expect tab.is_visible("Roll the dice")
+  tab.click("Take back")
+  expect turn(tab) == "Turn 12 of 12, Kit, Kit" and controls(tab) == "Kit, Owl stall, Bid 5"
+  expect lead(tab) == "No bids yet"
+  wait(1s)
+  line_up(tab, "Gecko", 1)
+  tab.press("b")
+  expect tab.is_visible("Kit's leads would buy 0.1 stalls on average.")
+}
+
+test "the button keeps the focus as the bidding reopens, so a further press goes further back" {
+  tab = open_table(game_after(48, kits_slip))
+  tab.focus("Take back")
+  take_turns(tab, ["enter", "space"])
+  expect saved_game(tab) == game_after(46, [])
+}
+
+// Jo has passed, both rivals have spoken, and Jo opens turn 2. So a take-back is no handover.
+fn jo_holds_on() -> Game { game_after(4, [], amira_and_jo()) }
+
+test "Bid, Pass and Take back rest for just 0.8 seconds in every tab, even with no handover" {
+  tabs = [open_table(jo_holds_on()), open_tab("/")]
+  tabs[0].click("Take back")
+  wait(790ms)
+  for tab in tabs {
+    for label in ["Bid 1", "Pass", "Take back"] {
+      expect tab.is_disabled(label)
+      tab.press_in(label, "enter")
+    }
+
+    for key in ["b", "p"] { tab.press(key) }
+    expect moves_made(tab) == 1
+  }
+
+  wait(20ms)
+  for tab in tabs {
+    for label in ["Bid 1", "Pass", "Take back"] { expect tab.is_enabled(label) }
+  }
+}
+
+test "a press that goes down in the pause is dropped, and doesn't take the next with it" {
+  set_time_limit(120s)
+  way = each(Way.pointer, Way.finger)
+  (target, moves_after) = each((button, 0), ("#bid", 2), (pass_button, 2))
+  tab = open_table(jo_holds_on())
+  tab.click("Take back")
+  wait(700ms)
+  start_press(tab, way, target)
+  wait(200ms)
+  end_press(tab, way)
+  expect moves_made(tab) == 1
+  start_press(tab, way, target)
+  end_press(tab, way)
+  expect moves_made(tab) == moves_after
+}
+
+const jo_outbids = [amira_at_fox(4), Raise { turn: 1, trader: :nadira, stall: 0, coins: 5 }]
+
+test "a take-back shows in every tab, and each keeps its choices back to the first move" {
+  (first, second) = (open_table(Game(1, four_friends())), open_tab("/"))
+  for coins in [4, 5] {
+    for tab in [first, second] { line_up(tab, "Fox", coins) }
+    take_turns(first, ["b"])
+  }
+
+  first.click("Take back")
+  for tab in [first, second] {
+    expect lead(tab) == "Amira leads at 4" and turn(tab) == "Turn 1 of 12, Jo, Jo"
+  }
+
+  wait(1s)
+  second.click("Take back")
+  for tab in [first, second] { expect controls(tab) == "Amira, Fox stall, Bid 4" }
+}
+
+test "a tab that has missed a take-back or a move takes back nothing, and catches up" {
+  tab = open_table(game_after(2, jo_outbids))
+  tab.click("Fox stall")
+  expect lead(tab) == "Jo leads at 5"
+  (moves, name) = each((1, "Jo"), (3, "Lee"))
+  newer = game_after(moves, jo_outbids)
+  tab.store(:local, "game", json.encode(newer), is_heard: false)
+  for _ in 0..2 {
+    tab.press_in("Take back", "enter")
+    wait(500ms)
+  }
+
+  expect saved_game(tab) == newer and turn(tab) == "Turn 1 of 12, {name}, {name}"
+  tab.click("Take back")
+  expect moves_made(tab) == moves - 1
+}
+
+test "a take-back while the first die tumbles stops the roll, whichever tab is rolling" {
+  tabs = [open_table(game_after(48, kits_slip)), open_tab("/")]
+  tabs[each(0, 1)].click("Roll the dice")
+  wait(each(100ms, 700ms))
+  tabs[0].click("Take back")
+  wait(810ms)
+  tabs[0].click("Pass")
+  wait(12s)
+  expect saved_game(tabs[0]) == game_after(48, [])
+  for tab in tabs { expect tab.is_enabled("Roll the dice") }
+}
+
+test "a tab doesn't roll for a last move that it hasn't seen" {
+  tab = open_table(game_after(48, kits_slip))
+  tab.store(:local, "game", json.encode(game_after(48, [])), is_heard: false)
+  tab.click("Roll the dice")
+  wait(12s)
+  expect saved_game(tab) == game_after(48, []) and tab.is_enabled("Roll the dice")
+}
+
+test "nothing is taken back once a die has landed, or from the market before" {
+  tab = open_table(game_after(48, kits_slip))
+  tab.click("Roll the dice")
+  wait(810ms)
+  expect tab.is_disabled("Take back")
+  tab.reload()
+  for next_button in ["Roll the dice", "Next market"] {
+    before = saved_game(tab)
+    expect tab.is_disabled("Take back")
+    tab.press_in("Take back", "enter")
+    expect saved_game(tab) == before
+    tab.click(next_button)
+    wait(12s)
+  }
+
+  expect saved_game(tab).market_number() == 2 and tab.is_disabled("Take back")
+}
+
+test "a game with one person has no Take back" {
+  expect not open_table(skirmish_after(each(0, 17, 48))).is_visible("Take back")
+}
