@@ -136,7 +136,10 @@ pub fn choose(stall: StallIndex) {
   want_price(0)
 }
 
-pub fn change_offer(step: Int) { want_price(@offer + step) }
+// A price that's out of range isn't kept, or a take-back could bring it to light.
+pub fn change_offer(step: Int) {
+  if @lowest_offer <= @offer + step <= @highest_offer { want_price(@offer + step) }
+}
 
 fn want_price(coins: Int) {
   @choices[Int(@holder)].price = coins

@@ -102,6 +102,18 @@ test "a double press or a held key takes back one move, and each later press one
   expect saved_game(tab) == Game(1, four_friends()) and tab.is_enabled("Pass")
 }
 
+test "a price that was chosen is kept, and one that a slip only lifted falls again" {
+  (key, price) = each(("up", 16), ("down", 5), ("left", 5))
+  tab = open_table(game_after(1, [amira_at_fox(14)]))
+  tab.click("Fox stall")
+  tab.press(key)
+  tab.click("Take back")
+  wait(1s)
+  line_up(tab, "Fox", 4)
+  tab.press("b")
+  expect controls(tab) == "Jo, Fox stall, Bid {price}"
+}
+
 const kits_slip = [Raise { turn: 12, trader: :basim, stall: 3, coins: 5 }]
 
 test "the market's very last move can be taken back" {
