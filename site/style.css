@@ -35,7 +35,7 @@ body { background: var(--night); color: var(--cream) }
 .where { margin: 0 auto 0 0; font: 1.1rem var(--font-heading); white-space: nowrap }
 .where small { color: var(--faded); font-family: var(--font-sans); font-size: 0.8rem }
 
-#take-back { margin-inline: 8px; border: 0; background: var(--line); color: var(--cream); touch-action: manipulation }
+#take-back { height: 34px; margin-inline: 8px; border: 0; background: var(--line); color: var(--cream); touch-action: manipulation }
 #take-back:hover { background: #654854 }
 #take-back[aria-disabled="true"] { opacity: 0.4; cursor: default }
 
@@ -365,7 +365,7 @@ dialog { border-color: var(--line); background: var(--panel); color: var(--cream
 @media (max-width: 560px) {
   .help { width: calc(100% - 12px); max-height: calc(100dvh - 12px); padding: 10px 14px }
   .help :is(h3, footer) { margin-top: 6px }
-  .help p { font-size: 0.84rem; line-height: 1.3 }
+  .help p { font-size: 0.84rem; line-height: 1.26 }
 
   .title button { padding: 0 14px; font-size: 1.05rem }
   .title .choose-seats { flex-direction: column-reverse; padding: 0 10px; font-size: 0.8rem; line-height: 1.1 }
@@ -457,6 +457,26 @@ dialog { border-color: var(--line); background: var(--panel); color: var(--cream
   .company .who span { max-width: 9.2em; font-size: 0.8rem }
 }
 
+/* A narrow header makes room for Take back, which keeps its words, since New game's icon is so like
+   its own. */
+
+@media (max-width: 900px) {
+  .company > header .wide-only { display: none }
+}
+
+@media (max-width: 440px), (min-width: 640px) and (max-width: 960px) and (max-height: 500px) {
+  .company > header { gap: 0 }
+  .company .where { line-height: 1.1 }
+  .company .where small { display: block }
+  #take-back { margin-inline: 4px; padding-inline: 8px }
+}
+
+@media (max-width: 380px), (min-width: 640px) and (max-width: 960px) and (max-height: 500px) {
+  .company .where { font-size: 0.9rem }
+  #take-back { padding-inline: 6px; font-size: 0.78rem }
+  #take-back svg { display: none }
+}
+
 @media (max-width: 380px) {
   .company .who .portrait { display: none }
   .company .who span { font-size: 0.72rem }
@@ -464,6 +484,8 @@ dialog { border-color: var(--line); background: var(--panel); color: var(--cream
 }
 
 @media (min-width: 640px) and (max-width: 960px) and (max-height: 500px) {
+  .company > header .ghost { min-width: 32px; padding-inline: 0 }
+  #take-back { flex: 0 1 auto; line-height: 1; white-space: normal }
   .company .controls { row-gap: 2px; padding: 6px 8px }
   .turn:has(.holder) { gap: 2px 6px }
   .holder { padding: 0 8px }

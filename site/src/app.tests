@@ -47,6 +47,7 @@ test "the help gives the game's own numbers, and Escape closes it" {
   tab.click("How to play")
   expect tab.has_text(css(".help"), "You start with 30 coins, and get 5 more at each new market.")
   expect tab.has_text(css(".help"), "Each other is a person, a rival or a shrewd rival")
+  expect tab.has_text(css(".help"), "anyone may press Take back")
   tab.press("escape")
   expect not tab.is_visible(css(".help"))
 }

@@ -39,8 +39,9 @@ pub view Help(on.close) {
     </p>
     <p>
       "Several people share this screen. The controls show the name and color of the next to speak, "
-      "and rest for a moment as they change hands. Anyone may roll the dice. Only a game with one "
-      "person counts toward the best fortune."
+      "and rest for a moment as they change hands. Anyone may roll the dice. Until the first lands, "
+      "anyone may press Take back to undo a person's latest move. Only a game with one person counts "
+      "toward the best fortune."
     </p>
     <div class="wide-only">
       <h3>"Keys"</h3>

@@ -54,8 +54,9 @@ fn quiet_tab() -> BrowserTab {
   tab
 }
 
-pub fn open_save(text: Str) -> BrowserTab {
+pub fn open_save(text: Str, has_touch: Bool = false) -> BrowserTab {
   tab = quiet_tab()
+  if has_touch { tab.add_touch_screen() }
   tab.store(:local, "game", text)
   tab.visit("/")
   tab

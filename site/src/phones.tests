@@ -1,6 +1,9 @@
 // What a phone shows without scrolling.
+import json
 import test_tabs { BoundingBox, BrowserTab, css, open_tab, wait }
-import ./helpers { Raise, open_game, play_until, seats_of, skirmish_closed, three_markets }
+import ./helpers {
+  Raise, open_game, open_save, play_until, seats_of, skirmish_closed, three_markets,
+}
 import ./rules/game { Game }
 import ./rules/seats { Seats }
 import ./scene/layout { Layout }
@@ -163,6 +166,33 @@ test "with the widest names, the controls and the longest refusal fit, and no na
       ".trader:first-child h2",
     ] {
       expect not tab.overflows_horizontally(css(part))
+    }
+  }
+}
+
+test "Take back is on the screen and far from every move, and the header still fits" {
+  set_time_limit(120s)
+
+  // These have the longest refusal, the dice to roll, and the widest name of a market.
+  var ended = last_turn(named(wide))
+  play_until(edit ended, 48, [])
+  game = each(last_turn(named(wide)), ended, three_markets([], named("A")))
+
+  // A touch screen has larger buttons.
+  tab = open_save(json.encode(game), has_touch: each(false, true))
+  tab.set_frame_rate(1)
+  for _ in 0..2 { tab.press("right") }
+  for (width, height) in windows[..]
+      + [(320, 568), (381, 800), (441, 800), (769, 900), (901, 900)] {
+    tab.resize(width, height)
+    expect_on_screen(tab, "header > *", width, height)
+    expect_apart(tab, "header > :is(p, button)", "header")
+    expect tab.bounding_box(css("header")).height <= 36.0
+    expect not tab.overflows_horizontally("Take back")
+    take_back = tab.bounding_box("Take back")
+    expect take_back.width >= 40.0 and take_back.height >= 32.0
+    for move in tab.bounding_boxes(css(".moves button")) {
+      expect move.y - (take_back.y + take_back.height) >= 60.0
     }
   }
 }
