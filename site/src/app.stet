@@ -26,8 +26,9 @@ claim never uses Storage.set except [play.save, best.note, sounds.toggle_muting]
 // A step is only taken in the game that it was chosen for, whatever other tabs have saved since.
 claim never uses Game.apply except [Game.apply_to_seen]
 
-// Nothing bids, closes a stall or opens a market, except as a step.
+// Nothing bids, takes back, closes a stall or opens a market, except as a step.
 claim never uses Game.play except [Game.apply]
+claim never uses Game.take_back except [Game.apply]
 claim never uses Game.close_next except [Game.apply]
 claim never uses Game.open_next_market except [Game.apply]
 
@@ -63,6 +64,14 @@ claim before play.save(seen, step) {
   if step is :move(trader, _) and seen.seats.is_person(trader) {
     play.presser returned some(trader)
   }
+}
+
+// A take-back only comes from its button.
+claim never uses play.presses_take_back except [play.take_back]
+claim never uses play.take_back except [TakeBack]
+
+claim before play.save(_, step) {
+  if step is :take_back { play.presses_take_back returned true }
 }
 
 // The rivals' code never spends a person's coins.

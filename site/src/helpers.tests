@@ -169,7 +169,9 @@ pub fn sit(tab: BrowserTab, seat: Int, role: Role) {
 }
 
 // Whose the controls are, and what they offer.
-pub fn controls(tab: BrowserTab) -> Text { tab.texts(css(".holder, .choice strong, #bid")).join(", ") }
+pub fn controls(tab: BrowserTab) -> Text {
+  tab.texts(css(".holder, .choice strong, #bid")).join(", ")
+}
 
 pub fn news(tab: BrowserTab) -> Text { tab.texts(css(".news"))[0] }
 pub fn moves_made(tab: BrowserTab) -> Int { saved_game(tab).market.moves_made }

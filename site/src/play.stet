@@ -90,6 +90,12 @@ fn save(seen: Game, step: Step) -> ignorable Bool {
     at == @chosen and coins == @offer and not pause_bid.running
   }
 
+  // A move is only taken back from the game on show, and no press counts in the pause after that.
+  proved require if step is :take_back { seen == @game and not pause_for_take_back.running }
+  proved require if step is :move(trader, _) and seen.seats.is_person(trader) {
+    not pause_for_take_back.running
+  }
+
   claim if succeeds { Game.apply_to_seen(_, seen, step) returned _ }
 
   @saved.change(it => it.apply_to_seen(seen, step))
@@ -205,6 +211,8 @@ fn make_move(seen: Game, trader: Trader, move: Move) {
     seen == @game and trader == @holder and not @is_handing_over
   }
 
+  proved require if seen.seats.is_person(trader) { not pause_for_take_back.running }
+
   proved require if seen.seats.is_person(trader) and move is :raise(at, coins) {
     at == @chosen and coins == @offer and not pause_bid.running
   }
@@ -225,11 +233,14 @@ fn make_move(seen: Game, trader: Trader, move: Move) {
 }
 
 pub fn take_back() {
-  if not @can_take_back { return }
+  if not presses_take_back() { return }
 
   // A tab that only catches up is now looking at another move, which nobody asked to take back.
   if save(@game, :take_back) { sounds.pass() } else { arrive() }
 }
+
+// Whether a press on Take back counts. app.stet claims that every take-back starts here.
+fn presses_take_back() -> Bool { @can_take_back }
 
 task play_rivals {
   run while @stage == :market

@@ -6,7 +6,7 @@ import ./market { Market, Move, stall_count }
 import ./sale_rule { goods_for }
 import ./seats { Seats }
 import ./stall { Coins, Turn, turn_count }
-import ./steps { Step, is_after, is_after_die, is_after_move }
+import ./steps { Step, is_after, is_after_die, is_after_move, is_after_take_back }
 import ./traders { Trader, speaking_order, trader_count }
 
 pub const market_count = 3
@@ -149,6 +149,12 @@ pub fn Game.apply(edit self, step: Step) {
   // The seats never change during a game.
   claim @seats == old @seats or (@past.is_empty() and @market.moves_made == 0)
 
+  // Nothing is ever taken back in a game with one person, or by anyone who has seen a die.
+  claim if step is :take_back
+      and old (@seats.is_solo() or any stall in @market.stalls { stall.closed_at is not none }) {
+    identical(self, old self)
+  }
+
   match step {
     :move(trader, move) => @play(trader, move)
     :take_back => @take_back()
@@ -171,13 +177,24 @@ pub fn Game.play(edit self, trader: Trader, move: Move) {
 
 // The market just before a person's latest move in it, if that can be taken back.
 pub fn Game.taken_back(self) -> Market? {
+  // steps.stet proves that this is exactly the market from before the move.
+  claim if result is some(earlier) { is_after_take_back(earlier, @market, @seats) }
+
   if @seats.is_solo() { return none }
   @market.rewound(try @market.speakers_so_far().find_last_where(trader => @seats.is_person(trader)))
 }
 
 pub fn Game.can_take_back(self) -> Bool { @taken_back() is not none }
 
-pub fn Game.take_back(edit self) { @market = @taken_back() else return }
+pub fn Game.take_back(edit self) {
+  earlier = @taken_back() else return
+  prove every kind: Good {
+    earlier.stalls.sum(stall => how_many(stall.goods, kind))
+      == @market.stalls.sum(stall => how_many(stall.goods, kind))
+  }
+
+  @market = earlier
+}
 
 // Whether this is the same market as in `earlier`, but a move that was made there has been taken
 // back. Other moves may have been made since.

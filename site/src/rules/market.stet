@@ -196,16 +196,58 @@ pub fn Market.rewound(self, moves: Int) -> Market? {
 
   // The bidders would know a closing turn.
   if @stalls.any(stall => stall.closed_at is not none) { return none }
-  stalls = @stalls.map(stall => stall.with_first_bids(bids_made(stall, moves)))
+  stalls = @stalls.map(stall => stall_after(stall, moves))
 
   // A save that was edited can hide a bid that was too dear behind the one that beat it.
   if Trader.all.any(trader => stake_in(stalls, trader) > @purse(trader)) { return none }
   Market { stalls, purses: @purses, moves_made: moves }
 }
 
-// How many of the stall's bids came in the market's first `moves` moves.
-fn bids_made(stall: Stall, moves: Int) -> Int {
-  stall.bids.find_where(bid => moves_before(bid.trader, bid.turn) >= moves) else stall.bids.size
+// The stall with just the bids from the market's first `moves` moves.
+fn stall_after(stall: Stall, moves: Int) -> Stall {
+  claim if is_in_speaking_order(stall.bids) {
+    result.bids == stall.bids.filter(bid => moves_before(bid.trader, bid.turn) < moves)
+  }
+
+  count =
+    stall.bids.find_where(bid => moves_before(bid.trader, bid.turn) >= moves) else stall.bids.size
+  proof if is_in_speaking_order(stall.bids) { earlier_bids_come_first(stall.bids, count, moves) }
+  stall.with_first_bids(count)
+}
+
+proof fn earlier_bids_come_first(bids: [Bid], count: Int, moves: Int) {
+  require is_in_speaking_order(bids) and 0 <= count <= bids.size
+  require every bid in bids[..count] { moves_before(bid.trader, bid.turn) < moves }
+  require if count < bids.size { moves_before(bids[count].trader, bids[count].turn) >= moves }
+  claim bids[..count] == bids.filter(bid => moves_before(bid.trader, bid.turn) < moves)
+  claim if count < bids.size {
+    moves_before(bids[bids.size - 1].trader, bids[bids.size - 1].turn) >= moves
+  }
+
+  if count < bids.size { earlier_bids_come_first(bids[..bids.size - 1], count, moves) }
+}
+
+// Rewinding to before a move leaves no trace of it.
+pub proof fn rewinding_undoes(was: Market, moved: Market, trader: Trader, move: Move, moves: Int) {
+  require is_after_move(moved, was, trader, move) and 0 <= moves <= was.moves_made
+  claim moved.rewound(moves) == was.rewound(moves)
+
+  prove moves_before(trader, was.turn()) == was.moves_made
+  prove every at in 0..stall_count {
+    stall_after(moved.stalls[at], moves) == stall_after(was.stalls[at], moves)
+  }
+
+  prove moved.stalls.map(stall => stall_after(stall, moves))
+    == was.stalls.map(stall => stall_after(stall, moves))
+  prove moved.purses == was.purses
+}
+
+pub proof fn rewinding_no_moves_changes_nothing(market: Market) {
+  require market.speaker() is not none
+  claim market.rewound(market.moves_made) == market
+
+  prove every stall in market.stalls { stall_after(stall, market.moves_made) == stall }
+  prove market.stalls.map(stall => stall_after(stall, market.moves_made)) == market.stalls
 }
 
 // The stall whose die is rolled next. It's none during the bidding, and once all have closed.

@@ -1,6 +1,6 @@
 // The steps by which a game may change. Each says all that differs between before and after.
 import ./game { Game, market_count }
-import ./market { Market, Move, StallIndex }
+import ./market { Market, Move, StallIndex, rewinding_no_moves_changes_nothing, rewinding_undoes }
 import ./seats { Seats }
 import ./stall { Turn }
 import ./traders { Trader }
@@ -18,8 +18,8 @@ pub spec fn is_after(now: Game, was: Game, step: Step) -> Bool {
   match step {
     :move(trader, move) =>
       now.past == was.past and is_after_move(now.market, was.market, trader, move)
-    :take_back => if was.can_take_back() {
-      now.past == was.past and is_after_take_back(now.market, was.market, was.seats)
+    :take_back => if was.taken_back() is some(earlier) {
+      now.past == was.past and now.market == earlier
     } else {
       identical(now, was)
     }
@@ -88,4 +88,28 @@ pub spec fn is_after_die(now: Market, was: Market, die: Turn) -> Bool {
 spec fn has_same_setting(now: Market, was: Market) -> Bool {
   (every at, stall in was.stalls { now.stalls[at].goods == stall.goods })
     and every trader: Trader { now.purse(trader) == was.purse(trader) }
+}
+
+// Among friends, a person's move can be taken back, which leaves exactly the game from before it.
+pub proof fn take_back_undoes_a_move(was: Game, moved: Game, trader: Trader, move: Move) {
+  require not was.seats.is_solo() and was.seats.is_person(trader)
+  require is_after(moved, was, :move(trader, move))
+  claim moved.taken_back() == was.market
+
+  rewinding_undoes(was.market, moved.market, trader, move, was.market.moves_made)
+  rewinding_no_moves_changes_nothing(was.market)
+  prove moved.market.speakers_so_far() == was.market.speakers_so_far() + [trader]
+}
+
+// A rival's move doesn't change what a take-back leaves, or whether there can be one.
+pub proof fn take_back_passes_over_rivals(was: Game, moved: Game, trader: Trader, move: Move) {
+  require not was.seats.is_person(trader) and is_after(moved, was, :move(trader, move))
+  claim moved.taken_back() == was.taken_back()
+
+  prove moved.market.speakers_so_far() == was.market.speakers_so_far() + [trader]
+  prove every moves in 0..was.market.moves_made {
+    moved.market.rewound(moves) == was.market.rewound(moves)
+  } by {
+    rewinding_undoes(was.market, moved.market, trader, move, moves)
+  }
 }
