@@ -247,7 +247,6 @@ pub proof fn rewinding_no_moves_changes_nothing(market: Market) {
   claim market.rewound(market.moves_made) == market
 
   prove every stall in market.stalls { stall_after(stall, market.moves_made) == stall }
-  prove market.stalls.map(stall => stall_after(stall, market.moves_made)) == market.stalls
 }
 
 // The stall whose die is rolled next. It's none during the bidding, and once all have closed.
