@@ -1,8 +1,10 @@
 import json
+import random
 import test_tabs { BrowserTab, css, open_tab, wait }
 import ./helpers {
   Raise, Way, amira_and_jo, click_anyway, controls, end_press, four_friends, line_up, moves_made,
-  news, open_game, pass_button, play_until, saved_game, skirmish_after, start_press, take_turns,
+  news, open_game, pass_button, play_until, saved_game, seats_of, skirmish_after, start_press,
+  take_turns,
 }
 import ./rules/game { Game }
 import ./rules/seats { Seats }
@@ -248,6 +250,40 @@ test "nothing is taken back once a die has landed, or from the market before" {
   }
 
   expect saved_game(tab).market_number() == 2 and tab.is_disabled("Take back")
+}
+
+test "in any seats and two tabs, only a press takes back, and just one person's move" {
+  set_time_limit(120s)
+  seats = seats_of(["Amira", each("Jo", "rival"), each("Kit", "shrewd"), "Lee"])
+  tabs = [open_table(Game(1, seats)), open_tab("/")]
+  tabs[1].set_frame_rate(1)
+  var rng = random.new(1), history = List<Game>(), rested_for = 1m, taken_back = 0
+  while taken_back < 8 {
+    (tab, before) = (tabs[rng.below(2)], saved_game(tabs[0]))
+    match rng.below(8) {
+      0 => {
+        for both in tabs { both.press_in("Take back", "enter") }
+        if rested_for >= 800ms and history.pop() is some(earlier) {
+          expect saved_game(tab) == earlier
+          (rested_for, taken_back) = (0s, taken_back + 1)
+        } else {
+          expect saved_game(tab) == before
+        }
+      }
+      1..=3 => {
+        tab.press(["b", "p"][rng.below(2)])
+        if saved_game(tab) != before {
+          expect rested_for >= 800ms
+          history.push(before)
+        }
+      }
+      else => {
+        wait(450ms)
+        rested_for += 450ms
+        expect saved_game(tab) == before or moves_made(tab) == before.market.moves_made + 1
+      }
+    }
+  }
 }
 
 test "a game with one person has no Take back" {
