@@ -45,3 +45,35 @@ I found no fault in the sales, the purse rule or the scoring. The four bugs are 
 - **The dice can be had again,** as README.md's Limits say. With storage full, a die landed and the page warned that it wasn't saved. After a reload the die was gone, and the last move could be taken back. A save that was edited to have luckier dice was played.
 
 README.md's other two named gaps, a new game with the same deal and an edited save that hides a bid that was too dear, behave as it says and hurt nobody.
+
+## 2027-01-09, a second look, at c897c38
+
+I drove the built page in Chromium, where the first review hadn't. The code is the same, so that review's four bugs still stand. No real phone, screen reader or other browser was used.
+
+- 182 whole games with mixed seats, about half of them alone, with the clock sped up. They had 5,485 bids, 4,218 refusals, 522 take-backs and 10 games with equal fortunes. The cards, captions, odds, standings and best fortune all matched a separate model. The 2,745 dice looked fair, with each face coming up 206 to 252 times.
+- The rules' tests as JavaScript (`stet test --js`), which pass.
+- Killing and quitting the browser, crashing the tab, blocked storage, no audio, clearing the site's data in a game, two unreadable saves in a row, and five minutes of idling, in which memory stayed level.
+- Keys behind each dialog, a dialog left open over the dice, a swipe from Bid, two fingers, and turning the phone. Names in Arabic, Hebrew, Hindi, Thai, emoji and markup, and Enter while one is being composed.
+- Larger fonts, high contrast, and every tenth width from 341 to 1301 at four heights.
+
+I found no fault in the rules or the figures. Both new bugs need a larger font in the browser's settings, and neither changes a game's result.
+
+### Bugs, worst first
+
+**1. With a very large font, the picture freezes on a die that shows the wrong number.**
+
+- Input: set Chromium's font size to "Very large" (24), in a window of 1024x600. Four people, Amira, Jo, Kit and Lee, finish a market's bidding and roll the dice.
+- Right: the last die comes to rest beside its closing turn, as it does at the usual size, and shows the turn that the page announces.
+- Seen: the picture is squashed, and stops with the last die in the air. That die showed 2, above "Gecko closed on turn 9". After a reload there's no picture at all, and who paid what is dark brown on near black. With names of eight letters, a reload before the roll left it blank for all five dice. The picture has enough room at 1024x680 and at 1280x600.
+
+**2. With a larger font, words in the standings and on the title can't be read.**
+
+- Input: with "Very large", at 1366x650, count the fortunes, and scroll the table down to fourth place. Or with "Large" (20), at 375x667, open the title.
+- Right: the winner's row and "Choose seats" can be read, as they can at the usual size.
+- Seen: the table's headings are printed over the first row, with "Fortune" across the winner's 54. The title's buttons hang below the sand, where "Choose seats" is dark red on near black.
+
+### For the owner to decide
+
+- **A killed browser forgets a whole roll,** as README.md's Limits say. I killed it 1 and 8 seconds after watching all five dice land. Both times they were all gone, and Take back was on offer again. They were kept after 70 seconds, after quitting, and after the tab crashed.
+- **With the "Large" font, New game is off the side of the screen** in a game of several people at 390x800 or 768x1024, and the page has to be scrolled sideways.
+- **B does nothing with a Russian keyboard layout,** though the help lists it. Enter on Bid is the way round.
