@@ -64,6 +64,13 @@ pub fn open_save(text: Str, has_touch: Bool = false) -> BrowserTab {
 
 pub fn open_game(game: Game) -> BrowserTab { open_save(json.encode(game)) }
 
+// This is quicker, for a test that doesn't look at the picture.
+pub fn open_table(game: Game) -> BrowserTab {
+  tab = open_game(game)
+  tab.set_frame_rate(1)
+  tab
+}
+
 pub fn open_new_game() -> BrowserTab {
   tab = quiet_tab()
   tab.visit("/")
@@ -176,6 +183,10 @@ pub fn controls(tab: BrowserTab) -> Text {
 pub fn news(tab: BrowserTab) -> Text { tab.texts(css(".news"))[0] }
 pub fn moves_made(tab: BrowserTab) -> Int { saved_game(tab).market.moves_made }
 
+pub fn dice_landed(tab: BrowserTab) -> Int {
+  saved_game(tab).market.stalls.count(stall => stall.closed_at is not none)
+}
+
 pub fn line_up(tab: BrowserTab, stall: Str, coins: Int) {
   tab.click("{stall} stall")
   for _ in 1..coins {
@@ -192,6 +203,7 @@ pub fn take_turns(tab: BrowserTab, keys: [Text]) {
 }
 
 pub const pass_button = ".moves > :last-child"
+pub const roll_button = ".moves .primary"
 
 pub fn click_anyway(tab: BrowserTab, button: Str) {
   start_press(tab, :pointer, button)

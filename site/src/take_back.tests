@@ -3,7 +3,7 @@ import random
 import test_tabs { BrowserTab, css, open_tab, wait }
 import ./helpers {
   Raise, Way, amira_and_jo, click_anyway, controls, end_press, four_friends, line_up, moves_made,
-  news, open_game, pass_button, play_until, saved_game, seats_of, skirmish_after, start_press,
+  news, open_table, pass_button, play_until, saved_game, seats_of, skirmish_after, start_press,
   take_turns,
 }
 import ./rules/game { Game }
@@ -17,12 +17,6 @@ fn game_after(moves: Int, raises: [Raise], seats: Seats = four_friends()) -> Gam
   var game = Game(1, seats)
   play_until(edit game, moves, raises)
   game
-}
-
-fn open_table(game: Game) -> BrowserTab {
-  tab = open_game(game)
-  tab.set_frame_rate(1)
-  tab
 }
 
 fn lead(tab: BrowserTab) -> Text { tab.texts(css(".lead"))[0] }
