@@ -1,8 +1,9 @@
 // The pause between a market's last move and its dice.
-import test_tabs { BrowserTab, css, wait }
+import json
+import test_tabs { BrowserTab, css, open_tab, wait }
 import ./helpers {
   Way, amira_and_jo, click_anyway, controls, dice_landed, end_press, four_friends, moves_made,
-  open_table, roll_button, saved_game, skirmish_after, start_press,
+  open_table, roll_button, pass_button, saved_game, seats_of, skirmish_after, start_press,
 }
 
 with test_tabs
@@ -63,4 +64,70 @@ test "Take back keeps the focus as a rival makes the last move, and works in the
   wait(3s)
   expect saved_game(tab) == skirmish_after(46, amira_and_jo())
   expect tab.texts(css(".holder, .speaking")) == ["Jo", "Jo"]
+}
+
+// How a tab comes to offer the dice.
+type Tab = mover | onlooker | reloaded | opened_since
+
+test "in any seats and any tab, the dice are only rolled by a press 0.8 seconds after the last move" {
+  set_time_limit(120s)
+  seats = each(four_friends(), amira_and_jo(), seats_of(["You", "rival", "shrewd", "rival"]))
+  (which, key) = (Tab.all[each(0..4)], each("enter", "space"))
+  mover = open_table(skirmish_after(47, seats))
+  var tab = if which == :onlooker { open_tab("/") } else { mover }
+  if seats.is_person(:basim) { mover.press(key) } else { wait(750ms) }
+  wait(100ms)
+  if which == :reloaded { tab.reload() }
+  if which == :opened_since { tab = open_tab("/") }
+  for pause in [0ms, 300ms, 390ms] {
+    wait(pause)
+    expect tab.is_disabled("Roll the dice")
+    tab.press(key)
+  }
+
+  wait(20ms)
+  expect tab.is_enabled("Roll the dice")
+  wait(1s)
+  expect dice_landed(tab) == 0
+  tab.press(key)
+  wait(1s)
+  expect dice_landed(tab) == 1
+}
+
+test "a tab that has missed a take-back and the same move again doesn't roll just after that" {
+  (asleep, awake) =
+    (open_table(skirmish_after(48, four_friends())), open_tab("/", browser: "awake"))
+  awake.store(:local, "game", json.encode(skirmish_after(47, four_friends())))
+  wait(1s)
+  awake.press("p")
+  for key in awake.stored_keys(:local) {
+    asleep.store(:local, key, awake.stored(:local, key), is_heard: false)
+  }
+
+  (pressed_at, dice) = each((700ms, 0), (900ms, 1))
+  wait(pressed_at)
+  asleep.press("enter")
+  wait(1s)
+  expect dice_landed(asleep) == dice
+}
+
+test "a press that goes down before the last move doesn't roll, on whichever button it began" {
+  set_time_limit(120s)
+  (way, button) = (Way.all[each(1..5)], each("#bid", pass_button))
+  tab = open_table(skirmish_after(47))
+  start_press(tab, way, button)
+  wait(2s)
+  end_press(tab, way)
+  wait(1s)
+  expect moves_made(tab) == 48 and dice_landed(tab) == 0
+}
+
+test "no move or take-back in another tab takes the focus from Take back" {
+  tabs = [open_table(skirmish_after(47, four_friends())), open_tab("/")]
+  tabs[0].focus("Take back")
+  for label in ["Pass", "Take back", "Bid 12"] {
+    tabs[1].click(label)
+    wait(1s)
+    expect tabs[0].is_focused("Take back")
+  }
 }
