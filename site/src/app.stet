@@ -7,6 +7,7 @@ import ./board { Board }
 import ./closing { Closing }
 import ./help { Help }
 import ./keys
+import ./last_move
 import ./look { cloth, ink, market_names }
 import ./play
 import ./roster { Holdings, Roster }
@@ -20,8 +21,13 @@ import ./wording { news_text, subject }
 
 // These claims cover every handler, action and task, including those that are added later.
 
-// Only `save` can write the game. The other two keep the best fortune and the muting.
-claim never uses Storage.set except [play.save, best.note, sounds.toggle_muting]
+// Only `save` can write the game. The rest keep the best fortune, the muting and a move's time.
+claim never uses Storage.set except [
+  play.save,
+  best.note,
+  sounds.toggle_muting,
+  last_move.note_made,
+]
 
 // A step is only taken in the game that it was chosen for, whatever other tabs have saved since.
 claim never uses Game.apply except [Game.apply_to_seen]
@@ -47,6 +53,11 @@ claim never uses play.die_for except [play.land_die]
 claim before play.save(_, step) {
   if step is :die(at, face) { play.die_for(at) returned some(face) }
 }
+
+// Every die comes from a press on Roll the dice, and not from one in a pause.
+claim never uses play.presses_roll except [play.roll]
+claim never uses play.roll except [Closing]
+claim before play.die_for(_) { play.presses_roll returned true }
 
 // A rival only makes a move that was chosen for them in that game, so no button or key can.
 claim before play.save(seen, step) {

@@ -108,7 +108,7 @@ test "the sound can be turned on, stays on, and plays through the end of a marke
   tab.reload()
   expect tab.attribute("Sound", "aria-pressed") == "true"
   tab.click("Bid 12")
-  wait(2s)
+  wait(3s)
   tab.click("Roll the dice")
   wait(11s)
   expect tab.is_visible("Next market")

@@ -6,10 +6,13 @@ import ./pictures { Portrait }
 import ./play
 import ./rules/stall { turn_count }
 import ./rules/traders { Trader, speaking_order }
+import ./take_back
 import ./wording { bid_note, lead_text }
 
 // These buttons are never really disabled, or they'd lose the keyboard's focus after every move.
 pub view Bidding(speaker: Trader) {
+  var takes_focus = not take_back.has_focus()
+
   <div class="turn">
     <h2>"Turn {play.market.turn()} of {turn_count}"</h2>
     if not play.seats.is_solo() { <Holder/> }
@@ -24,7 +27,7 @@ pub view Bidding(speaker: Trader) {
     <MoveButton
       class="primary"
       id="bid"
-      autofocus
+      autofocus={@takes_focus}
       aria-disabled={not play.can_move or play.is_too_dear or play.is_bid_paused}
       is_paused={play.is_bid_paused or play.is_handing_over or play.is_rewinding}
       on.press={play.bid()}

@@ -4,6 +4,7 @@ import ./look { market_names }
 import ./move_button { MoveButton }
 import ./play
 import ./rules/game { allowance }
+import ./take_back
 import ./wording { luck_text, odds_text }
 
 const dice_rule = "Each stall's die picks the turn that counts."
@@ -20,13 +21,22 @@ live step: Step = if not play.market.is_settled() {
   :count_fortunes
 }
 
-live is_busy = play.roll_dice.running or play.count_fortunes.running or play.stage == :crossing
+live is_busy = play.is_rolling or play.count_fortunes.running or play.stage == :crossing
+live is_paused = @step == :roll and play.is_roll_paused
 
 // One button takes each step in turn, so that it keeps the keyboard's focus.
 pub view Closing() {
+  var takes_focus = not take_back.has_focus()
+
   <div class="turn"><Summary/></div>
   <div class="moves">
-    <MoveButton class="primary" autofocus aria-disabled={@is_busy} on.press={take_step()}>
+    <MoveButton
+      class="primary"
+      autofocus={@takes_focus}
+      aria-disabled={@is_busy or @is_paused}
+      is_paused={@is_paused}
+      on.press={take_step()}
+    >
       match @step {
         :roll => "Roll the dice"
         :next_market => "Next market"
@@ -40,7 +50,7 @@ pub view Closing() {
 fn take_step() {
   if @is_busy { return }
   match @step {
-    :roll => play.roll_dice()
+    :roll => play.roll()
     :next_market => play.cross_desert(:next_market)
     :count_fortunes => play.count_fortunes()
     :play_again => play.open_seating()

@@ -95,6 +95,7 @@ test "in any seats and any tab, the dice are only rolled by a press 0.8 seconds 
 }
 
 test "a tab that has missed a take-back and the same move again doesn't roll just after that" {
+  set_time_limit(120s)
   (asleep, awake) =
     (open_table(skirmish_after(48, four_friends())), open_tab("/", browser: "awake"))
   awake.store(:local, "game", json.encode(skirmish_after(47, four_friends())))

@@ -1,6 +1,7 @@
 // The game that's being played, and everything that changes it.
 import storage
 import ./best
+import ./last_move
 import ./rules/game { Game }
 import ./rules/market { Move, StallIndex }
 import ./rules/rivals { choose_move }
@@ -36,6 +37,7 @@ pub live holder = @game.holder()
 live takes_presses = @stage == :market and not arrive.running and not @is_rewinding
 pub live can_move = @takes_presses and @market.speaker() == @holder and not @is_handing_over
 pub live can_take_back = @takes_presses and @game.can_take_back()
+pub live is_roll_paused = last_move.pause.running
 
 // The latest game that this tab has reacted to.
 var known_game = @game
@@ -152,10 +154,12 @@ fn want_price(coins: Int) {
   @known_offer = @offer
 }
 
-// This watches the game, since another tab may be the one to take a move back or to seat people.
+// This watches the game, since another tab may be the one to end the bidding, to take a move back
+// or to seat people.
 task watch_game {
   restart on @game
 
+  if @market.speaker() is none and not @game.has_bids_of(@known_game) { last_move.note_seen() }
   if @game.has_lost_move_of(@known_game) {
     pause_for_take_back()
     stop_dice()
@@ -225,6 +229,7 @@ fn make_move(seen: Game, trader: Trader, move: Move) {
   }
 
   if was_made {
+    if @market.speaker() is none { last_move.note_made() }
     if move is :pass { sounds.pass() } else { sounds.bid(trader) }
   } else if is_person {
     // The person is now looking at another game, or a later point in this one.
@@ -258,8 +263,22 @@ task play_rivals {
 // The stall whose die is in the air.
 pub var rolling: StallIndex? = none
 
+pub live is_rolling = roll_dice.running
+
+pub fn roll() {
+  if presses_roll() { roll_dice() }
+}
+
+// Whether a press on Roll the dice counts. app.stet claims that every die starts here.
+fn presses_roll() -> Bool {
+  claim if result { not last_move.pause.running }
+
+  last_move.catch_up()
+  not @is_roll_paused
+}
+
 // A die is drawn from the browser's own randomness as it stops, and is saved in the same moment.
-pub action roll_dice() {
+action roll_dice() {
   skip if running
 
   @wants_results = false

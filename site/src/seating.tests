@@ -133,6 +133,7 @@ test "playing again offers the same seats, and a person who is left alone is You
   ending =
     before_last_die([Raise { turn: 1, trader: :you, stall: 1, coins: 12 }], saved_game(tab).seats)
   tab.store(:local, "game", json.encode(ending))
+  wait(1s)
   tab.click("Roll the dice")
   wait(3s)
   tab.click("Count the fortunes")

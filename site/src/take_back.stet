@@ -4,6 +4,11 @@ import icons { Icon }
 import ./move_button { MoveButton }
 import ./play
 
+// A button that appears mustn't take the focus from this one, or it would get the press.
+pub fn has_focus() -> Bool {
+  Window.find("#take-back", "id").any(((_, is_focused)) => is_focused)
+}
+
 pub view TakeBack() {
   <MoveButton
     class="small"
@@ -13,7 +18,7 @@ pub view TakeBack() {
     on.press={
       play.take_back()
 
-      // Bid takes the focus if the bidding reopens, and a further press would land there.
+      // Not every browser gives the focus to a button that's clicked.
       Window.focus("take-back")
     }
   >

@@ -207,6 +207,15 @@ pub fn Game.has_lost_move_of(self, earlier: Game) -> Bool {
       != was.stalls.map(stall => stall.bids)
 }
 
+// Whether this is the same market as in `other`, after the same moves. Its dice may differ.
+pub fn Game.has_bids_of(self, other: Game) -> Bool {
+  @seats == other.seats
+    and @past == other.past
+    and @market.moves_made == other.market.moves_made
+    and @market.stalls.map(stall => (stall.goods, stall.bids))
+      == other.market.stalls.map(stall => (stall.goods, stall.bids))
+}
+
 pub fn Game.close_next(edit self, die: Turn) {
   claim @past == old @past and is_after_die(@market, old @market, die)
   claim @seats == old @seats
