@@ -2,10 +2,11 @@
 import json
 import test_tabs { BrowserTab, css, open_tab, wait }
 import ./helpers {
-  Raise, dice_landed, four_friends, news, open_table, play_until, saved_game, sit, skirmish_after,
-  skirmish_closed,
+  Raise, amira_and_jo, dice_landed, four_friends, news, open_table, play_until, saved_game, sit,
+  skirmish, skirmish_after, skirmish_closed,
 }
 import ./rules/game { Game }
+import ./wording { news_text }
 
 with test_tabs
 
@@ -58,4 +59,100 @@ test "a tab that offers one market's dice doesn't roll the next one's" {
   expect news(tab) == "Kit bids 30 at Owl."
   tab.click("Take back")
   expect saved_game(tab) == dusk_after(47)
+}
+
+// What other tabs can have made of a game whose Dawn Market is ready for its dice.
+table Since       | has_same_bids: Bool | is_same_game: Bool {
+  one_die         | true                | true
+  take_back       | false               | true
+  other_last_move | false               | true
+  next_market     | false               | true
+  other_seats     | false               | false
+  other_deal      | false               | false
+  look_alike      | false               | false
+}
+
+fn dawn() -> Game { skirmish_after(48, four_friends()) }
+
+fn dawn_after(since: Since) -> Game {
+  var game = dawn()
+  match since {
+    :one_die => game.apply(:die(0, 5))
+    :take_back | :other_last_move => game.apply(:take_back)
+    :next_market => game = dusk_after(48)
+    :other_seats => game.apply(:new_game(1, amira_and_jo()))
+    :other_deal => game.apply(:new_game(2, four_friends()))
+    :look_alike => game.apply(:new_game(1, four_friends()))
+  }
+
+  if since == :other_last_move { game.apply(:move(:basim, :raise(4, 1))) }
+  if not since.is_same_game { play_until(edit game, 48, skirmish) }
+  game
+}
+
+fn save_elsewhere(tab: BrowserTab, game: Game, is_heard: Bool) {
+  tab.store(:local, "game", json.encode(game), is_heard: is_heard)
+}
+
+test "a yes leaves just the game that it was asked about, whenever that changes" {
+  set_time_limit(120s)
+  since = Since.all[each(0..7)]
+  (moment, is_heard) = each((0, false), (1, false), (1, true), (2, false), (2, true))
+  (tab, newer) = (open_table(dawn()), dawn_after(since))
+  for step in 0..3 {
+    if step == moment { save_elsewhere(tab, newer, is_heard) }
+    if step == 0 { ask_to_leave(tab) }
+    if step == 1 { tab.click("Start a new game") }
+    wait(1s)
+  }
+
+  if since.is_same_game {
+    expect saved_game(tab).past.is_empty() and saved_game(tab).market.moves_made == 0
+    expect tab.is_visible("Turn 1 of 12")
+  } else {
+    expect saved_game(tab) == newer and tab.is_enabled("Roll the dice")
+  }
+}
+
+test "a roll is just for the bids that were on show at the press, whenever those change" {
+  set_time_limit(120s)
+  since = Since.all[each(0..7)]
+  is_heard = each(false, true)
+  (tab, newer) = (open_table(dawn()), dawn_after(since))
+
+  // The change comes before the press, as the first die tumbles, or between two dice.
+  delay = each(0ms, 400ms, 1s)
+  if delay == 0ms and not is_heard { save_elsewhere(tab, newer, is_heard) }
+  tab.click("Roll the dice")
+  wait(delay)
+  save_elsewhere(tab, newer, is_heard)
+  wait(15s)
+  if since.has_same_bids {
+    expect dice_landed(tab) == 5 and saved_game(tab).market.stalls[0].closed_at == 5
+  } else {
+    expect saved_game(tab) == newer and news(tab) == news_text(newer.seats, newer.market)
+  }
+}
+
+test "a second press doesn't act on whatever the first one caught up with" {
+  var settled = dusk_after(48)
+  for _ in 0..5 { settled.close_next(12) }
+  (tab, newer) = (open_table(dawn()), each(dusk_after(47), dusk_after(48), settled))
+  save_elsewhere(tab, newer, false)
+  for pause in [700ms, 5s] {
+    tab.press("enter")
+    wait(pause)
+  }
+
+  expect saved_game(tab) == newer
+}
+
+test "Next market only leaves the market that was on show at the press" {
+  var settled = dusk_after(48)
+  for _ in 0..5 { settled.close_next(12) }
+  tab = open_table(skirmish_closed([2, 3, 12, 2, 7], four_friends()))
+  tab.click("Next market")
+  save_elsewhere(tab, settled, each(false, true))
+  wait(3s)
+  expect saved_game(tab) == settled and tab.texts(css(".where")) == ["The Dusk Market 2 of 3"]
 }
