@@ -38,11 +38,13 @@ claim never uses Game.take_back except [Game.apply]
 claim never uses Game.close_next except [Game.apply]
 claim never uses Game.open_next_market except [Game.apply]
 
-// A game that isn't over is only thrown away once the player has agreed to that. The stand-in
-// behind the title has never been played.
+// A game that isn't over is only thrown away once the player has agreed to leave that very game.
+// The stand-in behind the title has never been played.
 claim before play.save(seen, step) {
   if step is :new_game(_, _) {
-    seen.is_over() or dialog.confirm returned true or play.is_stand_in(seen) returned true
+    seen.is_over()
+      or play.is_stand_in(seen) returned true
+      or any game_to_leave() returned some(asked) { seen.is_same_game(asked) }
   }
 }
 
@@ -54,10 +56,22 @@ claim before play.save(_, step) {
   if step is :die(at, face) { play.die_for(at) returned some(face) }
 }
 
-// Every die comes from a press on Roll the dice, and not from one in a pause.
-claim never uses play.presses_roll except [play.roll]
+// Every die comes from a press on Roll the dice, and not from one in a pause. It's for the game,
+// the market and the bids that were on show at that press.
+claim never uses play.game_to_roll except [play.roll]
 claim never uses play.roll except [Closing]
-claim before play.die_for(_) { play.presses_roll returned true }
+
+claim before play.save(seen, step) {
+  if step is :die(_, _) {
+    any play.game_to_roll() returned some(shown) { is_as_shown(seen, shown) }
+  }
+}
+
+spec fn is_as_shown(seen: Game, shown: Game) -> Bool {
+  seen.is_same_game(shown)
+    and seen.market_number() == shown.market_number()
+    and every at, stall in seen.market.stalls { stall.bids == shown.market.stalls[at].bids }
+}
 
 // A rival only makes a move that was chosen for them in that game, so no button or key can.
 claim before play.save(seen, step) {
@@ -171,17 +185,23 @@ action start_game(seats: Seats) {
   if play.stage == :title {
     play.begin(seats)
   } else if play.game.is_over() {
-    play.cross_desert(:next_game(seats))
-  } else if await is_sure_of_leaving() {
-    play.cross_desert(:new_game(seats))
+    play.cross_desert(play.game, :next_game(seats))
+  } else if await game_to_leave() is some(asked) and play.is_still_played(asked) {
+    play.cross_desert(asked, :new_game(seats))
   }
 }
 
-fn is_sure_of_leaving() -> Bool {
-  await dialog.confirm(
+// The game that was on show when the question was asked, if the answer is yes.
+fn game_to_leave() -> Game? {
+  claim if succeeds and result is some(asked) { asked == old play.game and dialog.confirm returned true }
+
+  asked = play.game
+  is_sure = await dialog.confirm(
     "Leave this game?",
     detail: "The sand will bury your bids and your goods.",
     accept: "Start a new game",
     decline: "Keep playing",
   )
+
+  if is_sure { asked } else { none }
 }

@@ -21,7 +21,9 @@ live step: Step = if not play.market.is_settled() {
   :count_fortunes
 }
 
-live is_busy = play.is_rolling or play.count_fortunes.running or play.stage == :crossing
+live is_busy =
+  play.is_rolling or play.count_fortunes.running or play.stage == :crossing or play.is_arriving
+
 live is_paused = @step == :roll and play.is_roll_paused
 
 // One button takes each step in turn, so that it keeps the keyboard's focus.
@@ -51,7 +53,7 @@ fn take_step() {
   if @is_busy { return }
   match @step {
     :roll => play.roll()
-    :next_market => play.cross_desert(:next_market)
+    :next_market => play.cross_desert(play.game, :next_market)
     :count_fortunes => play.count_fortunes()
     :play_again => play.open_seating()
   }

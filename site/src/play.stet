@@ -34,7 +34,8 @@ pub live market = @game.market
 pub live seats = @game.seats
 pub live holder = @game.holder()
 
-live takes_presses = @stage == :market and not arrive.running and not @is_rewinding
+pub live is_arriving = arrive.running
+live takes_presses = @stage == :market and not @is_arriving and not @is_rewinding
 pub live can_move = @takes_presses and @market.speaker() == @holder and not @is_handing_over
 pub live can_take_back = @takes_presses and @game.can_take_back()
 pub live is_roll_paused = last_move.pause.running
@@ -118,6 +119,12 @@ fn is_stand_in(seen: Game) -> Bool {
   @saved.found is none and seen == @game
 }
 
+// Catches up, and says whether no other game has begun since this one.
+pub fn is_still_played(seen: Game) -> Bool {
+  @saved.read_again()
+  @game.is_same_game(seen)
+}
+
 pub fn open_seating() { @is_seating = true }
 pub fn close_seating() { @is_seating = false }
 
@@ -159,10 +166,13 @@ fn want_price(coins: Int) {
 task watch_game {
   restart on @game
 
-  if @market.speaker() is none and not @game.has_bids_of(@known_game) { last_move.note_seen() }
+  if not @game.has_bids_of(@known_game) {
+    stop_dice()
+    if @market.speaker() is none { last_move.note_seen() }
+  }
+
   if @game.has_lost_move_of(@known_game) {
     pause_for_take_back()
-    stop_dice()
   } else if not @seats.is_solo() and @game.market_number() == 1 and @market.moves_made == 0 {
     // Those who sit down together don't inherit the last game's choices.
     @choices = [Choice {}; trader_count]
@@ -266,19 +276,22 @@ pub var rolling: StallIndex? = none
 pub live is_rolling = roll_dice.running
 
 pub fn roll() {
-  if presses_roll() { roll_dice() }
+  if game_to_roll() is some(shown) { roll_dice(shown) }
 }
 
-// Whether a press on Roll the dice counts. app.stet claims that every die starts here.
-fn presses_roll() -> Bool {
-  claim if result { not last_move.pause.running }
+// The game on show, if a press on Roll the dice counts. app.stet claims that every die starts here.
+fn game_to_roll() -> Game? {
+  claim if result is some(shown) { shown == old @game and not last_move.pause.running }
 
+  shown = @game
+  @saved.read_again()
   last_move.catch_up()
-  not @is_roll_paused
+  if @game != shown { arrive() }
+  if @game.has_bids_of(shown) and not @is_roll_paused { shown } else { none }
 }
 
 // A die is drawn from the browser's own randomness as it stops, and is saved in the same moment.
-action roll_dice() {
+action roll_dice(shown: Game) {
   skip if running
 
   @wants_results = false
@@ -286,7 +299,7 @@ action roll_dice() {
     @rolling = at
     sounds.tumble()
     await sleep(tumble_time)
-    land_die(at)
+    land_die(shown, at)
     @rolling = none
     sounds.sale(@seats, @market.stalls[at].sale()?.trader)
     if @game.is_over() and @seats.is_solo() { best.note(@game.fortune(:you)) }
@@ -299,14 +312,14 @@ fn stop_dice() {
   @rolling = none
 }
 
-fn land_die(at: StallIndex) {
+fn land_die(shown: Game, at: StallIndex) {
   // Nothing waits between drawing the die and saving it.
   claim never uses Timer
 
-  save(@game, :die(at, die_for(at) else return))
+  if @game.has_bids_of(shown) { save(@game, :die(at, die_for(at) else return)) }
 }
 
-// There's none if another tab has closed the stall, or begun a new game, while the die tumbled.
+// There's none if another tab has closed the stall while the die tumbled.
 fn die_for(at: StallIndex) -> Turn? {
   claim (result is none) == (@market.next_to_close() != at)
   claim before roll_die() { old @market.speaker() is none }
@@ -333,8 +346,9 @@ pub action count_fortunes() {
   await sleep(burial_time)
 }
 
-// The dune covers everything, and the wind uncovers another market.
-pub action cross_desert(destination: Destination) {
+// The dune covers everything, and the wind uncovers another market. `seen` is the game that was on
+// show at the press, or at the question.
+pub action cross_desert(seen: Game, destination: Destination) {
   restart if running
 
   stop_dice()
@@ -342,9 +356,9 @@ pub action cross_desert(destination: Destination) {
   await sleep(burial_time)
   seed = new_seed()
   match destination {
-    :next_market => save(@game, :next_market(seed))
-    :next_game(seats) => if @game.is_over() { save(@game, :new_game(seed, seats)) }
-    :new_game(seats) => save(@game, :new_game(seed, seats))
+    :next_market => save(seen, :next_market(seed))
+    :next_game(seats) => if seen.is_over() { save(seen, :new_game(seed, seats)) }
+    :new_game(seats) => if is_still_played(seen) { save(@game, :new_game(seed, seats)) }
   }
 
   @wants_results = false

@@ -3,7 +3,7 @@ import json
 import test_tabs { BrowserTab, css, open_tab, wait }
 import ./helpers {
   Raise, amira_and_jo, dice_landed, four_friends, news, open_table, play_until, saved_game, sit,
-  skirmish, skirmish_after, skirmish_closed,
+  skirmish, skirmish_after, skirmish_closed, take_turns,
 }
 import ./rules/game { Game }
 import ./wording { news_text }
@@ -106,6 +106,7 @@ test "a yes leaves just the game that it was asked about, whenever that changes"
     wait(1s)
   }
 
+  wait(1s)
   if since.is_same_game {
     expect saved_game(tab).past.is_empty() and saved_game(tab).market.moves_made == 0
     expect tab.is_visible("Turn 1 of 12")
@@ -155,4 +156,30 @@ test "Next market only leaves the market that was on show at the press" {
   save_elsewhere(tab, settled, each(false, true))
   wait(3s)
   expect saved_game(tab) == settled and tab.texts(css(".where")) == ["The Dusk Market 2 of 3"]
+}
+
+test "moves that couldn't be saved aren't lost by catching up, for a roll or for a yes" {
+  tab = open_table(skirmish_after(47, four_friends()))
+  tab.set_storage_full(true)
+  take_turns(tab, ["b"])
+  tab.click("Roll the dice")
+  wait(11s)
+  expect tab.is_visible("Next market")
+  for _ in 0..2 {
+    ask_to_leave(tab)
+    tab.click("Start a new game")
+    wait(3s)
+    expect news(tab) == "Choose a stall, and open the bidding."
+    take_turns(tab, ["p"])
+  }
+}
+
+test "games from before there were serials are told apart by their seats and their deals" {
+  (tab, newer) = (open_table(dawn()), each(Game(2, four_friends()), Game(1, amira_and_jo())))
+  ask_to_leave(tab)
+  tab.store(:local, "game", json.encode(newer).replace(`,"serial":0`, ""))
+  expect not (tab.stored(:local, "game") else "serial").contains("serial")
+  tab.click("Start a new game")
+  wait(3s)
+  expect saved_game(tab) == newer
 }

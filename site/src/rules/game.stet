@@ -23,6 +23,8 @@ pub type Game {
   pub readonly market: Market,
   // A save from before there were seats gets this default.
   pub readonly seats: Seats = Seats(),
+  // This tells a game from the one that it replaced, even if they have the same seats and deal.
+  pub readonly serial: u32 = 0,
 }
   // Everyone begins with the same purse.
   claim is_first_market(@past.first() else @market)
@@ -149,6 +151,9 @@ pub fn Game.apply(edit self, step: Step) {
   // The seats never change during a game.
   claim @seats == old @seats or (@past.is_empty() and @market.moves_made == 0)
 
+  // A game stays the same game through every other step, and a new one is never taken for it.
+  claim @is_same_game(old self) == (step is not :new_game(_, _))
+
   // Nothing is ever taken back in a game with one person, or by anyone who has seen a die.
   claim if step is :take_back
       and old (@seats.is_solo() or any stall in @market.stalls { stall.closed_at is not none }) {
@@ -160,7 +165,7 @@ pub fn Game.apply(edit self, step: Step) {
     :take_back => @take_back()
     :die(at, face) => if @market.next_to_close() == at { @close_next(face) }
     :next_market(seed) => @open_next_market(seed)
-    :new_game(seed, seats) => self = Game(seed, seats)
+    :new_game(seed, seats) => self = Game { ..Game(seed, seats), serial: @serial +% 1 }
   }
 }
 
@@ -207,9 +212,19 @@ pub fn Game.has_lost_move_of(self, earlier: Game) -> Bool {
       != was.stalls.map(stall => stall.bids)
 }
 
+// Whether this and `other` are one game, at any two points in it. The seats and the first deal tell
+// games apart whose serials began again, as they do in an older save or after one is lost.
+pub fn Game.is_same_game(self, other: Game) -> Bool {
+  @serial == other.serial and @seats == other.seats and @first_deal() == other.first_deal()
+}
+
+fn Game.first_deal(self) -> List<List<Good>> {
+  (@past.first() else @market).stalls.map(stall => stall.goods)
+}
+
 // Whether this is the same market as in `other`, after the same moves. Its dice may differ.
 pub fn Game.has_bids_of(self, other: Game) -> Bool {
-  @seats == other.seats
+  @is_same_game(other)
     and @past == other.past
     and @market.moves_made == other.market.moves_made
     and @market.stalls.map(stall => (stall.goods, stall.bids))

@@ -15,6 +15,7 @@ pub type Step =
 // A market with no moves has no bids or dice, and Game's own claims fix its purses and its goods.
 pub spec fn is_after(now: Game, was: Game, step: Step) -> Bool {
   if now.seats != if step is :new_game(_, seats) { seats } else { was.seats } { return false }
+  if (now.serial == was.serial) == (step is :new_game(_, _)) { return false }
   match step {
     :move(trader, move) =>
       now.past == was.past and is_after_move(now.market, was.market, trader, move)
