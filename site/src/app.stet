@@ -5,6 +5,7 @@ import ./best
 import ./bidding { Bidding }
 import ./board { Board }
 import ./closing { Closing }
+import ./dialogs
 import ./help { Help }
 import ./keys
 import ./last_move
@@ -99,10 +100,11 @@ claim before play.save(_, step) {
   if step is :take_back { play.presses_take_back returned true }
 }
 
+// Any other question would have to start the pause after a dialog, as this one does.
+claim never uses dialog.confirm except [game_to_leave]
+
 // The rivals' code never spends a person's coins.
 claim before choose_move(seen, trader) { not seen.seats.is_person(trader) }
-
-var shows_help = false
 
 view Page() {
   live has_begun = play.stage != :title
@@ -123,9 +125,9 @@ view Page() {
       if @has_begun { <Controls/> }
     </main>
     if @has_begun { <Roster/> }
-    if @shows_help { <Help on.close={@shows_help = false}/> }
-    if play.is_seating {
-      <Seating last={play.seats} on.start={start_game(value)} on.close={play.close_seating()}/>
+    if dialogs.open == :help { <Help on.close={dialogs.close()}/> }
+    if dialogs.open == :seats {
+      <Seating last={play.seats} on.start={start_game(value)} on.close={dialogs.close()}/>
     }
     <dialog.ConfirmDialog/>
   </div>
@@ -147,11 +149,11 @@ view Header() {
       <Icon name={if sounds.is_muted { icons.volume_x } else { icons.volume_2 }}/>
       <span class="wide-only">"Sound"</span>
     </button>
-    <button class="ghost small" aria-label="How to play" on.click={@shows_help = true}>
+    <button class="ghost small" aria-label="How to play" on.click={dialogs.show(:help)}>
       <Icon name={icons.book_open}/>
       <span class="wide-only">"How to play"</span>
     </button>
-    <button class="ghost small" aria-label="New game" on.click={play.open_seating()}>
+    <button class="ghost small" aria-label="New game" on.click={dialogs.show(:seats)}>
       <Icon name={icons.rotate_ccw}/>
       <span class="wide-only">"New game"</span>
     </button>
@@ -181,7 +183,7 @@ view Controls() {
 action start_game(seats: Seats) {
   skip if running
 
-  play.close_seating()
+  dialogs.close()
   if play.stage == :title {
     play.begin(seats)
   } else if play.game.is_over() {
@@ -193,7 +195,9 @@ action start_game(seats: Seats) {
 
 // The game that was on show when the question was asked, if the answer is yes.
 fn game_to_leave() -> Game? {
-  claim if succeeds and result is some(asked) { asked == old play.game and dialog.confirm returned true }
+  claim if succeeds and result is some(asked) {
+    asked == old play.game and dialog.confirm returned true
+  }
 
   asked = play.game
   is_sure = await dialog.confirm(
@@ -203,5 +207,6 @@ fn game_to_leave() -> Game? {
     decline: "Keep playing",
   )
 
+  dialogs.pause()
   if is_sure { asked } else { none }
 }

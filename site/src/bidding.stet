@@ -29,14 +29,14 @@ pub view Bidding(speaker: Trader) {
       id="bid"
       autofocus={@takes_focus}
       aria-disabled={not play.can_move or play.is_too_dear or play.is_bid_paused}
-      is_paused={play.is_bid_paused or play.is_handing_over or play.is_rewinding}
+      is_paused={play.is_bid_paused or play.is_move_paused}
       on.press={play.bid()}
     >
       "Bid {play.offer}"
     </MoveButton>
     <MoveButton
       aria-disabled={not play.can_move}
-      is_paused={play.is_handing_over or play.is_rewinding}
+      is_paused={play.is_move_paused}
       on.press={play.pass()}
     >
       "Pass"

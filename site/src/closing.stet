@@ -1,5 +1,6 @@
 // The controls from the end of a market's bidding until the next market, or the next game.
 import ./best
+import ./dialogs
 import ./look { market_names }
 import ./move_button { MoveButton }
 import ./play
@@ -55,7 +56,7 @@ fn take_step() {
     :roll => play.roll()
     :next_market => play.cross_desert(play.game, :next_market)
     :count_fortunes => play.count_fortunes()
-    :play_again => play.open_seating()
+    :play_again => dialogs.show(:seats)
   }
 }
 

@@ -31,7 +31,8 @@ pub view MoveButton(children: view(), on.press, is_paused: Bool = false, ...butt
     on.keyup={if event.key == " " { event.prevent_default() }}
     on.pointerdown={@pointer = :down}
     on.click={
-      if @pointer != :dropped { press() }
+      // A finger clicks whatever is under it by then, even if it went down on something else.
+      if @pointer == :down or (@pointer == :up and not event.touch) { press() }
       @pointer = :up
     }
   >

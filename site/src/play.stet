@@ -1,6 +1,7 @@
 // The game that's being played, and everything that changes it.
 import storage
 import ./best
+import ./dialogs
 import ./last_move
 import ./rules/game { Game }
 import ./rules/market { Move, StallIndex }
@@ -36,20 +37,20 @@ pub live holder = @game.holder()
 
 pub live is_arriving = arrive.running
 live takes_presses = @stage == :market and not @is_arriving and not @is_rewinding
-pub live can_move = @takes_presses and @market.speaker() == @holder and not @is_handing_over
+pub live can_move = @takes_presses and @market.speaker() == @holder and not @is_move_paused
 pub live can_take_back = @takes_presses and @game.can_take_back()
-pub live is_roll_paused = last_move.pause.running
+pub live is_move_paused = @is_handing_over or @is_rewinding or dialogs.pause.running
+pub live is_roll_paused = last_move.pause.running or dialogs.pause.running
 
 // The latest game that this tab has reacted to.
 var known_game = @game
-pub live is_rewinding = @game.has_lost_move_of(@known_game) or pause_for_take_back.running
+live is_rewinding = @game.has_lost_move_of(@known_game) or pause_for_take_back.running
 
 // The person who has had the controls for long enough to use them.
 var settled_holder: Trader? = @holder
-pub live is_handing_over = @settled_holder != @holder
+live is_handing_over = @settled_holder != @holder
 
 pub var wants_results = false
-pub var is_seating = false
 
 pub live stage: Stage = if @saved.found is none {
   :title
@@ -94,9 +95,10 @@ fn save(seen: Game, step: Step) -> ignorable Bool {
   }
 
   // A move is only taken back from the game on show, and no press counts in the pause after that.
+  // Nor does a person move in the pause after a dialog.
   proved require if step is :take_back { seen == @game and not pause_for_take_back.running }
   proved require if step is :move(trader, _) and seen.seats.is_person(trader) {
-    not pause_for_take_back.running
+    not pause_for_take_back.running and not dialogs.pause.running
   }
 
   claim if succeeds { Game.apply_to_seen(_, seen, step) returned _ }
@@ -124,9 +126,6 @@ pub fn is_still_played(seen: Game) -> Bool {
   @saved.read_again()
   @game.is_same_game(seen)
 }
-
-pub fn open_seating() { @is_seating = true }
-pub fn close_seating() { @is_seating = false }
 
 // Nobody can move for a moment, so that a second press doesn't bid on a market unseen.
 action arrive() {
@@ -225,7 +224,7 @@ fn make_move(seen: Game, trader: Trader, move: Move) {
     seen == @game and trader == @holder and not @is_handing_over
   }
 
-  proved require if seen.seats.is_person(trader) { not pause_for_take_back.running }
+  proved require if seen.seats.is_person(trader) { not pause_for_take_back.running and not dialogs.pause.running }
 
   proved require if seen.seats.is_person(trader) and move is :raise(at, coins) {
     at == @chosen and coins == @offer and not pause_bid.running
@@ -281,7 +280,7 @@ pub fn roll() {
 
 // The game on show, if a press on Roll the dice counts. app.stet claims that every die starts here.
 fn game_to_roll() -> Game? {
-  claim if result is some(shown) { shown == old @game and not last_move.pause.running }
+  claim if result is some(shown) { shown == old @game and not last_move.pause.running and not dialogs.pause.running }
 
   shown = @game
   @saved.read_again()

@@ -1,4 +1,5 @@
 // What a first visitor sees, written on the sand that still covers the rugs.
+import ./dialogs
 import ./look { cloth }
 import ./pictures { Portrait }
 import ./play
@@ -31,7 +32,7 @@ pub view Title() {
       <button class="primary" autofocus on.click={play.begin(play.seats)}>
         "Enter the market"
       </button>
-      <button class="choose-seats" on.click={play.open_seating()}>
+      <button class="choose-seats" on.click={dialogs.show(:seats)}>
         <span class="faces">
           for trader in Trader.all key trader.name {
             <span style.--cloth={cloth(trader)}><Portrait trader={trader}/></span>
