@@ -1,0 +1,62 @@
+// The picture, at the browser's usual font size. test/large_font.sh runs these at a larger one.
+import test_tabs { BrowserTab, TestColor, css, wait }
+import ./helpers { four_friends, news, open_game, seats_of, skirmish_after }
+import ./scene/layout { Layout }
+
+with test_tabs
+
+// A picture that has stopped being drawn keeps its old size, and is squashed to fit.
+fn expect_drawn(tab: BrowserTab) -> Layout {
+  canvas = tab.bounding_box(css("canvas"))
+  for (side, shown) in [("width", canvas.width), ("height", canvas.height)] {
+    drawn = (tab.attribute(css("canvas"), side) else "").to_float() else 0.0
+    expect (drawn - shown).abs() <= 1.0
+  }
+
+  Layout { width: canvas.width, height: canvas.height }
+}
+
+fn expect_dice_at_rest(tab: BrowserTab, turns: [Int]) {
+  layout = expect_drawn(tab)
+  radius = min(layout.column_width() * 0.19, 22.0)
+  for at, turn in turns {
+    stripe = layout.stripe(at, turn)
+    face =
+      tab.color_at(css("canvas"), stripe.right() + 0.1 * radius, stripe.center_y() - 0.5 * radius)
+    expect face.r > 245 and face.g > 235 and face.b > 220
+  }
+}
+
+// The captions are dark, so they have to lie on the sand below the rugs.
+fn expect_captions_on_sand(tab: BrowserTab) {
+  canvas = tab.bounding_box(css("canvas"))
+  for caption in tab.bounding_boxes(css(".caption small")) {
+    (x, y) = (caption.x + caption.width / 2.0 - canvas.x, caption.y - canvas.y)
+    sand = tab.color_at(css("canvas"), x, y)
+    expect sand.r > 170 and sand.g > 130
+  }
+}
+
+test "in a low window, each die comes to rest on the turn that's announced, and is there on reloading" {
+  set_time_limit(120s)
+  is_wordy = each(false, true)
+  long_names = seats_of(["Margaret", "Mohammed", "Rosamund", "Wolfgang"])
+  tab = open_game(skirmish_after(48, if is_wordy { long_names } else { four_friends() }))
+  tab.set_frame_rate(2)
+  tab.resize(1024, 600)
+  if is_wordy { tab.reload() }
+  tab.click("Roll the dice")
+  announced = List.filled_by(5, _ => {
+    wait(1s)
+    words = news(tab).replace(",", " ").replace(".", " ").words().list()
+    wait(1100ms)
+    words[4].to_int() else panic("no turn is announced")
+  })
+
+  for _ in 0..2 {
+    wait(2s)
+    expect_dice_at_rest(tab, announced)
+    expect_captions_on_sand(tab)
+    tab.reload()
+  }
+}
