@@ -1,6 +1,8 @@
 // The picture, at the browser's usual font size. test/large_font.sh runs these at a larger one.
 import test_tabs { BrowserTab, TestColor, css, wait }
-import ./helpers { four_friends, news, open_game, seats_of, skirmish_after }
+import ./helpers { four_friends, news, open_game, seats_of, skirmish_after, skirmish_closed }
+import ./rules/seats { Seats }
+import ./rules/stall { Turn }
 import ./scene/layout { Layout }
 
 with test_tabs
@@ -30,8 +32,8 @@ fn expect_dice_at_rest(tab: BrowserTab, turns: [Int]) {
 // The captions are dark, so they have to lie on the sand below the rugs.
 fn expect_captions_on_sand(tab: BrowserTab) {
   canvas = tab.bounding_box(css("canvas"))
-  for caption in tab.bounding_boxes(css(".caption small")) {
-    (x, y) = (caption.x + caption.width / 2.0 - canvas.x, caption.y - canvas.y)
+  for line in tab.bounding_boxes(css(".caption > *")) {
+    (x, y) = (line.x + line.width / 2.0 - canvas.x, line.y + line.height / 2.0 - canvas.y)
     sand = tab.color_at(css("canvas"), x, y)
     expect sand.r > 170 and sand.g > 130
   }
@@ -58,5 +60,36 @@ test "in a low window, each die comes to rest on the turn that's announced, and 
     expect_dice_at_rest(tab, announced)
     expect_captions_on_sand(tab)
     tab.reload()
+  }
+}
+
+const windows = [
+  (320, 568), (375, 667), (640, 330), (600, 400), (761, 520), (961, 500), (1280, 600),
+]
+
+test "in any window, the picture keeps its room, whatever the controls have to say" {
+  set_time_limit(120s)
+  seats = each(Seats(), seats_of(["WWWWWWWA", "WWWWWWWB", "WWWWWWWC", "WWWWWWWD"]))
+  dice = each<List<Turn>>([], [12, 1, 12, 11], [12, 1, 12, 11, 6])
+  tab = open_game(
+    if dice.is_empty() { skirmish_after(16, seats) } else { skirmish_closed(dice, seats) }
+  )
+  tab.set_frame_rate(2)
+
+  // This brings on a refusal.
+  for _ in 0..20 { tab.press("up") }
+  for (width, height) in windows {
+    tab.resize(width, height)
+    wait(500ms)
+    layout = expect_drawn(tab)
+
+    // That's about what the smallest phone has at the usual size.
+    expect layout.row_height() >= 11.0
+    expect_dice_at_rest(tab, dice.map(die => Int(die)))
+    expect_captions_on_sand(tab)
+    parts = tab.bounding_boxes(css("header, canvas, .controls, .roster"))
+    for at, part in parts {
+      expect not parts[..at].any(earlier => earlier.overlaps(part))
+    }
   }
 }
