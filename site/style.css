@@ -20,8 +20,7 @@ body { background: var(--night); color: var(--cream) }
   grid-template: "header header" auto "main roster" minmax(0, 1fr) / minmax(0, 1fr) 288px;
   gap: 10px 12px;
   box-sizing: border-box;
-  height: 100dvh;
-  min-height: 620px;
+  min-height: max(100dvh, 620px);
   max-width: 1560px;
   margin-inline: auto;
   padding: 8px 12px 12px;
@@ -39,9 +38,10 @@ body { background: var(--night); color: var(--cream) }
 #take-back:hover { background: #654854 }
 #take-back[aria-disabled="true"] { opacity: 0.4; cursor: default }
 
-.game > main { grid-area: main; display: grid; grid-template-rows: minmax(0, 1fr) auto; gap: 10px }
+.game > main { grid-area: main; display: grid; grid-template: 1fr auto / minmax(0, 1fr); gap: 10px }
 
-.board { position: relative; border-radius: 14px; overflow: hidden }
+/* The page grows rather than let the controls take the picture's room. */
+.board { position: relative; min-height: max(280px, 17.5rem); border-radius: 14px; overflow: hidden }
 .board canvas { position: absolute; inset: 0; width: 100%; height: 100% }
 
 /* The buttons that lie over the stalls */
@@ -148,7 +148,7 @@ body { background: var(--night); color: var(--cream) }
 
 /* The traders' cards */
 
-.roster { grid-area: roster; display: flex; flex-direction: column; gap: 8px; overflow-y: auto }
+.roster { grid-area: roster; display: flex; flex-direction: column; gap: 8px; overflow-y: auto; contain: size }
 
 .trader {
   flex: 1;
@@ -304,9 +304,9 @@ dialog { border-color: var(--line); background: var(--panel); color: var(--cream
 }
 
 @media (max-width: 960px) {
-  .game { grid-template: "header" auto "main" max(100svh - 64px, 560px) "roster" auto / minmax(0, 1fr); height: auto }
+  .game { grid-template: "header" auto "main" minmax(max(100svh - 64px, 560px), auto) "roster" auto / minmax(0, 1fr); min-height: 620px }
   .game.unbegun { height: 100svh }
-  .roster { display: grid; grid-template-columns: repeat(auto-fit, minmax(max(280px, 40%), 1fr)); overflow: visible }
+  .roster { display: grid; grid-template-columns: repeat(auto-fit, minmax(max(280px, 40%), 1fr)); overflow: visible; contain: none }
   .roster .prices { grid-column: 1 / -1; justify-self: center; width: 280px }
   .trader { padding-block: 8px }
 }

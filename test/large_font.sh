@@ -10,4 +10,5 @@ cp package.stet "$copy"
 cp -R site/index.html site/style.css site/public site/src "$copy/site"
 cd "$copy"
 echo 'html { font-size: 24px }' >> site/style.css
+sed -i.bak 's/^const font_size = 16/const font_size = 24/' site/src/fonts.tests
 stet test site/src/fonts.tests

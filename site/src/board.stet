@@ -52,12 +52,20 @@ fn animate(canvas: HTMLCanvasElement) {
     }
 
     last_frame = now
-    layout = Layout { width: F64(canvas.client_width), height: F64(canvas.client_height) }
-    if layout.width < 100.0 or layout.height < 200.0 { continue }
+
+    // The style sheet keeps the canvas larger than this whenever it's on show.
+    (width, height) = (F64(canvas.client_width), F64(canvas.client_height))
+    if width < 100.0 or height < 200.0 { continue }
+    layout = Layout { width, height, font_size: font_size() }
     sharpness = fit(canvas, layout)
     pen.set_transform(sharpness, 0, 0, sharpness, 0, 0)
     draw_scene(pen, layout, @scene, motion)
   }
+}
+
+fn font_size() -> F64 {
+  size = window.get_computed_style(document.document_element).font_size
+  size.replace("px", "").to_float() else panic("a computed size is in pixels")
 }
 
 // Gives the canvas a pixel for each of the screen's, and returns how many those are to a CSS pixel.

@@ -7,6 +7,8 @@ import ./scene/layout { Layout }
 
 with test_tabs
 
+const font_size = 16.0
+
 // A picture that has stopped being drawn keeps its old size, and is squashed to fit.
 fn expect_drawn(tab: BrowserTab) -> Layout {
   canvas = tab.bounding_box(css("canvas"))
@@ -15,7 +17,7 @@ fn expect_drawn(tab: BrowserTab) -> Layout {
     expect (drawn - shown).abs() <= 1.0
   }
 
-  Layout { width: canvas.width, height: canvas.height }
+  Layout { width: canvas.width, height: canvas.height, font_size }
 }
 
 fn expect_dice_at_rest(tab: BrowserTab, turns: [Int]) {

@@ -224,7 +224,9 @@ fn make_move(seen: Game, trader: Trader, move: Move) {
     seen == @game and trader == @holder and not @is_handing_over
   }
 
-  proved require if seen.seats.is_person(trader) { not pause_for_take_back.running and not dialogs.pause.running }
+  proved require if seen.seats.is_person(trader) {
+    not pause_for_take_back.running and not dialogs.pause.running
+  }
 
   proved require if seen.seats.is_person(trader) and move is :raise(at, coins) {
     at == @chosen and coins == @offer and not pause_bid.running
@@ -280,7 +282,9 @@ pub fn roll() {
 
 // The game on show, if a press on Roll the dice counts. app.stet claims that every die starts here.
 fn game_to_roll() -> Game? {
-  claim if result is some(shown) { shown == old @game and not last_move.pause.running and not dialogs.pause.running }
+  claim if result is some(shown) {
+    shown == old @game and not last_move.pause.running and not dialogs.pause.running
+  }
 
   shown = @game
   @saved.read_again()

@@ -7,14 +7,16 @@ import ./paint { Box }
 pub const left_margin_percent = 7.0
 pub const right_margin_percent = 2.0
 
-pub data Layout { width: F64, height: F64 }
+pub const usual_font_size = 16.0
+
+pub data Layout { width: F64, height: F64, font_size: F64 = usual_font_size }
 
 // On a phone that's on its side, the sky and the captions give up some room to the stripes.
 fn Layout.is_low(self) -> Bool { @height < 430.0 and @height < @width }
 
-// The room below the rugs, for the buttons' captions.
+// The room below the rugs, for the buttons' captions, which grow with the browser's font.
 fn Layout.caption_height(self) -> F64 {
-  if @is_low() { 44.0 } else { 58.0 }
+  max(@font_size / usual_font_size, 1.0) * if @is_low() { 44.0 } else { 58.0 }
 }
 
 pub fn Layout.horizon(self) -> F64 {
