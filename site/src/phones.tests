@@ -2,7 +2,7 @@
 import json
 import test_tabs { BoundingBox, BrowserTab, css, open_tab, wait }
 import ./helpers {
-  Raise, open_game, open_save, play_until, seats_of, skirmish_closed, three_markets,
+  Raise, open_game, open_save, open_table, play_until, seats_of, skirmish_closed, three_markets,
 }
 import ./rules/game { Game }
 import ./rules/seats { Seats }
@@ -148,6 +148,29 @@ fn expect_controls_to_fit(tab: BrowserTab, width: Int, height: Int) {
 const windows = [
   (390, 800), (360, 700), (360, 640), (844, 390), (667, 375), (640, 360), (1000, 620), (1280, 720),
 ]
+
+// It's the first seat's move, and the second leads Camel at 12.
+fn open_camel_at_12(seats: Seats) -> BrowserTab {
+  var game = Game(1, seats)
+  play_until(edit game, 7, [Raise { turn: 1, trader: :nadira, stall: 2, coins: 12 }])
+  tab = open_table(game)
+  tab.press("up")
+  expect tab.texts(css(".choice > *, #bid"))
+    == ["Camel stall", "{seats.name(:nadira)} leads at 12", "Bid 14"]
+  tab
+}
+
+fn expect_choice_to_be_read(tab: BrowserTab, width: Int, height: Int) {
+  tab.resize(width, height)
+  expect_apart(tab, ".controls :is(h2, .order li, .holder, .choice > *, button)", ".controls")
+  expect not tab.overflows_horizontally(css(".choice, .choice > *"))
+}
+
+test "the minus button doesn't cover the leading price" {
+  set_time_limit(120s)
+  tab = open_camel_at_12(Seats())
+  for width in [961, 980, 995, 1024] { expect_choice_to_be_read(tab, width, 768) }
+}
 
 test "with the widest names, the controls and the longest refusal fit, and no name is cut short" {
   set_time_limit(120s)
