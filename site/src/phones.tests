@@ -172,6 +172,15 @@ test "the minus button doesn't cover the leading price" {
   for width in [961, 980, 995, 1024] { expect_choice_to_be_read(tab, width, 768) }
 }
 
+test "the chosen stall and its leader can be read at any width, in a low window or a high one" {
+  set_time_limit(120s)
+  (tab, height) = (open_camel_at_12(each(Seats(), named(wide))), each(400, 768))
+
+  // A layout is tightest where it begins, which is mostly just past a round number.
+  for width in [320, 640, 1057] { expect_choice_to_be_read(tab, width, height) }
+  for width in 321..1400 by 20 { expect_choice_to_be_read(tab, width, height) }
+}
+
 test "with the widest names, the controls and the longest refusal fit, and no name is cut short" {
   set_time_limit(120s)
   tab = open_phone(last_turn(named(wide)), 390, 800)
