@@ -303,6 +303,13 @@ dialog { border-color: var(--line); background: var(--panel); color: var(--cream
   .roster .prices { display: none }
 }
 
+/* Beside the cards, one row is too narrow for the turn, the choice and the buttons. */
+
+@media (min-width: 961px) and (max-width: 66em) {
+  .controls:has(.choice) { grid-template-areas: "turn turn turn" "choice choice moves" "news note note" }
+  .turn:has(.order) { display: flex; flex-wrap: wrap; align-items: center; column-gap: 10px }
+}
+
 @media (max-width: 960px) {
   .game { grid-template: "header" auto "main" minmax(max(100svh - 64px, 560px), auto) "roster" auto / minmax(0, 1fr); min-height: 620px }
   .game.unbegun { height: 100svh }
@@ -436,7 +443,7 @@ dialog { border-color: var(--line); background: var(--panel); color: var(--cream
 .company .lead { font-size: 0.88rem }
 .company .own-goods > span { max-width: 10.5em }
 
-@media (min-width: 761px) and (max-width: 1240px) and (min-height: 501px) {
+@media (min-width: 761px) and (max-width: 1240px) and (min-height: 501px), (min-width: 961px) and (max-width: 1240px) {
   .company .controls:has(.holder) { grid-template-areas: "turn turn turn" "choice choice moves" "news note note"; grid-template-columns: minmax(0, 1fr) minmax(0, 1fr) auto }
   .turn:has(.holder) { display: flex; flex-wrap: wrap }
 }
