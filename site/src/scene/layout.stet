@@ -7,7 +7,7 @@ import ./paint { Box }
 pub const left_margin_percent = 7.0
 pub const right_margin_percent = 2.0
 
-pub const usual_font_size = 16.0
+const usual_font_size = 16.0
 
 pub data Layout { width: F64, height: F64, font_size: F64 = usual_font_size }
 
