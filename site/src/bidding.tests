@@ -1,8 +1,8 @@
 import json
 import test_tabs { BrowserTab, css, role, wait }
 import ./helpers {
-  Way, amira_and_jo, open_game, open_new_game, play_until, press_bid, saved_game, skirmish,
-  skirmish_after, stall_on_show, untouched_market,
+  Raise, Way, amira_and_jo, open_table, open_game, open_new_game, play_until, press_bid, saved_game,
+  skirmish, skirmish_after, stall_on_show, untouched_market,
 }
 import ./rules/game { Game }
 
@@ -168,4 +168,20 @@ test "in any turn, each way of pressing Bid bids what's shown, or nothing if tha
     for _ in 0..(7 * turn) % 25 { tab.press("up") }
     expect_bid_as_shown(tab, game, way)
   }
+}
+
+test "a stall whose top bid is the whole purse can only be passed" {
+  var game = Game(1)
+  play_until(edit game, 7, [Raise { turn: 1, trader: :nadira, stall: 2, coins: 30 }])
+  tab = open_table(game)
+  for key in ["up", "down", "b"] {
+    tab.press(key)
+    for label in ["Bid 31", "Offer less", "Offer more"] { expect tab.is_disabled(label) }
+    expect tab.texts(css(".note"))
+      == ["Too dear. If Camel closed on turn 2, you'd owe 31 and have only 30."]
+    expect saved_game(tab) == game
+  }
+
+  tab.press("p")
+  expect tab.texts(role(:status)) == ["You pass."]
 }

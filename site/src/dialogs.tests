@@ -111,3 +111,16 @@ test "a dialog's pause leaves Take back, the choice of bid and the other tabs al
   tab.click("Take back")
   expect moves_made(tab) == 15
 }
+
+test "the dice land behind the help, and Next market doesn't rest once that's closed" {
+  tab = open_table(skirmish_after(48))
+  tab.click("Roll the dice")
+  tab.click("How to play")
+  wait(12s)
+  expect saved_game(tab).market.is_settled()
+  tab.press("escape")
+  expect not tab.is_visible(css(".help"))
+  tab.click("Next market")
+  wait(2s)
+  expect tab.texts(css(".where")) == ["The Dusk Market 2 of 3"]
+}

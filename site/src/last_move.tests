@@ -132,3 +132,16 @@ test "no move or take-back in another tab takes the focus from Take back" {
     expect tabs[0].is_focused("Take back")
   }
 }
+
+test "a last move's saved time that's in the future, or can't be read, causes no pause" {
+  tab = just_after_last_move(true)
+  moved_at = json.decode<Moment>(tab.stored(:local, "last-move-at") else "")
+  tab.reload()
+  expect tab.is_disabled("Roll the dice")
+  tab.store(:local, "last-move-at", each<Text>(json.encode(moved_at + 1h), "soon"))
+  tab.reload()
+  expect tab.is_enabled("Roll the dice")
+  tab.click("Roll the dice")
+  wait(11s)
+  expect dice_landed(tab) == 5
+}

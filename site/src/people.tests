@@ -5,7 +5,7 @@ import test_tabs { BrowserTab, css, open_tab, wait }
 import ./helpers {
   amira_and_jo, four_friends, open_game, play_until, saved_game, skirmish_after, Raise, Way,
   end_press, start_press, seats_of, click_anyway, controls, line_up, moves_made, news, pass_button,
-  take_turns,
+  take_turns, open_table,
 }
 import ./rules/game { Game }
 import ./rules/goods { Good }
@@ -212,4 +212,27 @@ test "every person gets their own figures, before and after the dice" {
   tab.click("Next market")
   wait(2s)
   expect tab.texts(css(".purse span:first-child")) == [15, 35, 35, 24].map(coins => "{coins} coins")
+}
+
+test "a person's stall lasts into the next market, but their price starts over" {
+  var game = Game(1, four_friends())
+  play_until(edit game, 47, [])
+  tab = open_table(game)
+  line_up(tab, "Gecko", 5)
+  expect controls(tab) == "Kit, Gecko stall, Bid 5"
+  take_turns(tab, ["p"])
+  tab.click("Roll the dice")
+  wait(11s)
+  tab.click("Next market")
+  wait(3s)
+  take_turns(tab, ["p", "p"])
+  expect controls(tab) == "Kit, Gecko stall, Bid 1"
+}
+
+test "a reload forgets a person's stall and price" {
+  tab = open_table(Game(1, four_friends()))
+  line_up(tab, "Fox", 5)
+  expect controls(tab) == "Amira, Fox stall, Bid 5"
+  tab.reload()
+  expect controls(tab) == "Amira, Camel stall, Bid 1"
 }

@@ -2,8 +2,9 @@ import json
 import test_tabs { css, open_tab, wait }
 import ./helpers {
   Raise, before_last_die, seats_of, open_game, play_until, saved_game, skirmish_after,
-  skirmish_closed, three_markets,
+  skirmish_closed, three_markets, open_table,
 }
+import ./rules/seats { Seats }
 
 with test_tabs
 
@@ -132,4 +133,28 @@ test "no bid is taken while the next market is still under the dune" {
   wait(1s)
   tab.press("enter")
   expect tab.is_visible("You lead at 1")
+}
+
+test "if nobody bids, all four share the win, and a reload goes back to before the count" {
+  tab = open_table(three_markets([]))
+  tab.click("Count the fortunes")
+  wait(2s)
+  expect tab.texts(css(".results h2")) == ["You, Nadira, Basim and Zuri share the win"]
+  expect tab.texts(css("td")).chunks(5).map(row => row.join(" "))
+    == ["You", "Nadira", "Basim", "Zuri"].map(name => "1. {name} 0 0 40 40")
+  tab.reload()
+  expect not tab.is_visible(css(".results")) and tab.is_enabled("Count the fortunes")
+}
+
+test "a game that ends behind the question about leaving it still sets the best fortune" {
+  tab = open_table(before_last_die([], Seats()))
+  expect tab.stored(:local, "best-fortune") is none
+  for label in ["Roll the dice", "New game", "Start the game"] { tab.click(label) }
+  expect not saved_game(tab).is_over()
+  wait(5s)
+  expect saved_game(tab).is_over() and tab.is_visible("Leave this game?")
+  tab.click("Start a new game")
+  wait(3s)
+  expect tab.texts(css(".where")) == ["The Dawn Market 1 of 3"] and tab.is_visible("Turn 1 of 12")
+  expect tab.stored(:local, "best-fortune") == "40"
 }
