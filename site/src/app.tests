@@ -1,6 +1,7 @@
 import test_tabs { BrowserTab, css, open_tab, wait }
 import ./helpers {
-  Raise, open_game, open_new_game, open_save, saved_game, skirmish_after, three_markets,
+  Raise, controls, moves_made, open_game, open_new_game, open_save, open_table, saved_game,
+  skirmish_after, three_markets,
 }
 
 with test_tabs
@@ -29,14 +30,14 @@ test "a new game is asked about first, and stops the dice that were rolling" {
   wait(1s)
   expect saved_game(tab).market.next_to_close() == 0
   wait(5s)
-  expect tab.is_visible("Turn 1 of 12") and saved_game(tab).market.moves_made == 0
+  expect tab.is_visible("Turn 1 of 12") and moves_made(tab) == 0
 }
 
 test "pressing Enter twice at the title doesn't place a bid" {
   tab = open_tab("/")
   tab.press("enter")
   tab.press("enter")
-  expect saved_game(tab).market.moves_made == 0
+  expect moves_made(tab) == 0
   wait(1s)
   tab.press("enter")
   expect tab.is_visible("You lead at 1")
@@ -73,8 +74,8 @@ fn expect_inside(tab: BrowserTab, parts: Str, frame: Str) {
 test "nothing that's written on the sand is cut off, in a window of any common size" {
   set_time_limit(120s)
   title = open_tab("/", browser: "first visit")
-  ended = open_game(three_markets([Raise { turn: 1, trader: :nadira, stall: 2, coins: 1 }]))
-  for tab in [title, ended] { tab.set_frame_rate(1) }
+  title.set_frame_rate(1)
+  ended = open_table(three_markets([Raise { turn: 1, trader: :nadira, stall: 2, coins: 1 }]))
   ended.click("Count the fortunes")
   upright = [(320, 568), (340, 600), (360, 640)]
   for (width, height) in upright[..]
@@ -88,8 +89,7 @@ test "nothing that's written on the sand is cut off, in a window of any common s
 
 test "the word of a lost game is on the screen, whole, and clear of the title's other words" {
   set_time_limit(120s)
-  tab = open_save(`{"past":[`)
-  tab.set_frame_rate(1)
+  tab = open_save(`{"past":[`, frame_rate: 1)
   for (width, height) in [(320, 568), (360, 640), (390, 800), (667, 375), (844, 390), (1280, 720)] {
     tab.resize(width, height)
     word = tab.bounding_box(css(".unread"))
@@ -101,8 +101,7 @@ test "the word of a lost game is on the screen, whole, and clear of the title's 
 
 test "the sound can be turned on, stays on, and plays through the end of a market" {
   set_time_limit(120s)
-  tab = open_game(skirmish_after(45))
-  tab.set_frame_rate(2)
+  tab = open_game(skirmish_after(45), frame_rate: 2)
   expect tab.attribute("Sound", "aria-pressed") == "false"
   tab.click("Sound")
   tab.reload()
@@ -148,7 +147,6 @@ test "a whole game can be played to its standings, and then another begun" {
 
 test "random clicks, keys and reloads break nothing" {
   set_time_limit(120s)
-  tab = open_game(skirmish_after(each(0, 44, 48)))
-  tab.set_frame_rate(2)
+  tab = open_game(skirmish_after(each(0, 44, 48)), frame_rate: 2)
   tab.run_random_steps(25)
 }

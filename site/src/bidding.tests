@@ -1,10 +1,11 @@
-import json
 import test_tabs { BrowserTab, css, role, wait }
 import ./helpers {
-  Raise, Way, amira_and_jo, open_table, open_game, open_new_game, play_until, press_bid, saved_game,
-  skirmish, skirmish_after, stall_on_show, untouched_market,
+  Raise, Way, amira_and_jo, bid_button, game_after, moves_made, open_game, open_new_game,
+  open_table, play_until, press_anyway, save_elsewhere, saved_game, skirmish, skirmish_after,
+  stall_on_show, untouched_market,
 }
 import ./rules/game { Game }
+import ./rules/seats { Seats }
 
 with test_tabs
 
@@ -88,7 +89,7 @@ test "the note counts lost leads, but not a bid beaten in its own turn or one at
   ]
 
   tab.press("b")
-  expect saved_game(tab).market.moves_made == 16
+  expect moves_made(tab) == 16
   tab.click("Offer less")
   tab.click("Bid 15")
   expect tab.is_visible("30 at stake")
@@ -133,21 +134,20 @@ fn expect_bid_as_shown(tab: BrowserTab, take game: Game, way: Way) {
   coins = tab.texts(css("#bid"))[0].replace("Bid ", "").to_int() else panic("no price is on show")
   expect tab.attribute("{stall_names[at]} stall", "aria-pressed") == "true"
   if not tab.is_visible(css(".refused")) { game.play(:you, :raise(at, coins)) }
-  press_bid(tab, way)
+  press_anyway(tab, way, bid_button)
   expect saved_game(tab) == game
 }
 
 test "every price that a purse can hold is bid as it's shown, at every stall" {
   set_time_limit(120s)
   game = untouched_market(3)
-  tab = open_game(game)
-  tab.set_frame_rate(1)
+  tab = open_table(game)
   tab.click("{stall_names[each(0..5)]} stall")
   for coins in 1..=40 {
     for _ in 1..coins { tab.press("up") }
     expect tab.texts(css("#bid")) == ["Bid {coins}"]
     expect_bid_as_shown(tab, game, :b)
-    tab.store(:local, "game", json.encode(game))
+    save_elsewhere(tab, game)
     wait(1s)
   }
 }
@@ -156,12 +156,11 @@ test "in any turn, each way of pressing Bid bids what's shown, or nothing if tha
   set_time_limit(120s)
   way = Way.all[each(0..5)]
   var game = untouched_market(2)
-  tab = open_game(game)
-  tab.set_frame_rate(1)
+  tab = open_table(game)
   for moves in 0..48 {
     play_until(edit game, moves, skirmish)
     if game.market.speaker() != Trader.you { continue }
-    tab.store(:local, "game", json.encode(game))
+    save_elsewhere(tab, game)
     wait(1s)
     turn = game.market.turn()
     tab.click("{stall_names[(turn + Int(way)) % 5]} stall")
@@ -171,8 +170,7 @@ test "in any turn, each way of pressing Bid bids what's shown, or nothing if tha
 }
 
 test "a stall whose top bid is the whole purse can only be passed" {
-  var game = Game(1)
-  play_until(edit game, 7, [Raise { turn: 1, trader: :nadira, stall: 2, coins: 30 }])
+  game = game_after(7, [Raise { turn: 1, trader: :nadira, stall: 2, coins: 30 }], Seats())
   tab = open_table(game)
   for key in ["up", "down", "b"] {
     tab.press(key)

@@ -1,5 +1,5 @@
 import test_tabs { BrowserTab, TestColor, css, wait }
-import ./helpers { open_game, skirmish_after, skirmish_closed }
+import ./helpers { dusk_market, open_game, skirmish_after, skirmish_closed }
 import ./rules/stall { Turn }
 
 with test_tabs
@@ -81,9 +81,7 @@ test "with reduced motion, the next stripe is uncovered at once" {
 
 test "a stall that would complete one of the player's sets says so" {
   // The player has a jar, two spices and a gem, and the same goods come up again.
-  var game = skirmish_closed([2, 3, 12, 2, 7])
-  game.open_next_market(1)
-  expect open_game(game).texts(css(".caption strong")) == [
+  expect open_game(dusk_market()).texts(css(".caption strong")) == [
     "Worth 6 to you", "Worth 12 to you", "Worth 33, a set!", "Worth 12 to you", "Worth 12 to you",
   ]
 }

@@ -1,8 +1,8 @@
-import json
 import test_tabs { BrowserTab, css, open_tab, role, wait }
 import ./rules/game { Game }
 import ./helpers {
-  Raise, amira_and_jo, open_game, play_until, saved_game, skirmish_after, skirmish_closed,
+  Raise, amira_and_jo, open_game, open_table, play_until, save_elsewhere, saved_dice, saved_game,
+  skirmish_after, skirmish_closed, skirmish_won,
 }
 
 with test_tabs
@@ -19,17 +19,11 @@ test "no closing turn is drawn until the dice are rolled, and then they come one
   expect saved_game(tab).market.is_settled() and tab.is_visible("Next market")
 }
 
-// The dice that have been saved so far, from the left.
-fn saved_dice(tab: BrowserTab) -> List<Int> {
-  saved_game(tab).market.stalls.filter_map(stall => stall.closed_at).map(turn => Int(turn))
-}
-
 test "each stall has its own die, and the same save doesn't lead to the same dice" {
-  tab = open_game(skirmish_after(48))
-  tab.set_frame_rate(1)
+  tab = open_table(skirmish_after(48))
   var rounds = List<List<Int>>()
   for _ in 0..4 {
-    tab.store(:local, "game", json.encode(skirmish_after(48)))
+    save_elsewhere(tab, skirmish_after(48))
     tab.reload()
     tab.click("Roll the dice")
     wait(11s)
@@ -54,10 +48,9 @@ test "the dice that are saved favor neither the player nor a rival" {
   }
 
   play_until(edit even, 48, raises)
-  tab = open_game(even)
-  tab.set_frame_rate(1)
+  tab = open_table(even)
   for _ in 0..60 {
-    tab.store(:local, "game", json.encode(even))
+    save_elsewhere(tab, even)
     tab.click("Roll the dice")
     wait(11s)
     faces.extend(saved_dice(tab))
@@ -104,7 +97,7 @@ test "a die that lands after another tab has begun a new game changes nothing" {
   tab = open_game(skirmish_after(48))
   tab.click("Roll the dice")
   wait(400ms)
-  tab.store(:local, "game", json.encode(skirmish_after(0)))
+  save_elsewhere(tab, skirmish_after(0))
   wait(5s)
   expect saved_game(tab) == skirmish_after(0) and tab.is_visible("Turn 1 of 12")
 }
@@ -141,7 +134,7 @@ test "the captions say who paid what, and the player is told how lucky they were
 }
 
 test "after the dice, the player's luck is told in the past tense" {
-  tab = open_game(skirmish_closed([2, 3, 12, 2, 7]))
+  tab = open_game(skirmish_won())
   expect tab.is_visible(
     "You bought 2 stalls for 15 coins. With average dice, you'd have bought 1.1."
   )

@@ -1,8 +1,8 @@
 // The pause after a dialog closes.
 import test_tabs { BrowserTab, css, open_tab, wait }
 import ./helpers {
-  Way, end_press, four_friends, moves_made, news, open_table, pass_button, roll_button, saved_game,
-  skirmish_after, start_press,
+  Way, bid_button, end_press, four_friends, moves_made, news, open_table, pass_button, roll_button,
+  saved_game, skirmish_after, start_press,
 }
 
 with test_tabs
@@ -39,7 +39,7 @@ const visits: List<(List<Text>, Text)> = [
 ]
 
 // Each button that makes a move or rolls, and the number of moves after which it's offered.
-const buttons: List<(Text, Int)> = [("#bid", 16), (pass_button, 16), (roll_button, 48)]
+const buttons: List<(Text, Int)> = [(bid_button, 16), (pass_button, 16), (roll_button, 48)]
 
 // Whether the press makes a move or rolls a die.
 fn is_changed_by(tab: BrowserTab, press: fn()) -> Bool {

@@ -45,8 +45,10 @@ test "in a low window, each die comes to rest on the turn that's announced, and 
   set_time_limit(120s)
   is_wordy = each(false, true)
   long_names = seats_of(["Margaret", "Mohammed", "Rosamund", "Wolfgang"])
-  tab = open_game(skirmish_after(48, if is_wordy { long_names } else { four_friends() }))
-  tab.set_frame_rate(2)
+  tab = open_game(
+    skirmish_after(48, if is_wordy { long_names } else { four_friends() }),
+    frame_rate: 2,
+  )
   tab.resize(1024, 600)
   if is_wordy { tab.reload() }
   tab.click("Roll the dice")
@@ -73,10 +75,8 @@ test "in any window, the picture keeps its room, whatever the controls have to s
   set_time_limit(120s)
   seats = each(Seats(), seats_of(["WWWWWWWA", "WWWWWWWB", "WWWWWWWC", "WWWWWWWD"]))
   dice = each<List<Turn>>([], [12, 1, 12, 11], [12, 1, 12, 11, 6])
-  tab = open_game(
-    if dice.is_empty() { skirmish_after(16, seats) } else { skirmish_closed(dice, seats) }
-  )
-  tab.set_frame_rate(2)
+  game = if dice.is_empty() { skirmish_after(16, seats) } else { skirmish_closed(dice, seats) }
+  tab = open_game(game, frame_rate: 2)
 
   // This brings on a refusal.
   for _ in 0..20 { tab.press("up") }

@@ -22,6 +22,12 @@ pub fn play_until(edit game: Game, moves: Int, raises: [Raise]) {
   }
 }
 
+pub fn game_after(moves: Int, raises: [Raise], seats: Seats) -> Game {
+  var game = Game(1, seats)
+  play_until(edit game, moves, raises)
+  game
+}
+
 // Who leads which turns, and at what price:
 //
 //     Fox    you 1-2 at 4, Nadira 3-12 at 6
@@ -41,35 +47,31 @@ pub const skirmish: List<Raise> = [
 
 // After 16 moves it's the player's move in turn 5, and after 48 the bidding is over.
 pub fn skirmish_after(moves: Int, seats: Seats = Seats()) -> Game {
-  var game = Game(1, seats)
-  play_until(edit game, moves, skirmish)
-  game
+  game_after(moves, skirmish, seats)
 }
 
 // Sound needs a real browser, which is much slower, so most tests do without it.
-fn quiet_tab() -> BrowserTab {
+fn quiet_tab(frame_rate: Int = 10) -> BrowserTab {
   tab = open_blank_tab()
-  tab.set_frame_rate(10)
+  tab.set_frame_rate(frame_rate)
   tab.store(:local, "is-muted", "true")
   tab
 }
 
-pub fn open_save(text: Str, has_touch: Bool = false) -> BrowserTab {
-  tab = quiet_tab()
+pub fn open_save(text: Str, frame_rate: Int = 10, has_touch: Bool = false) -> BrowserTab {
+  tab = quiet_tab(frame_rate)
   if has_touch { tab.add_touch_screen() }
-  tab.store(:local, "game", text)
+  save_text(tab, text)
   tab.visit("/")
   tab
 }
 
-pub fn open_game(game: Game) -> BrowserTab { open_save(json.encode(game)) }
+pub fn open_game(game: Game, frame_rate: Int = 10) -> BrowserTab {
+  open_save(json.encode(game), frame_rate)
+}
 
 // This is quicker, for a test that doesn't look at the picture.
-pub fn open_table(game: Game) -> BrowserTab {
-  tab = open_game(game)
-  tab.set_frame_rate(1)
-  tab
-}
+pub fn open_table(game: Game) -> BrowserTab { open_game(game, frame_rate: 1) }
 
 pub fn open_new_game() -> BrowserTab {
   tab = quiet_tab()
@@ -83,11 +85,34 @@ pub fn saved_game(tab: BrowserTab) -> Game {
   json.try_decode<Game>(tab.stored(:local, "game") else "") else panic("no game is saved")
 }
 
+// Saves a game as another tab would. A tab that's frozen, or that waits behind the Back button,
+// doesn't hear of that.
+pub fn save_elsewhere(tab: BrowserTab, game: Game, is_heard: Bool = true) {
+  save_text(tab, json.encode(game), is_heard)
+}
+
+// The same for a save that's damaged or edited.
+pub fn save_text(tab: BrowserTab, text: Str, is_heard: Bool = true) {
+  tab.store(:local, "game", text, is_heard: is_heard)
+}
+
 // The skirmish, closed by these dice. Its stalls sell a jar; two silks; two spices and a gem; a
 // lamp and a jar; and a lamp and a gem.
 pub fn skirmish_closed(dice: [Turn], seats: Seats = Seats()) -> Game {
   var game = skirmish_after(48, seats)
   for die in dice { game.close_next(die) }
+  game
+}
+
+// You buy Fox for 4 and Camel for 11, and Basim buys Ibis for 2. Owl and Gecko aren't sold.
+const lucky_dice: List<Turn> = [2, 3, 12, 2, 7]
+
+pub fn skirmish_won(seats: Seats = Seats()) -> Game { skirmish_closed(lucky_dice, seats) }
+
+// The market after that, which is dealt in the same way. The purses are 20, 35, 33 and 35.
+pub fn dusk_market(seats: Seats = Seats()) -> Game {
+  var game = skirmish_won(seats)
+  game.open_next_market(1)
   game
 }
 
@@ -114,10 +139,15 @@ pub fn stall_on_show(tab: BrowserTab) -> Int {
     else panic("no stall is on show")
 }
 
-// The ways to press Bid. None of them minds if it looks unavailable.
+pub const bid_button = "#bid"
+pub const pass_button = ".moves > :last-child"
+pub const roll_button = ".moves .primary"
+pub const take_back_button = "#take-back"
+
+// The ways to press a button. None of them minds if it looks unavailable.
 pub type Way = b | enter | space | pointer | finger
 
-pub fn start_press(tab: BrowserTab, way: Way, button: Str = "#bid") {
+pub fn start_press(tab: BrowserTab, way: Way, button: Str) {
   match way {
     :b | :enter | :space => {
       tab.focus(css(button))
@@ -139,9 +169,19 @@ pub fn end_press(tab: BrowserTab, way: Way) {
   }
 }
 
-pub fn press_bid(tab: BrowserTab, way: Way) {
-  start_press(tab, way)
+pub fn press_anyway(tab: BrowserTab, way: Way, button: Str) {
+  start_press(tab, way, button)
   end_press(tab, way)
+}
+
+// Lets a key that's down go on repeating, and then lifts it.
+pub fn keep_holding(tab: BrowserTab, key: Str, seconds: Int) {
+  for _ in 0..4 * seconds {
+    wait(250ms)
+    tab.key_repeat(key)
+  }
+
+  tab.key_up(key)
 }
 
 // Nobody bought anything in the markets before this one, so each purse is as full as it can be.
@@ -183,8 +223,9 @@ pub fn controls(tab: BrowserTab) -> Text {
 pub fn news(tab: BrowserTab) -> Text { tab.texts(css(".news"))[0] }
 pub fn moves_made(tab: BrowserTab) -> Int { saved_game(tab).market.moves_made }
 
-pub fn dice_landed(tab: BrowserTab) -> Int {
-  saved_game(tab).market.stalls.count(stall => stall.closed_at is not none)
+// The dice that have landed so far, from the left.
+pub fn saved_dice(tab: BrowserTab) -> List<Int> {
+  saved_game(tab).market.stalls.filter_map(stall => stall.closed_at).map(turn => Int(turn))
 }
 
 pub fn line_up(tab: BrowserTab, stall: Str, coins: Int) {
@@ -192,6 +233,8 @@ pub fn line_up(tab: BrowserTab, stall: Str, coins: Int) {
   for _ in 1..coins {
     if not tab.is_visible("Bid {coins}") { tab.press("up") }
   }
+
+  expect tab.is_visible("Bid {coins}")
 }
 
 // Presses each key, and gives the next person time to take the controls.
@@ -200,12 +243,4 @@ pub fn take_turns(tab: BrowserTab, keys: [Text]) {
     tab.press(key)
     wait(1s)
   }
-}
-
-pub const pass_button = ".moves > :last-child"
-pub const roll_button = ".moves .primary"
-
-pub fn click_anyway(tab: BrowserTab, button: Str) {
-  start_press(tab, :pointer, button)
-  end_press(tab, :pointer)
 }

@@ -1,15 +1,18 @@
 import test_tabs { BrowserTab, css, wait }
-import ./helpers { open_game, saved_game, skirmish_after, skirmish_closed, three_markets }
+import ./helpers {
+  keep_holding, moves_made, news, open_game, open_table, saved_game, skirmish_after, skirmish_won,
+  three_markets,
+}
 
 with test_tabs
 
 test "the arrows choose a stall and a price, B bids and P passes" {
   tab = open_game(skirmish_after(16))
   for key in ["right", "right", "right", "left", "up", "up", "down", "b"] { tab.press(key) }
-  expect tab.texts(css(".news")) == ["You bid 5 at Owl."]
+  expect news(tab) == "You bid 5 at Owl."
   wait(6s)
   tab.press("p")
-  expect tab.texts(css(".news")) == ["You pass."]
+  expect news(tab) == "You pass."
 }
 
 test "the keys do nothing behind the help, which lists them" {
@@ -17,17 +20,7 @@ test "the keys do nothing behind the help, which lists them" {
   tab.click("How to play")
   expect tab.has_text(css(".help .shortcuts"), "Previous stall")
   tab.press("b")
-  expect saved_game(tab).market.moves_made == 16
-}
-
-// Lets a key that's down go on repeating, and then lifts it.
-fn keep_holding(tab: BrowserTab, key: Str, seconds: Int) {
-  for _ in 0..4 * seconds {
-    wait(250ms)
-    tab.key_repeat(key)
-  }
-
-  tab.key_up(key)
+  expect moves_made(tab) == 16
 }
 
 test "a key that's held for ten seconds bids or passes once" {
@@ -63,11 +56,10 @@ test "a key makes its move as it goes down, and no other however long it's held"
 
   // After the move in turn 12, the focus goes to the button that rolls the dice.
   (moves, next_wait) = each((16, 23), (45, 48))
-  tab = open_game(skirmish_after(moves))
-  tab.set_frame_rate(1)
+  tab = open_table(skirmish_after(moves))
   tab.focus(button)
   tab.key_down(key)
-  expect saved_game(tab).market.moves_made == moves + 1
+  expect moves_made(tab) == moves + 1
   keep_holding(tab, key, 8)
   wait(2s)
   market = saved_game(tab).market
@@ -76,24 +68,22 @@ test "a key makes its move as it goes down, and no other however long it's held"
 
 test "a key that goes down before the player's move makes none when that comes" {
   (key, button) = move_keys[each(0..6)]
-  tab = open_game(skirmish_after(22))
-  tab.set_frame_rate(1)
+  tab = open_table(skirmish_after(22))
   tab.focus(button)
   tab.key_down(key)
   keep_holding(tab, key, 3)
-  expect saved_game(tab).market.moves_made == 23
+  expect moves_made(tab) == 23
 }
 
 test "after the bidding, a key takes one step as it goes down, and no other however long it's held" {
   key = each("enter", "space")
   (game, next_button) = each(
     (skirmish_after(48), "Next market"),
-    (skirmish_closed([2, 3, 12, 2, 7]), "Bid 1"),
+    (skirmish_won(), "Bid 1"),
     (three_markets([]), "Play again"),
   )
 
-  tab = open_game(game)
-  tab.set_frame_rate(1)
+  tab = open_table(game)
   tab.key_down(key)
   expect tab.is_disabled(css(".moves .primary"))
   keep_holding(tab, key, 12)
@@ -102,8 +92,7 @@ test "after the bidding, a key takes one step as it goes down, and no other howe
 
 test "a held key takes one step from the standings to the seats, and one from those to the market" {
   key = each("enter", "space")
-  tab = open_game(three_markets([]))
-  tab.set_frame_rate(1)
+  tab = open_table(three_markets([]))
   tab.click("Count the fortunes")
   wait(2s)
   for next_button in ["Start the game", "Bid 1"] {
@@ -112,5 +101,5 @@ test "a held key takes one step from the standings to the seats, and one from th
     expect tab.is_focused(next_button) and tab.is_enabled(next_button)
   }
 
-  expect saved_game(tab).market.moves_made == 0
+  expect moves_made(tab) == 0
 }

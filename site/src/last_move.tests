@@ -2,8 +2,9 @@
 import json
 import test_tabs { BrowserTab, css, open_tab, wait }
 import ./helpers {
-  Way, amira_and_jo, click_anyway, controls, dice_landed, end_press, four_friends, moves_made,
-  open_table, roll_button, pass_button, saved_game, seats_of, skirmish_after, start_press,
+  Way, amira_and_jo, bid_button, controls, end_press, four_friends, moves_made, open_table,
+  pass_button, press_anyway, roll_button, save_elsewhere, saved_dice, saved_game, seats_of,
+  skirmish_after, start_press,
 }
 
 with test_tabs
@@ -14,7 +15,7 @@ test "a second Enter on the market's last bid doesn't roll, so the bid can be ta
   wait(150ms)
   tab.press("enter")
   wait(3s)
-  expect moves_made(tab) == 48 and dice_landed(tab) == 0
+  expect moves_made(tab) == 48 and saved_dice(tab).is_empty()
   tab.click("Take back")
   expect controls(tab) == "Kit, Camel stall, Bid 12"
 }
@@ -33,9 +34,9 @@ test "a press on Roll the dice does nothing at 0.7 seconds, and rolls all five a
   (pressed_at, dice) = each((700ms, 0), (900ms, 5))
   wait(pressed_at)
   expect tab.is_enabled("Roll the dice") == (dice == 5)
-  click_anyway(tab, roll_button)
+  press_anyway(tab, :pointer, roll_button)
   wait(11s)
-  expect dice_landed(tab) == dice
+  expect saved_dice(tab).size == dice
 }
 
 test "a press that's held past the pause rolls nothing, and doesn't take the next with it" {
@@ -46,11 +47,10 @@ test "a press that's held past the pause rolls nothing, and doesn't take the nex
   wait(700ms)
   end_press(tab, way)
   wait(1s)
-  expect dice_landed(tab) == 0
-  start_press(tab, way, roll_button)
-  end_press(tab, way)
+  expect saved_dice(tab).is_empty()
+  press_anyway(tab, way, roll_button)
   wait(1s)
-  expect dice_landed(tab) == 1
+  expect saved_dice(tab).size == 1
 }
 
 test "Take back keeps the focus as a rival makes the last move, and works in the pause or after" {
@@ -88,17 +88,17 @@ test "in any seats and any tab, the dice are only rolled by a press 0.8 seconds 
   wait(20ms)
   expect tab.is_enabled("Roll the dice")
   wait(1s)
-  expect dice_landed(tab) == 0
+  expect saved_dice(tab).is_empty()
   tab.press(key)
   wait(1s)
-  expect dice_landed(tab) == 1
+  expect saved_dice(tab).size == 1
 }
 
 test "a tab that has missed a take-back and the same move again doesn't roll just after that" {
   set_time_limit(120s)
   (asleep, awake) =
     (open_table(skirmish_after(48, four_friends())), open_tab("/", browser: "awake"))
-  awake.store(:local, "game", json.encode(skirmish_after(47, four_friends())))
+  save_elsewhere(awake, skirmish_after(47, four_friends()))
   wait(1s)
   awake.press("p")
   for key in awake.stored_keys(:local) {
@@ -109,18 +109,18 @@ test "a tab that has missed a take-back and the same move again doesn't roll jus
   wait(pressed_at)
   asleep.press("enter")
   wait(1s)
-  expect dice_landed(asleep) == dice
+  expect saved_dice(asleep).size == dice
 }
 
 test "a press that goes down before the last move doesn't roll, on whichever button it began" {
   set_time_limit(120s)
-  (way, button) = (Way.all[each(1..5)], each("#bid", pass_button))
+  (way, button) = (Way.all[each(1..5)], each(bid_button, pass_button))
   tab = open_table(skirmish_after(47))
   start_press(tab, way, button)
   wait(2s)
   end_press(tab, way)
   wait(1s)
-  expect moves_made(tab) == 48 and dice_landed(tab) == 0
+  expect moves_made(tab) == 48 and saved_dice(tab).is_empty()
 }
 
 test "no move or take-back in another tab takes the focus from Take back" {
@@ -143,5 +143,5 @@ test "a last move's saved time that's in the future, or can't be read, causes no
   expect tab.is_enabled("Roll the dice")
   tab.click("Roll the dice")
   wait(11s)
-  expect dice_landed(tab) == 5
+  expect saved_dice(tab).size == 5
 }

@@ -3,9 +3,9 @@ import json
 import random
 import test_tabs { BrowserTab, css, open_tab, wait }
 import ./helpers {
-  amira_and_jo, four_friends, open_game, play_until, saved_game, skirmish_after, Raise, Way,
-  end_press, start_press, seats_of, click_anyway, controls, line_up, moves_made, news, pass_button,
-  take_turns, open_table,
+  Raise, Way, amira_and_jo, bid_button, controls, end_press, four_friends, game_after, line_up,
+  moves_made, news, open_game, open_table, pass_button, play_until, press_anyway, save_elsewhere,
+  saved_game, seats_of, skirmish_after, start_press, take_turns,
 }
 import ./rules/game { Game }
 import ./rules/goods { Good }
@@ -47,7 +47,7 @@ test "each person has their own color, stall and price, until a new game starts 
   expect controls(tab) == "Jo, Owl stall, Bid 3"
   take_turns(tab, ["p", "p", "p"])
   expect controls(tab) == "Amira, Fox stall, Bid 5"
-  tab.store(:local, "game", json.encode(Game(2, four_friends())))
+  save_elsewhere(tab, Game(2, four_friends()))
   expect controls(tab) == "Amira, Camel stall, Bid 1"
 }
 
@@ -82,15 +82,14 @@ fn dealing(goods: [Good]) -> Int {
 
 test "a second press doesn't move for a friend, and nor does the computer" {
   set_time_limit(120s)
-  tab = open_game(Game(1, amira_and_jo()))
-  tab.set_frame_rate(1)
+  tab = open_table(Game(1, amira_and_jo()))
   line_up(tab, "Fox", 4)
   tab.press("b")
   expect news(tab) == "Amira bids 4 at Fox." and controls(tab) == "Jo, Camel stall, Bid 1"
   wait(100ms)
   tab.press("b")
   wait(600ms)
-  click_anyway(tab, pass_button)
+  press_anyway(tab, :pointer, pass_button)
   expect tab.is_disabled("Bid 1") and tab.is_disabled("Pass")
   wait(1m)
   expect tab.is_enabled("Bid 1") and tab.is_enabled("Pass")
@@ -111,9 +110,8 @@ test "a second press doesn't move for a friend, and nor does the computer" {
 
 test "a press that's down at any time in the handover is dropped, on Bid or on Pass" {
   set_time_limit(120s)
-  (way, button) = (Way.all[each(0..5)], each("#bid", pass_button))
-  tab = open_game(Game(1, four_friends()))
-  tab.set_frame_rate(1)
+  (way, button) = (Way.all[each(0..5)], each(bid_button, pass_button))
+  tab = open_table(Game(1, four_friends()))
   tab.press("p")
   wait(700ms)
   start_press(tab, way, button)
@@ -129,8 +127,7 @@ test "a press that's down at any time in the handover is dropped, on Bid or on P
   expect moves_made(tab) == 2
 
   // Neither takes Kit's own press with it.
-  start_press(tab, way, button)
-  end_press(tab, way)
+  press_anyway(tab, way, button)
   expect moves_made(tab) == 3
 }
 
@@ -150,7 +147,7 @@ test "the controls pass in every tab, and each pauses" {
 test "a tab that still shows the last person's name moves for nobody, and catches up" {
   tab = open_game(skirmish_after(0, amira_and_jo()))
   newer = skirmish_after(1, amira_and_jo())
-  tab.store(:local, "game", json.encode(newer), is_heard: false)
+  save_elsewhere(tab, newer, is_heard: false)
   expect tab.texts(css(".holder")) == ["Amira"]
   key = each("b", "p")
   for _ in 0..2 { tab.press(key) }
@@ -161,8 +158,7 @@ test "a tab that still shows the last person's name moves for nobody, and catche
 test "in any seats, a press moves just for the name on the controls, and time just for rivals" {
   set_time_limit(120s)
   seats = seats_of(["Amira", each("Jo", "rival"), each("Kit", "shrewd"), "Lee"])
-  tab = open_game(skirmish_after(24, seats))
-  tab.set_frame_rate(1)
+  tab = open_table(skirmish_after(24, seats))
   var rng = random.new(1), held_for = 1m
   while saved_game(tab).market.speaker() is some(speaker) {
     (name, moves) = (tab.texts(css(".holder")), moves_made(tab))
@@ -199,7 +195,7 @@ test "every person gets their own figures, before and after the dice" {
   ]
 
   for die in [1, 12] { game.close_next(die) }
-  tab.store(:local, "game", json.encode(game))
+  save_elsewhere(tab, game)
   tab.click("Roll the dice")
   wait(7s)
   expect tab.texts(css(".figures p")) == [
@@ -215,9 +211,7 @@ test "every person gets their own figures, before and after the dice" {
 }
 
 test "a person's stall lasts into the next market, but their price starts over" {
-  var game = Game(1, four_friends())
-  play_until(edit game, 47, [])
-  tab = open_table(game)
+  tab = open_table(game_after(47, [], four_friends()))
   line_up(tab, "Gecko", 5)
   expect controls(tab) == "Kit, Gecko stall, Bid 5"
   take_turns(tab, ["p"])

@@ -2,7 +2,8 @@
 import json
 import test_tabs { BoundingBox, BrowserTab, css, open_tab, wait }
 import ./helpers {
-  Raise, open_game, open_save, open_table, play_until, seats_of, skirmish_closed, three_markets,
+  Raise, dusk_market, game_after, open_game, open_save, open_table, play_until, seats_of,
+  three_markets,
 }
 import ./rules/game { Game }
 import ./rules/seats { Seats }
@@ -14,8 +15,7 @@ with test_tabs
 // They have all their 20 coins at stake, over four stalls, so a bid at Gecko gets the longest
 // refusal.
 fn last_turn(seats: Seats = Seats()) -> Game {
-  var game = skirmish_closed([2, 3, 12, 2, 7], seats)
-  game.open_next_market(1)
+  var game = dusk_market(seats)
   play_until(edit game, 45, [
     Raise { turn: 2, trader: :nadira, stall: 4, coins: 10 },
     Raise { turn: 8, trader: :you, stall: 0, coins: 5 },
@@ -28,8 +28,7 @@ fn last_turn(seats: Seats = Seats()) -> Game {
 }
 
 fn open_phone(game: Game, width: Int, height: Int) -> BrowserTab {
-  tab = open_game(game)
-  tab.set_frame_rate(2)
+  tab = open_game(game, frame_rate: 2)
   tab.resize(width, height)
   tab.reload()
   wait(500ms)
@@ -151,9 +150,7 @@ const windows = [
 
 // It's the first seat's move, and the second leads Camel at 12.
 fn open_camel_at_12(seats: Seats) -> BrowserTab {
-  var game = Game(1, seats)
-  play_until(edit game, 7, [Raise { turn: 1, trader: :nadira, stall: 2, coins: 12 }])
-  tab = open_table(game)
+  tab = open_table(game_after(7, [Raise { turn: 1, trader: :nadira, stall: 2, coins: 12 }], seats))
   tab.press("up")
   expect tab.texts(css(".choice > *, #bid"))
     == ["Camel stall", "{seats.name(:nadira)} leads at 12", "Bid 14"]
@@ -211,8 +208,7 @@ test "Take back is on the screen and far from every move, and the header still f
   game = each(last_turn(named(wide)), ended, three_markets([], named("A")))
 
   // A touch screen has larger buttons.
-  tab = open_save(json.encode(game), has_touch: each(false, true))
-  tab.set_frame_rate(1)
+  tab = open_save(json.encode(game), frame_rate: 1, has_touch: each(false, true))
   for _ in 0..2 { tab.press("right") }
   for (width, height) in windows[..]
       + [(320, 568), (381, 800), (441, 800), (769, 900), (901, 900)] {

@@ -2,8 +2,9 @@ import json
 import random
 import test_tabs { BrowserTab, css, open_tab, wait }
 import ./helpers {
-  Raise, Way, end_press, open_game, open_save, play_until, press_bid, saved_game, skirmish_after,
-  skirmish_closed, stall_on_show, start_press, three_markets,
+  Raise, Way, bid_button, dusk_market, end_press, line_up, moves_made, news, open_game, open_save,
+  open_table, play_until, press_anyway, save_elsewhere, save_text, saved_game, skirmish_after,
+  skirmish_won, stall_on_show, start_press, three_markets,
 }
 
 with test_tabs
@@ -37,18 +38,13 @@ test "two tabs play one game, and nobody moves twice" {
   first.click("Bid 12")
   second.press_in("Pass", "enter")
   wait(10s)
-  expect saved_game(first).market.moves_made == 23
+  expect moves_made(first) == 23
   expect first.is_visible("Turn 6 of 12") and second.is_visible("Turn 6 of 12")
-}
-
-// A tab that's frozen, or that waits behind the Back button, isn't told what other tabs save.
-fn save_unheard(tab: BrowserTab, newer: Game) {
-  tab.store(:local, "game", json.encode(newer), is_heard: false)
 }
 
 test "a tab that has missed another's moves catches up, and bids on nothing that it didn't show" {
   tab = open_game(skirmish_after(16))
-  save_unheard(tab, Game(7))
+  save_elsewhere(tab, Game(7), is_heard: false)
   tab.click("Bid 12")
   tab.press("b")
   expect saved_game(tab) == Game(7) and tab.is_visible("Turn 1 of 12")
@@ -62,7 +58,7 @@ test "a rival's move isn't made in a game that it wasn't chosen for, and the riv
   var newer = Game(7)
   play_until(edit newer, 17, [])
   tab = open_game(skirmish_after(17))
-  save_unheard(tab, newer)
+  save_elsewhere(tab, newer, is_heard: false)
   wait(800ms)
   expect saved_game(tab) == newer
   wait(6s)
@@ -72,7 +68,7 @@ test "a rival's move isn't made in a game that it wasn't chosen for, and the riv
 test "a saved game that breaks the purse rule isn't played" {
   tab = open_game(skirmish_after(16))
   expect tab.is_visible("Turn 5 of 12")
-  tab.store(:local, "game", json.encode(skirmish_after(16)).replace(`"coins":11`, `"coins":27`))
+  save_text(tab, json.encode(skirmish_after(16)).replace(`"coins":11`, `"coins":27`))
   tab.reload()
   expect not tab.is_visible("Turn 5 of 12")
   tab.click("Enter the market")
@@ -83,15 +79,13 @@ test "a saved game that breaks the purse rule isn't played" {
 fn open_edited(played: Game, before: Str, after: Str) -> BrowserTab {
   tab = open_game(played)
   expect not tab.is_visible("Enter the market")
-  tab.store(:local, "game", json.encode(played).replace(before, after))
+  save_text(tab, json.encode(played).replace(before, after))
   tab.reload()
   tab
 }
 
 test "a save whose markets don't follow from each other gives way to a new game" {
-  first = skirmish_closed([2, 3, 12, 2, 7])
-  var second = first
-  second.open_next_market(1)
+  (first, second) = (skirmish_won(), dusk_market())
 
   // Nobody bid at the stall whose die showed 7, so the purses are right without it.
   (played, before, after) = each(
@@ -151,7 +145,7 @@ test "whatever is saved, the page either plays it or says that it couldn't be re
 
 test "a title that tells of a lost game doesn't save over the one that another tab has since begun" {
   tab = open_save(`{"past":[`)
-  save_unheard(tab, skirmish_after(16))
+  save_elsewhere(tab, skirmish_after(16), is_heard: false)
   tab.click("Enter the market")
   expect saved_game(tab) == skirmish_after(16) and tab.is_visible("Turn 5 of 12")
 }
@@ -176,7 +170,7 @@ test "moves that couldn't be saved aren't taken for out of date once there's roo
   wait(6s)
   tab.set_storage_full(false)
   tab.click("Pass")
-  expect saved_game(tab).market.moves_made == 24
+  expect moves_made(tab) == 24
 }
 
 test "a game can be begun when nothing can be saved" {
@@ -204,24 +198,16 @@ fn before_zuri_bids(wants_gecko: Bool = true) -> Game {
   played
 }
 
-fn line_up_at_gecko(game: Game, coins: Int) -> BrowserTab {
-  tab = open_game(game)
-  tab.click("Gecko stall")
-  for _ in 1..coins { tab.press("up") }
-  expect tab.is_visible("Bid {coins}")
-  tab
-}
-
-fn news(tab: BrowserTab) -> Text { tab.texts(css(".news"))[0] }
 fn bid_looks_available(tab: BrowserTab) -> Bool { not tab.is_disabled(css("#bid")) }
 
 test "a press that comes just after a rival has changed the price is dropped" {
-  tab = line_up_at_gecko(before_zuri_bids(), 1)
+  tab = open_game(before_zuri_bids())
+  line_up(tab, "Gecko", 1)
   wait(rival_pause + 100ms)
   expect news(tab) == "Zuri bids 1 at Gecko." and tab.is_visible("Bid 2")
   tab.press("b")
   wait(600ms)
-  press_bid(tab, :pointer)
+  press_anyway(tab, :pointer, bid_button)
   expect news(tab) == "Zuri bids 1 at Gecko." and not bid_looks_available(tab)
   wait(1300ms)
   expect tab.texts(css(".speaking")) == ["You"] and bid_looks_available(tab)
@@ -230,7 +216,8 @@ test "a press that comes just after a rival has changed the price is dropped" {
 }
 
 test "while Bid is paused, the player can change the price and pass" {
-  tab = line_up_at_gecko(before_zuri_bids(), 1)
+  tab = open_game(before_zuri_bids())
+  line_up(tab, "Gecko", 1)
   wait(rival_pause + 100ms)
   tab.press("up")
   tab.press("b")
@@ -241,7 +228,8 @@ test "while Bid is paused, the player can change the price and pass" {
 
 test "a rival's bid that leaves the price as it was causes no pause" {
   (coins, her_stall) = each((5, "Gecko"), (1, "Owl"))
-  tab = line_up_at_gecko(before_zuri_bids(wants_gecko: her_stall == "Gecko"), coins)
+  tab = open_game(before_zuri_bids(wants_gecko: her_stall == "Gecko"))
+  line_up(tab, "Gecko", coins)
   wait(rival_pause + 100ms)
   expect news(tab) == "Zuri bids 1 at {her_stall}." and tab.is_visible("Bid {coins}")
   tab.press("b")
@@ -255,14 +243,13 @@ fn move_in_other_tab(tab: BrowserTab, at: StallIndex, is_heard: Bool) {
   if rival == :you { return }
   raise = Move.raise(at, newer.market.stalls[at].top_price() + 1)
   newer.play(rival, if newer.market.refusal(rival, raise) is none { raise } else { :pass })
-  tab.store(:local, "game", json.encode(newer), is_heard: is_heard)
+  save_elsewhere(tab, newer, is_heard)
 }
 
 test "Bid is paused for just 0.8 seconds after the rivals change its price, from whichever tab" {
   set_time_limit(120s)
   seed = each(0..8)
-  tab = open_game(Game(seed))
-  tab.set_frame_rate(1)
+  tab = open_table(Game(seed))
   var rng = random.new(seed), steady_for = 1m, dropped = 0
   while not tab.is_visible("Turn 12 of 12") {
     // The player does nothing in this part, so any change of price is a rival's doing.
@@ -281,9 +268,9 @@ test "Bid is paused for just 0.8 seconds after the rivals change its price, from
     is_refused = tab.is_visible(css(".refused"))
     can_bid = is_yours and not is_refused and steady_for >= 800ms
     expect bid_looks_available(tab) == can_bid
-    moves = saved_game(tab).market.moves_made
+    moves = moves_made(tab)
     tab.press("b")
-    expect saved_game(tab).market.moves_made == moves + if can_bid { 1 } else { 0 }
+    expect moves_made(tab) == moves + if can_bid { 1 } else { 0 }
     if is_yours and is_refused { tab.press("p") } else if is_yours and not can_bid { dropped += 1 }
   }
 
@@ -302,15 +289,15 @@ test "a pointer or a finger that's down at any time in the pause bids nothing wh
     (3, 700ms, 800ms, "You bid 3 at Gecko."),
   )
 
-  tab = line_up_at_gecko(before_zuri_bids(), lined_up)
-  tab.set_frame_rate(2)
+  tab = open_game(before_zuri_bids(), frame_rate: 2)
+  line_up(tab, "Gecko", lined_up)
   wait(down_at)
-  start_press(tab, way)
+  start_press(tab, way, bid_button)
   wait(up_at - down_at)
   end_press(tab, way)
   expect news(tab) == said
 
   // A press that was dropped doesn't take the next one with it.
-  press_bid(tab, way)
-  expect saved_game(tab).market.moves_made == 24
+  press_anyway(tab, way, bid_button)
+  expect moves_made(tab) == 24
 }

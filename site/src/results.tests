@@ -1,8 +1,7 @@
-import json
 import test_tabs { css, open_tab, wait }
 import ./helpers {
-  Raise, before_last_die, seats_of, open_game, play_until, saved_game, skirmish_after,
-  skirmish_closed, three_markets, open_table,
+  Raise, before_last_die, moves_made, open_game, open_table, save_elsewhere, saved_game, seats_of,
+  skirmish_after, skirmish_won, three_markets,
 }
 import ./rules/seats { Seats }
 
@@ -44,7 +43,7 @@ test "equal fortunes share the win" {
 }
 
 test "the next market opens once, with what everyone had left and 5 coins more" {
-  tab = open_game(skirmish_closed([2, 3, 12, 2, 7]))
+  tab = open_game(skirmish_won())
   expect tab.is_visible("The Dusk Market is next, with 5 more coins each")
   tab.double_click("Next market")
   wait(5s)
@@ -73,12 +72,12 @@ test "playing again in a second tab doesn't throw away the game that the first h
   wait(1100ms)
   first.click("Bid 1")
   wait(500ms)
-  expect saved_game(first).market.moves_made == 1 and second.is_visible("You lead at 1")
+  expect moves_made(first) == 1 and second.is_visible("You lead at 1")
 }
 
 test "a tab that still shows a finished game doesn't throw away a newer one" {
   tab = open_game(three_markets([]))
-  tab.store(:local, "game", json.encode(skirmish_after(16)), is_heard: false)
+  save_elsewhere(tab, skirmish_after(16), is_heard: false)
   tab.click("New game")
   tab.click("Start the game")
   wait(3s)
@@ -86,16 +85,9 @@ test "a tab that still shows a finished game doesn't throw away a newer one" {
 }
 
 test "a poorer game doesn't replace the best fortune" {
-  var game = Game(1)
-  for market in 1..=3 {
-    game.open_next_market(1)
-    play_until(edit game, 48, [])
-    for _ in 0..(if market < 3 { 5 } else { 4 }) { game.close_next(12) }
-  }
-
   // A player who never bids ends with 40.
   (before, after) = each((39, 40), (41, 41))
-  tab = open_game(game)
+  tab = open_game(before_last_die([], Seats()))
   tab.store(:local, "best-fortune", "{before}")
   tab.click("Roll the dice")
   wait(3s)
@@ -125,11 +117,11 @@ test "a game of several people neither sets the best fortune nor shows it" {
 }
 
 test "no bid is taken while the next market is still under the dune" {
-  tab = open_game(skirmish_closed([2, 3, 12, 2, 7]))
+  tab = open_game(skirmish_won())
   tab.click("Next market")
   wait(1500ms)
   tab.press("enter")
-  expect tab.is_visible("Turn 1 of 12") and saved_game(tab).market.moves_made == 0
+  expect tab.is_visible("Turn 1 of 12") and moves_made(tab) == 0
   wait(1s)
   tab.press("enter")
   expect tab.is_visible("You lead at 1")

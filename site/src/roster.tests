@@ -1,5 +1,5 @@
 import test_tabs { css }
-import ./helpers { amira_and_jo, open_game, skirmish_after, skirmish_closed }
+import ./helpers { amira_and_jo, open_game, skirmish_after, skirmish_won }
 
 with test_tabs
 
@@ -13,7 +13,7 @@ test "the cards show each trader's latest move, and what the dice could cost the
 }
 
 test "after the dice, the cards show what each trader bought and has left" {
-  tab = open_game(skirmish_closed([2, 3, 12, 2, 7]))
+  tab = open_game(skirmish_won())
   expect tab.texts(css(".purse span:first-child")) == [15, 30, 28, 30].map(coins => "{coins} coins")
   expect tab.texts(css(".purse span:last-child")) == List.filled(4, "0 at stake")
   expect tab.texts(css(".holdings li")).join("") == "20011" + "00000" + "02000" + "00000"

@@ -1,8 +1,7 @@
-import json
 import test_tabs { BrowserTab, css, open_tab, wait }
 import ./helpers {
-  amira_and_jo, before_last_die, open_game, open_save, saved_game, seats_of, skirmish_after,
-  three_markets, Raise, sit,
+  Raise, amira_and_jo, before_last_die, moves_made, news, open_game, open_save, open_table,
+  save_elsewhere, saved_game, seats_of, sit, skirmish_after, three_markets,
 }
 
 with test_tabs
@@ -32,7 +31,7 @@ test "the seats can be chosen at the title by keys alone, and are saved" {
   expect tab.value("Name in seat 1") == "Tariq" and tab.value("Name in seat 2") == "Nadira"
   for _ in 0..2 { tab.press("enter") }
   expect saved_game(tab).seats == seats_of(["Tariq", "Nadira", "rival", "shrewd"])
-  expect tab.is_focused("Bid 1") and saved_game(tab).market.moves_made == 0
+  expect tab.is_focused("Bid 1") and moves_made(tab) == 0
   tab.reload()
   expect tab.texts(css(".holder")) == ["Tariq"]
 }
@@ -67,7 +66,7 @@ test "a name that breaks a rule is refused with the reason, and backing out chan
   wait(5s)
   expect saved_game(tab) == skirmish_after(16)
   tab.press("b")
-  expect tab.texts(css(".news")) == ["You bid 12 at Camel."]
+  expect news(tab) == "You bid 12 at Camel."
 }
 
 test "new seats only replace a game in progress after a yes, and a name loses its spaces" {
@@ -90,8 +89,7 @@ test "new seats only replace a game in progress after a yes, and a name loses it
 
 test "a key that's held on Start the game doesn't also say yes" {
   key = each("enter", "space")
-  tab = open_game(skirmish_after(16))
-  tab.set_frame_rate(1)
+  tab = open_table(skirmish_after(16))
   tab.click("New game")
   tab.key_down(key)
   for _ in 0..5 { tab.key_repeat(key) }
@@ -106,7 +104,7 @@ test "a game that another tab begins while the seats are being chosen isn't left
   tab.click(if is_first_visit { "Choose seats" } else { "New game" })
   sit(tab, 3, :shrewd)
   (begun, is_heard) = (skirmish_after(0, amira_and_jo()), each(false, true))
-  tab.store(:local, "game", json.encode(begun), is_heard: is_heard)
+  save_elsewhere(tab, begun, is_heard)
   tab.click("Start the game")
   wait(3s)
   expect saved_game(tab) == begun and tab.is_visible("Leave this game?") == is_heard
@@ -132,7 +130,7 @@ test "playing again offers the same seats, and a person who is left alone is You
   // You buy two silks for 12 in each market, and end with 70.
   ending =
     before_last_die([Raise { turn: 1, trader: :you, stall: 1, coins: 12 }], saved_game(tab).seats)
-  tab.store(:local, "game", json.encode(ending))
+  save_elsewhere(tab, ending)
   wait(1s)
   tab.click("Roll the dice")
   wait(3s)

@@ -2,8 +2,9 @@
 import json
 import test_tabs { BrowserTab, css, open_tab, wait }
 import ./helpers {
-  Raise, amira_and_jo, dice_landed, four_friends, news, open_table, play_until, saved_game, sit,
-  skirmish, skirmish_after, skirmish_closed, take_turns,
+  Raise, amira_and_jo, dusk_market, four_friends, moves_made, news, open_table, play_until,
+  save_elsewhere, save_text, saved_dice, saved_game, sit, skirmish, skirmish_after, skirmish_won,
+  take_turns,
 }
 import ./rules/game { Game }
 import ./wording { news_text }
@@ -39,23 +40,22 @@ test "a yes still counts after another tab has played on in the same game" {
   expect second.is_visible("Turn 6 of 12")
   first.click("Start a new game")
   wait(3s)
-  expect saved_game(first).market.moves_made == 0 and first.is_visible("Turn 1 of 12")
+  expect moves_made(first) == 0 and first.is_visible("Turn 1 of 12")
 }
 
 // The Dusk Market, whose last move is to be Kit's 30 at Owl.
 fn dusk_after(moves: Int) -> Game {
-  var game = skirmish_closed([2, 3, 12, 2, 7], four_friends())
-  game.open_next_market(1)
+  var game = dusk_market(four_friends())
   play_until(edit game, moves, [Raise { turn: 12, trader: :basim, stall: 3, coins: 30 }])
   game
 }
 
 test "a tab that offers one market's dice doesn't roll the next one's" {
   tab = open_table(skirmish_after(48, four_friends()))
-  tab.store(:local, "game", json.encode(dusk_after(48)), is_heard: false)
+  save_elsewhere(tab, dusk_after(48), is_heard: false)
   tab.click("Roll the dice")
   wait(15s)
-  expect tab.texts(css(".where")) == ["The Dusk Market 2 of 3"] and dice_landed(tab) == 0
+  expect tab.texts(css(".where")) == ["The Dusk Market 2 of 3"] and saved_dice(tab).is_empty()
   expect news(tab) == "Kit bids 30 at Owl."
   tab.click("Take back")
   expect saved_game(tab) == dusk_after(47)
@@ -90,10 +90,6 @@ fn dawn_after(since: Since) -> Game {
   game
 }
 
-fn save_elsewhere(tab: BrowserTab, game: Game, is_heard: Bool) {
-  tab.store(:local, "game", json.encode(game), is_heard: is_heard)
-}
-
 test "a yes leaves just the game that it was asked about, whenever that changes" {
   set_time_limit(120s)
   since = Since.all[each(0..7)]
@@ -108,7 +104,7 @@ test "a yes leaves just the game that it was asked about, whenever that changes"
 
   wait(1s)
   if since.is_same_game {
-    expect saved_game(tab).past.is_empty() and saved_game(tab).market.moves_made == 0
+    expect saved_game(tab).past.is_empty() and moves_made(tab) == 0
     expect tab.is_visible("Turn 1 of 12")
   } else {
     expect saved_game(tab) == newer and tab.is_enabled("Roll the dice")
@@ -129,7 +125,7 @@ test "a roll is just for the bids that were on show at the press, whenever those
   save_elsewhere(tab, newer, is_heard)
   wait(15s)
   if since.has_same_bids {
-    expect dice_landed(tab) == 5 and saved_game(tab).market.stalls[0].closed_at == 5
+    expect saved_dice(tab).size == 5 and saved_game(tab).market.stalls[0].closed_at == 5
   } else {
     expect saved_game(tab) == newer and news(tab) == news_text(newer.seats, newer.market)
   }
@@ -139,7 +135,7 @@ test "a second press doesn't act on whatever the first one caught up with" {
   var settled = dusk_after(48)
   for _ in 0..5 { settled.close_next(12) }
   (tab, newer) = (open_table(dawn()), each(dusk_after(47), dusk_after(48), settled))
-  save_elsewhere(tab, newer, false)
+  save_elsewhere(tab, newer, is_heard: false)
   for pause in [700ms, 5s] {
     tab.press("enter")
     wait(pause)
@@ -151,9 +147,9 @@ test "a second press doesn't act on whatever the first one caught up with" {
 test "Next market only leaves the market that was on show at the press" {
   var settled = dusk_after(48)
   for _ in 0..5 { settled.close_next(12) }
-  tab = open_table(skirmish_closed([2, 3, 12, 2, 7], four_friends()))
+  tab = open_table(skirmish_won(four_friends()))
   tab.click("Next market")
-  save_elsewhere(tab, settled, each(false, true))
+  save_elsewhere(tab, settled, is_heard: each(false, true))
   wait(3s)
   expect saved_game(tab) == settled and tab.texts(css(".where")) == ["The Dusk Market 2 of 3"]
 }
@@ -177,7 +173,7 @@ test "moves that couldn't be saved aren't lost by catching up, for a roll or for
 test "games from before there were serials are told apart by their seats and their deals" {
   (tab, newer) = (open_table(dawn()), each(Game(2, four_friends()), Game(1, amira_and_jo())))
   ask_to_leave(tab)
-  tab.store(:local, "game", json.encode(newer).replace(`,"serial":0`, ""))
+  save_text(tab, json.encode(newer).replace(`,"serial":0`, ""))
   expect not (tab.stored(:local, "game") else "serial").contains("serial")
   tab.click("Start a new game")
   wait(3s)

@@ -1,23 +1,13 @@
-import json
 import random
 import test_tabs { BrowserTab, css, open_tab, wait }
 import ./helpers {
-  Raise, Way, amira_and_jo, click_anyway, controls, end_press, four_friends, line_up, moves_made,
-  news, open_table, pass_button, play_until, saved_game, seats_of, skirmish_after, start_press,
-  take_turns,
+  Raise, Way, amira_and_jo, bid_button, controls, end_press, four_friends, game_after, keep_holding,
+  line_up, moves_made, open_table, pass_button, press_anyway, save_elsewhere, saved_game, seats_of,
+  skirmish_after, start_press, take_back_button, take_turns,
 }
 import ./rules/game { Game }
-import ./rules/seats { Seats }
 
 with test_tabs
-
-const button = "#take-back"
-
-fn game_after(moves: Int, raises: [Raise], seats: Seats = four_friends()) -> Game {
-  var game = Game(1, seats)
-  play_until(edit game, moves, raises)
-  game
-}
 
 fn lead(tab: BrowserTab) -> Text { tab.texts(css(".lead"))[0] }
 fn stakes(tab: BrowserTab) -> List<Text> { tab.texts(css(".purse span:last-child")) }
@@ -41,7 +31,8 @@ test "the game's first bid is taken back, and its stall and price are still chos
   for _ in 0..10 { tab.press("down") }
   tab.press("b")
   tab.reload()
-  expect saved_game(tab) == game_after(1, [amira_at_fox(4)]) and turn(tab) == "Turn 1 of 12, Jo, Jo"
+  expect saved_game(tab) == game_after(1, [amira_at_fox(4)], four_friends())
+    and turn(tab) == "Turn 1 of 12, Jo, Jo"
 }
 
 test "the rivals' moves go with the person's before them, and the rivals then wait" {
@@ -65,26 +56,21 @@ test "the rivals' moves go with the person's before them, and the rivals then wa
 test "a double press or a held key takes back one move, and each later press one more" {
   set_time_limit(120s)
   raises = [amira_at_fox(20), Raise { turn: 2, trader: :nadira, stall: 0, coins: 21 }]
-  tab = open_table(game_after(4, raises))
+  tab = open_table(game_after(4, raises, four_friends()))
   line_up(tab, "Fox", 21)
   tab.press("b")
   key = each("none", "enter", "space")
   if key == "none" {
     tab.click("Take back")
     wait(100ms)
-    click_anyway(tab, button)
+    press_anyway(tab, :pointer, take_back_button)
   } else {
     tab.focus("Take back")
     tab.key_down(key)
-    for _ in 0..12 {
-      wait(250ms)
-      tab.key_repeat(key)
-    }
-
-    tab.key_up(key)
+    keep_holding(tab, key, 3)
   }
 
-  expect saved_game(tab) == game_after(4, raises)
+  expect saved_game(tab) == game_after(4, raises, four_friends())
   expect stakes(tab)[1] == "0 at stake" and lead(tab) == "Amira leads at 20"
   for name in ["Lee", "Kit", "Jo", "Amira"] {
     wait(1s)
@@ -94,13 +80,13 @@ test "a double press or a held key takes back one move, and each later press one
 
   wait(1s)
   expect tab.is_disabled("Take back")
-  click_anyway(tab, button)
+  press_anyway(tab, :pointer, take_back_button)
   expect saved_game(tab) == Game(1, four_friends()) and tab.is_enabled("Pass")
 }
 
 test "a price that was chosen is kept, and one that a slip only lifted falls again" {
   (key, price) = each(("up", 16), ("down", 5), ("left", 5))
-  tab = open_table(game_after(1, [amira_at_fox(14)]))
+  tab = open_table(game_after(1, [amira_at_fox(14)], four_friends()))
   tab.click("Fox stall")
   tab.press(key)
   tab.click("Take back")
@@ -113,7 +99,7 @@ test "a price that was chosen is kept, and one that a slip only lifted falls aga
 const kits_slip = [Raise { turn: 12, trader: :basim, stall: 3, coins: 5 }]
 
 test "the market's very last move can be taken back" {
-  tab = open_table(game_after(47, []))
+  tab = open_table(game_after(47, [], four_friends()))
   line_up(tab, "Owl", 5)
   tab.press("b")
   expect tab.is_visible("Roll the dice")
@@ -127,10 +113,10 @@ test "the market's very last move can be taken back" {
 }
 
 test "the button keeps the focus as the bidding reopens, so a further press goes further back" {
-  tab = open_table(game_after(48, kits_slip))
+  tab = open_table(game_after(48, kits_slip, four_friends()))
   tab.focus("Take back")
   take_turns(tab, ["enter", "space"])
-  expect saved_game(tab) == game_after(46, [])
+  expect saved_game(tab) == game_after(46, [], four_friends())
 }
 
 // Jo has passed, both rivals have spoken, and Jo opens turn 2. So a take-back is no handover.
@@ -159,7 +145,7 @@ test "Bid, Pass and Take back rest for just 0.8 seconds in every tab, even with 
 test "a press that goes down in the pause is dropped, and doesn't take the next with it" {
   set_time_limit(120s)
   way = each(Way.pointer, Way.finger)
-  (target, moves_after) = each((button, 0), ("#bid", 2), (pass_button, 2))
+  (target, moves_after) = each((take_back_button, 0), (bid_button, 2), (pass_button, 2))
   tab = open_table(jo_holds_on())
   tab.click("Take back")
   wait(700ms)
@@ -167,8 +153,7 @@ test "a press that goes down in the pause is dropped, and doesn't take the next 
   wait(200ms)
   end_press(tab, way)
   expect moves_made(tab) == 1
-  start_press(tab, way, target)
-  end_press(tab, way)
+  press_anyway(tab, way, target)
   expect moves_made(tab) == moves_after
 }
 
@@ -192,12 +177,12 @@ test "a take-back shows in every tab, and each keeps its choices back to the fir
 }
 
 test "a tab that has missed a take-back or a move takes back nothing, and catches up" {
-  tab = open_table(game_after(2, jo_outbids))
+  tab = open_table(game_after(2, jo_outbids, four_friends()))
   tab.click("Fox stall")
   expect lead(tab) == "Jo leads at 5"
   (moves, name) = each((1, "Jo"), (3, "Lee"))
-  newer = game_after(moves, jo_outbids)
-  tab.store(:local, "game", json.encode(newer), is_heard: false)
+  newer = game_after(moves, jo_outbids, four_friends())
+  save_elsewhere(tab, newer, is_heard: false)
   for _ in 0..2 {
     tab.press_in("Take back", "enter")
     wait(500ms)
@@ -209,27 +194,27 @@ test "a tab that has missed a take-back or a move takes back nothing, and catche
 }
 
 test "a take-back while the first die tumbles stops the roll, whichever tab is rolling" {
-  tabs = [open_table(game_after(48, kits_slip)), open_tab("/")]
+  tabs = [open_table(game_after(48, kits_slip, four_friends())), open_tab("/")]
   tabs[each(0, 1)].click("Roll the dice")
   wait(each(100ms, 700ms))
   tabs[0].click("Take back")
   wait(810ms)
   tabs[0].click("Pass")
   wait(12s)
-  expect saved_game(tabs[0]) == game_after(48, [])
+  expect saved_game(tabs[0]) == game_after(48, [], four_friends())
   for tab in tabs { expect tab.is_enabled("Roll the dice") }
 }
 
 test "a tab doesn't roll for a last move that it hasn't seen" {
-  tab = open_table(game_after(48, kits_slip))
-  tab.store(:local, "game", json.encode(game_after(48, [])), is_heard: false)
+  tab = open_table(game_after(48, kits_slip, four_friends()))
+  save_elsewhere(tab, game_after(48, [], four_friends()), is_heard: false)
   tab.click("Roll the dice")
   wait(12s)
-  expect saved_game(tab) == game_after(48, []) and tab.is_enabled("Roll the dice")
+  expect saved_game(tab) == game_after(48, [], four_friends()) and tab.is_enabled("Roll the dice")
 }
 
 test "nothing is taken back once a die has landed, or from the market before" {
-  tab = open_table(game_after(48, kits_slip))
+  tab = open_table(game_after(48, kits_slip, four_friends()))
   tab.click("Roll the dice")
   wait(810ms)
   expect tab.is_disabled("Take back")
