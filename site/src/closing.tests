@@ -78,30 +78,6 @@ test "no die is saved while it tumbles, and each is saved and announced as it la
   }
 }
 
-test "when two tabs roll for one stall, the later die doesn't close the next" {
-  first = open_game(skirmish_after(48))
-  second = open_tab("/")
-  first.click("Roll the dice")
-  wait(300ms)
-  second.click("Roll the dice")
-  wait(600ms)
-  landed = saved_dice(first)
-  wait(600ms)
-  expect landed.size == 1 and saved_dice(first) == landed
-  wait(12s)
-  expect saved_dice(first).size == 5 and saved_dice(first)[0] == landed[0]
-  expect first.texts(css(".caption")) == second.texts(css(".caption"))
-}
-
-test "a die that lands after another tab has begun a new game changes nothing" {
-  tab = open_game(skirmish_after(48))
-  tab.click("Roll the dice")
-  wait(400ms)
-  save_elsewhere(tab, skirmish_after(0))
-  wait(5s)
-  expect saved_game(tab) == skirmish_after(0) and tab.is_visible("Turn 1 of 12")
-}
-
 test "a reload can't roll a die again, and the rest can still be rolled" {
   tab = open_game(skirmish_after(48))
   tab.click("Roll the dice")

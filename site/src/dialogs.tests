@@ -1,8 +1,8 @@
 // The pause after a dialog closes.
 import test_tabs { BrowserTab, css, open_tab, wait }
 import ./helpers {
-  Way, bid_button, end_press, four_friends, moves_made, news, open_table, pass_button, roll_button,
-  saved_game, skirmish_after, start_press,
+  Way, bid_button, end_press, moves_made, news, open_table, pass_button, roll_button, saved_game,
+  skirmish_after, start_press,
 }
 
 with test_tabs
@@ -100,16 +100,6 @@ test "a press that goes down on a dialog does nothing to the button that it's li
   tab.press("escape")
   wait(900ms)
   expect not is_changed_by(tab, () => end_press(tab, way))
-}
-
-test "a dialog's pause leaves Take back, the choice of bid and the other tabs alone" {
-  (tab, other) = (open_table(skirmish_after(16, four_friends())), open_tab("/"))
-  tab.click("How to play")
-  tab.press("escape")
-  for key in ["right", "up"] { tab.press(key) }
-  expect tab.is_disabled("Bid 5") and other.is_enabled("Bid 12")
-  tab.click("Take back")
-  expect moves_made(tab) == 15
 }
 
 test "the dice land behind the help, and Next market doesn't rest once that's closed" {

@@ -244,3 +244,17 @@ pub fn take_turns(tab: BrowserTab, keys: [Text]) {
     wait(1s)
   }
 }
+
+pub fn lead(tab: BrowserTab) -> Text { tab.texts(css(".lead"))[0] }
+
+// The turn, whose move it is, and who holds the controls.
+pub fn turn_on_show(tab: BrowserTab) -> Text {
+  tab.texts(css(".turn h2, .holder, .speaking")).join(", ")
+}
+
+pub fn amira_at_fox(coins: Int) -> Raise { Raise { turn: 1, trader: :you, stall: 0, coins } }
+
+pub const kits_slip = [Raise { turn: 12, trader: :basim, stall: 3, coins: 5 }]
+
+// Jo has passed, both rivals have spoken, and Jo opens turn 2. So a take-back is no handover.
+pub fn jo_holds_on() -> Game { game_after(4, [], amira_and_jo()) }

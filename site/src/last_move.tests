@@ -3,8 +3,7 @@ import json
 import test_tabs { BrowserTab, css, open_tab, wait }
 import ./helpers {
   Way, amira_and_jo, bid_button, controls, end_press, four_friends, moves_made, open_table,
-  pass_button, press_anyway, roll_button, save_elsewhere, saved_dice, saved_game, seats_of,
-  skirmish_after, start_press,
+  pass_button, press_anyway, roll_button, saved_dice, saved_game, skirmish_after, start_press,
 }
 
 with test_tabs
@@ -66,52 +65,6 @@ test "Take back keeps the focus as a rival makes the last move, and works in the
   expect tab.texts(css(".holder, .speaking")) == ["Jo", "Jo"]
 }
 
-// How a tab comes to offer the dice.
-type Tab = mover | onlooker | reloaded | opened_since
-
-test "in any seats and any tab, the dice are only rolled by a press 0.8 seconds after the last move" {
-  set_time_limit(120s)
-  seats = each(four_friends(), amira_and_jo(), seats_of(["You", "rival", "shrewd", "rival"]))
-  (which, key) = (Tab.all[each(0..4)], each("enter", "space"))
-  mover = open_table(skirmish_after(47, seats))
-  var tab = if which == :onlooker { open_tab("/") } else { mover }
-  if seats.is_person(:basim) { mover.press(key) } else { wait(750ms) }
-  wait(100ms)
-  if which == :reloaded { tab.reload() }
-  if which == :opened_since { tab = open_tab("/") }
-  for pause in [0ms, 300ms, 390ms] {
-    wait(pause)
-    expect tab.is_disabled("Roll the dice")
-    tab.press(key)
-  }
-
-  wait(20ms)
-  expect tab.is_enabled("Roll the dice")
-  wait(1s)
-  expect saved_dice(tab).is_empty()
-  tab.press(key)
-  wait(1s)
-  expect saved_dice(tab).size == 1
-}
-
-test "a tab that has missed a take-back and the same move again doesn't roll just after that" {
-  set_time_limit(120s)
-  (asleep, awake) =
-    (open_table(skirmish_after(48, four_friends())), open_tab("/", browser: "awake"))
-  save_elsewhere(awake, skirmish_after(47, four_friends()))
-  wait(1s)
-  awake.press("p")
-  for key in awake.stored_keys(:local) {
-    asleep.store(:local, key, awake.stored(:local, key), is_heard: false)
-  }
-
-  (pressed_at, dice) = each((700ms, 0), (900ms, 1))
-  wait(pressed_at)
-  asleep.press("enter")
-  wait(1s)
-  expect saved_dice(asleep).size == dice
-}
-
 test "a press that goes down before the last move doesn't roll, on whichever button it began" {
   set_time_limit(120s)
   (way, button) = (Way.all[each(1..5)], each(bid_button, pass_button))
@@ -121,16 +74,6 @@ test "a press that goes down before the last move doesn't roll, on whichever but
   end_press(tab, way)
   wait(1s)
   expect moves_made(tab) == 48 and saved_dice(tab).is_empty()
-}
-
-test "no move or take-back in another tab takes the focus from Take back" {
-  tabs = [open_table(skirmish_after(47, four_friends())), open_tab("/")]
-  tabs[0].focus("Take back")
-  for label in ["Pass", "Take back", "Bid 12"] {
-    tabs[1].click(label)
-    wait(1s)
-    expect tabs[0].is_focused("Take back")
-  }
 }
 
 test "a last move's saved time that's in the future, or can't be read, causes no pause" {

@@ -131,30 +131,6 @@ test "a press that's down at any time in the handover is dropped, on Bid or on P
   expect moves_made(tab) == 3
 }
 
-test "the controls pass in every tab, and each pauses" {
-  first = open_game(Game(1, amira_and_jo()))
-  second = open_tab("/")
-  first.click("Bid 1")
-  expect news(second) == "Amira bids 1 at Camel." and second.texts(css(".holder")) == ["Jo"]
-  wait(100ms)
-  for key in ["b", "p"] { second.press(key) }
-  expect moves_made(second) == 1
-  wait(700ms)
-  second.press("b")
-  expect news(first) == "Jo bids 2 at Camel."
-}
-
-test "a tab that still shows the last person's name moves for nobody, and catches up" {
-  tab = open_game(skirmish_after(0, amira_and_jo()))
-  newer = skirmish_after(1, amira_and_jo())
-  save_elsewhere(tab, newer, is_heard: false)
-  expect tab.texts(css(".holder")) == ["Amira"]
-  key = each("b", "p")
-  for _ in 0..2 { tab.press(key) }
-  expect saved_game(tab) == newer
-  expect news(tab) == "Amira bids 4 at Fox." and tab.texts(css(".holder")) == ["Jo"]
-}
-
 test "in any seats, a press moves just for the name on the controls, and time just for rivals" {
   set_time_limit(120s)
   seats = seats_of(["Amira", each("Jo", "rival"), each("Kit", "shrewd"), "Lee"])

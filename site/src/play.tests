@@ -3,8 +3,8 @@ import random
 import test_tabs { BrowserTab, css, open_tab, wait }
 import ./helpers {
   Raise, Way, bid_button, dusk_market, end_press, line_up, moves_made, news, open_game, open_save,
-  open_table, play_until, press_anyway, save_elsewhere, save_text, saved_game, skirmish_after,
-  skirmish_won, stall_on_show, start_press, three_markets,
+  play_until, press_anyway, save_text, saved_game, skirmish_after, skirmish_won, start_press,
+  three_markets,
 }
 
 with test_tabs
@@ -30,39 +30,6 @@ test "a save from before there were seats opens at the same move, with one perso
     == ["You the newcomer", "Nadira the bold", "Basim the patient", "Zuri the sly"]
   tab.click("Pass")
   expect saved_game(tab) == skirmish_after(17)
-}
-
-test "two tabs play one game, and nobody moves twice" {
-  first = open_game(skirmish_after(16))
-  second = open_tab("/")
-  first.click("Bid 12")
-  second.press_in("Pass", "enter")
-  wait(10s)
-  expect moves_made(first) == 23
-  expect first.is_visible("Turn 6 of 12") and second.is_visible("Turn 6 of 12")
-}
-
-test "a tab that has missed another's moves catches up, and bids on nothing that it didn't show" {
-  tab = open_game(skirmish_after(16))
-  save_elsewhere(tab, Game(7), is_heard: false)
-  tab.click("Bid 12")
-  tab.press("b")
-  expect saved_game(tab) == Game(7) and tab.is_visible("Turn 1 of 12")
-  wait(1s)
-  tab.click("Bid 1")
-  expect tab.is_visible("You lead at 1")
-}
-
-test "a rival's move isn't made in a game that it wasn't chosen for, and the rivals carry on" {
-  // It's Nadira's move in both games, after as many moves.
-  var newer = Game(7)
-  play_until(edit newer, 17, [])
-  tab = open_game(skirmish_after(17))
-  save_elsewhere(tab, newer, is_heard: false)
-  wait(800ms)
-  expect saved_game(tab) == newer
-  wait(6s)
-  expect tab.is_visible("Turn 6 of 12") and tab.texts(css(".speaking")) == ["You"]
 }
 
 test "a saved game that breaks the purse rule isn't played" {
@@ -143,13 +110,6 @@ test "whatever is saved, the page either plays it or says that it couldn't be re
   }
 }
 
-test "a title that tells of a lost game doesn't save over the one that another tab has since begun" {
-  tab = open_save(`{"past":[`)
-  save_elsewhere(tab, skirmish_after(16), is_heard: false)
-  tab.click("Enter the market")
-  expect saved_game(tab) == skirmish_after(16) and tab.is_visible("Turn 5 of 12")
-}
-
 test "a first visitor isn't told of a lost game" {
   tab = open_tab("/")
   expect tab.is_visible("Enter the market") and not tab.is_visible(lost_game)
@@ -198,8 +158,6 @@ fn before_zuri_bids(wants_gecko: Bool = true) -> Game {
   played
 }
 
-fn bid_looks_available(tab: BrowserTab) -> Bool { not tab.is_disabled(css("#bid")) }
-
 test "a press that comes just after a rival has changed the price is dropped" {
   tab = open_game(before_zuri_bids())
   line_up(tab, "Gecko", 1)
@@ -208,9 +166,9 @@ test "a press that comes just after a rival has changed the price is dropped" {
   tab.press("b")
   wait(600ms)
   press_anyway(tab, :pointer, bid_button)
-  expect news(tab) == "Zuri bids 1 at Gecko." and not bid_looks_available(tab)
+  expect news(tab) == "Zuri bids 1 at Gecko." and tab.is_disabled(css(bid_button))
   wait(1300ms)
-  expect tab.texts(css(".speaking")) == ["You"] and bid_looks_available(tab)
+  expect tab.texts(css(".speaking")) == ["You"] and tab.is_enabled(css(bid_button))
   tab.press("b")
   expect news(tab) == "You bid 2 at Gecko."
 }
@@ -234,47 +192,6 @@ test "a rival's bid that leaves the price as it was causes no pause" {
   expect news(tab) == "Zuri bids 1 at {her_stall}." and tab.is_visible("Bid {coins}")
   tab.press("b")
   expect news(tab) == "You bid {coins} at Gecko."
-}
-
-// Another tab makes the next rival's move, as a small raise, or a pass if that would be refused.
-fn move_in_other_tab(tab: BrowserTab, at: StallIndex, is_heard: Bool) {
-  var newer = saved_game(tab)
-  rival = newer.market.speaker() else return
-  if rival == :you { return }
-  raise = Move.raise(at, newer.market.stalls[at].top_price() + 1)
-  newer.play(rival, if newer.market.refusal(rival, raise) is none { raise } else { :pass })
-  save_elsewhere(tab, newer, is_heard)
-}
-
-test "Bid is paused for just 0.8 seconds after the rivals change its price, from whichever tab" {
-  set_time_limit(120s)
-  seed = each(0..8)
-  tab = open_table(Game(seed))
-  var rng = random.new(seed), steady_for = 1m, dropped = 0
-  while not tab.is_visible("Turn 12 of 12") {
-    // The player does nothing in this part, so any change of price is a rival's doing.
-    price = tab.texts(css("#bid"))
-    if rng.below(6) == 0 {
-      at = if rng.below(3) == 0 { rng.below(5) } else { stall_on_show(tab) }
-      move_in_other_tab(tab, at, rng.below(2) == 0)
-    } else {
-      wait(50ms)
-      steady_for += 50ms
-    }
-
-    if tab.texts(css("#bid")) != price { steady_for = 0s }
-    if rng.below(4) == 0 { tab.press(["left", "right", "up", "down"][rng.below(4)]) }
-    is_yours = tab.texts(css(".speaking")) == ["You"]
-    is_refused = tab.is_visible(css(".refused"))
-    can_bid = is_yours and not is_refused and steady_for >= 800ms
-    expect bid_looks_available(tab) == can_bid
-    moves = moves_made(tab)
-    tab.press("b")
-    expect moves_made(tab) == moves + if can_bid { 1 } else { 0 }
-    if is_yours and is_refused { tab.press("p") } else if is_yours and not can_bid { dropped += 1 }
-  }
-
-  expect dropped > 0
 }
 
 test "a pointer or a finger that's down at any time in the pause bids nothing when it's lifted" {

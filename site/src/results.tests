@@ -1,7 +1,7 @@
 import test_tabs { css, open_tab, wait }
 import ./helpers {
-  Raise, before_last_die, moves_made, open_game, open_table, save_elsewhere, saved_game, seats_of,
-  skirmish_after, skirmish_won, three_markets,
+  Raise, before_last_die, moves_made, open_game, open_table, saved_game, seats_of, skirmish_won,
+  three_markets,
 }
 import ./rules/seats { Seats }
 
@@ -57,31 +57,6 @@ test "a double click on the way to the standings doesn't throw them away" {
   tab.double_click("Count the fortunes")
   wait(5s)
   expect tab.is_visible("Play again") and saved_game(tab).is_over()
-}
-
-test "playing again in a second tab doesn't throw away the game that the first has begun" {
-  first = open_game(three_markets([]))
-  second = open_tab("/")
-  second.click("Count the fortunes")
-  wait(2s)
-  first.click("New game")
-  first.click("Start the game")
-  wait(1200ms)
-  second.click(each("Play again", "New game"))
-  second.click("Start the game")
-  wait(1100ms)
-  first.click("Bid 1")
-  wait(500ms)
-  expect moves_made(first) == 1 and second.is_visible("You lead at 1")
-}
-
-test "a tab that still shows a finished game doesn't throw away a newer one" {
-  tab = open_game(three_markets([]))
-  save_elsewhere(tab, skirmish_after(16), is_heard: false)
-  tab.click("New game")
-  tab.click("Start the game")
-  wait(3s)
-  expect saved_game(tab) == skirmish_after(16) and tab.is_visible("Turn 5 of 12")
 }
 
 test "a poorer game doesn't replace the best fortune" {

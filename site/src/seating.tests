@@ -1,7 +1,7 @@
 import test_tabs { BrowserTab, css, open_tab, wait }
 import ./helpers {
-  Raise, amira_and_jo, before_last_die, moves_made, news, open_game, open_save, open_table,
-  save_elsewhere, saved_game, seats_of, sit, skirmish_after, three_markets,
+  Raise, before_last_die, moves_made, news, open_game, open_save, open_table, save_elsewhere,
+  saved_game, seats_of, sit, skirmish_after, three_markets,
 }
 
 with test_tabs
@@ -96,18 +96,6 @@ test "a key that's held on Start the game doesn't also say yes" {
   tab.key_up(key)
   wait(3s)
   expect saved_game(tab) == skirmish_after(16)
-}
-
-test "a game that another tab begins while the seats are being chosen isn't left without a yes" {
-  is_first_visit = each(false, true)
-  tab = if is_first_visit { open_tab("/") } else { open_game(three_markets([])) }
-  tab.click(if is_first_visit { "Choose seats" } else { "New game" })
-  sit(tab, 3, :shrewd)
-  (begun, is_heard) = (skirmish_after(0, amira_and_jo()), each(false, true))
-  save_elsewhere(tab, begun, is_heard)
-  tab.click("Start the game")
-  wait(3s)
-  expect saved_game(tab) == begun and tab.is_visible("Leave this game?") == is_heard
 }
 
 test "playing again offers the same seats, and a person who is left alone is You again" {

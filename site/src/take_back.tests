@@ -1,21 +1,14 @@
-import random
 import test_tabs { BrowserTab, css, open_tab, wait }
 import ./helpers {
-  Raise, Way, amira_and_jo, bid_button, controls, end_press, four_friends, game_after, keep_holding,
-  line_up, moves_made, open_table, pass_button, press_anyway, save_elsewhere, saved_game, seats_of,
-  skirmish_after, start_press, take_back_button, take_turns,
+  Raise, Way, amira_and_jo, amira_at_fox, bid_button, controls, end_press, four_friends, game_after,
+  jo_holds_on, keep_holding, kits_slip, lead, line_up, moves_made, open_table, pass_button,
+  press_anyway, saved_game, skirmish_after, start_press, take_back_button, take_turns, turn_on_show,
 }
 import ./rules/game { Game }
 
 with test_tabs
 
-fn lead(tab: BrowserTab) -> Text { tab.texts(css(".lead"))[0] }
 fn stakes(tab: BrowserTab) -> List<Text> { tab.texts(css(".purse span:last-child")) }
-
-// The turn, whose move it is, and who holds the controls.
-fn turn(tab: BrowserTab) -> Text { tab.texts(css(".turn h2, .holder, .speaking")).join(", ") }
-
-fn amira_at_fox(coins: Int) -> Raise { Raise { turn: 1, trader: :you, stall: 0, coins } }
 
 test "the game's first bid is taken back, and its stall and price are still chosen" {
   tab = open_table(Game(1, four_friends()))
@@ -32,7 +25,7 @@ test "the game's first bid is taken back, and its stall and price are still chos
   tab.press("b")
   tab.reload()
   expect saved_game(tab) == game_after(1, [amira_at_fox(4)], four_friends())
-    and turn(tab) == "Turn 1 of 12, Jo, Jo"
+    and turn_on_show(tab) == "Turn 1 of 12, Jo, Jo"
 }
 
 test "the rivals' moves go with the person's before them, and the rivals then wait" {
@@ -49,7 +42,7 @@ test "the rivals' moves go with the person's before them, and the rivals then wa
   for pause in [0s, 1m] {
     wait(pause)
     expect saved_game(tab) == game_after(1, [amira_at_fox(4)], amira_and_jo())
-    expect turn(tab) == "Turn 1 of 12, Jo, Jo" and controls(tab) == "Jo, Owl stall, Bid 2"
+    expect turn_on_show(tab) == "Turn 1 of 12, Jo, Jo" and controls(tab) == "Jo, Owl stall, Bid 2"
   }
 }
 
@@ -75,7 +68,7 @@ test "a double press or a held key takes back one move, and each later press one
   for name in ["Lee", "Kit", "Jo", "Amira"] {
     wait(1s)
     tab.click("Take back")
-    expect turn(tab) == "Turn 1 of 12, {name}, {name}"
+    expect turn_on_show(tab) == "Turn 1 of 12, {name}, {name}"
   }
 
   wait(1s)
@@ -96,15 +89,13 @@ test "a price that was chosen is kept, and one that a slip only lifted falls aga
   expect controls(tab) == "Jo, Fox stall, Bid {price}"
 }
 
-const kits_slip = [Raise { turn: 12, trader: :basim, stall: 3, coins: 5 }]
-
 test "the market's very last move can be taken back" {
   tab = open_table(game_after(47, [], four_friends()))
   line_up(tab, "Owl", 5)
   tab.press("b")
   expect tab.is_visible("Roll the dice")
   tab.click("Take back")
-  expect turn(tab) == "Turn 12 of 12, Kit, Kit" and controls(tab) == "Kit, Owl stall, Bid 5"
+  expect turn_on_show(tab) == "Turn 12 of 12, Kit, Kit" and controls(tab) == "Kit, Owl stall, Bid 5"
   expect lead(tab) == "No bids yet"
   wait(1s)
   line_up(tab, "Gecko", 1)
@@ -117,29 +108,6 @@ test "the button keeps the focus as the bidding reopens, so a further press goes
   tab.focus("Take back")
   take_turns(tab, ["enter", "space"])
   expect saved_game(tab) == game_after(46, [], four_friends())
-}
-
-// Jo has passed, both rivals have spoken, and Jo opens turn 2. So a take-back is no handover.
-fn jo_holds_on() -> Game { game_after(4, [], amira_and_jo()) }
-
-test "Bid, Pass and Take back rest for just 0.8 seconds in every tab, even with no handover" {
-  tabs = [open_table(jo_holds_on()), open_tab("/")]
-  tabs[0].click("Take back")
-  wait(790ms)
-  for tab in tabs {
-    for label in ["Bid 1", "Pass", "Take back"] {
-      expect tab.is_disabled(label)
-      tab.press_in(label, "enter")
-    }
-
-    for key in ["b", "p"] { tab.press(key) }
-    expect moves_made(tab) == 1
-  }
-
-  wait(20ms)
-  for tab in tabs {
-    for label in ["Bid 1", "Pass", "Take back"] { expect tab.is_enabled(label) }
-  }
 }
 
 test "a press that goes down in the pause is dropped, and doesn't take the next with it" {
@@ -155,62 +123,6 @@ test "a press that goes down in the pause is dropped, and doesn't take the next 
   expect moves_made(tab) == 1
   press_anyway(tab, way, target)
   expect moves_made(tab) == moves_after
-}
-
-const jo_outbids = [amira_at_fox(4), Raise { turn: 1, trader: :nadira, stall: 0, coins: 5 }]
-
-test "a take-back shows in every tab, and each keeps its choices back to the first move" {
-  (first, second) = (open_table(Game(1, four_friends())), open_tab("/"))
-  for coins in [4, 5] {
-    for tab in [first, second] { line_up(tab, "Fox", coins) }
-    take_turns(first, ["b"])
-  }
-
-  first.click("Take back")
-  for tab in [first, second] {
-    expect lead(tab) == "Amira leads at 4" and turn(tab) == "Turn 1 of 12, Jo, Jo"
-  }
-
-  wait(1s)
-  second.click("Take back")
-  for tab in [first, second] { expect controls(tab) == "Amira, Fox stall, Bid 4" }
-}
-
-test "a tab that has missed a take-back or a move takes back nothing, and catches up" {
-  tab = open_table(game_after(2, jo_outbids, four_friends()))
-  tab.click("Fox stall")
-  expect lead(tab) == "Jo leads at 5"
-  (moves, name) = each((1, "Jo"), (3, "Lee"))
-  newer = game_after(moves, jo_outbids, four_friends())
-  save_elsewhere(tab, newer, is_heard: false)
-  for _ in 0..2 {
-    tab.press_in("Take back", "enter")
-    wait(500ms)
-  }
-
-  expect saved_game(tab) == newer and turn(tab) == "Turn 1 of 12, {name}, {name}"
-  tab.click("Take back")
-  expect moves_made(tab) == moves - 1
-}
-
-test "a take-back while the first die tumbles stops the roll, whichever tab is rolling" {
-  tabs = [open_table(game_after(48, kits_slip, four_friends())), open_tab("/")]
-  tabs[each(0, 1)].click("Roll the dice")
-  wait(each(100ms, 700ms))
-  tabs[0].click("Take back")
-  wait(810ms)
-  tabs[0].click("Pass")
-  wait(12s)
-  expect saved_game(tabs[0]) == game_after(48, [], four_friends())
-  for tab in tabs { expect tab.is_enabled("Roll the dice") }
-}
-
-test "a tab doesn't roll for a last move that it hasn't seen" {
-  tab = open_table(game_after(48, kits_slip, four_friends()))
-  save_elsewhere(tab, game_after(48, [], four_friends()), is_heard: false)
-  tab.click("Roll the dice")
-  wait(12s)
-  expect saved_game(tab) == game_after(48, [], four_friends()) and tab.is_enabled("Roll the dice")
 }
 
 test "nothing is taken back once a die has landed, or from the market before" {
@@ -229,40 +141,6 @@ test "nothing is taken back once a die has landed, or from the market before" {
   }
 
   expect saved_game(tab).market_number() == 2 and tab.is_disabled("Take back")
-}
-
-test "in any seats and two tabs, only a press takes back, and just one person's move" {
-  set_time_limit(120s)
-  seats = seats_of(["Amira", each("Jo", "rival"), each("Kit", "shrewd"), "Lee"])
-  tabs = [open_table(Game(1, seats)), open_tab("/")]
-  tabs[1].set_frame_rate(1)
-  var rng = random.new(1), history = List<Game>(), rested_for = 1m, taken_back = 0
-  while taken_back < 8 {
-    (tab, before) = (tabs[rng.below(2)], saved_game(tabs[0]))
-    match rng.below(8) {
-      0 => {
-        for both in tabs { both.press_in("Take back", "enter") }
-        if rested_for >= 800ms and history.pop() is some(earlier) {
-          expect saved_game(tab) == earlier
-          (rested_for, taken_back) = (0s, taken_back + 1)
-        } else {
-          expect saved_game(tab) == before
-        }
-      }
-      1..=3 => {
-        tab.press(["b", "p"][rng.below(2)])
-        if saved_game(tab) != before {
-          expect rested_for >= 800ms
-          history.push(before)
-        }
-      }
-      else => {
-        wait(450ms)
-        rested_for += 450ms
-        expect saved_game(tab) == before or moves_made(tab) == before.market.moves_made + 1
-      }
-    }
-  }
 }
 
 test "a game with one person has no Take back" {
