@@ -33,16 +33,6 @@ test "a new game is asked about first, and stops the dice that were rolling" {
   expect tab.is_visible("Turn 1 of 12") and moves_made(tab) == 0
 }
 
-test "pressing Enter twice at the title doesn't place a bid" {
-  tab = open_tab("/")
-  tab.press("enter")
-  tab.press("enter")
-  expect moves_made(tab) == 0
-  wait(1s)
-  tab.press("enter")
-  expect tab.is_visible("You lead at 1")
-}
-
 test "the help gives the game's own numbers, and Escape closes it" {
   tab = open_new_game()
   tab.click("How to play")

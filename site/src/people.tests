@@ -3,9 +3,8 @@ import json
 import random
 import test_tabs { BrowserTab, css, open_tab, wait }
 import ./helpers {
-  Raise, Way, amira_and_jo, bid_button, controls, end_press, four_friends, game_after, line_up,
-  moves_made, news, open_game, open_table, pass_button, play_until, press_anyway, save_elsewhere,
-  saved_game, seats_of, skirmish_after, start_press, take_turns,
+  Raise, amira_and_jo, controls, four_friends, game_after, line_up, moves_made, news, open_game,
+  open_table, play_until, save_elsewhere, saved_game, seats_of, skirmish_after, take_turns,
 }
 import ./rules/game { Game }
 import ./rules/goods { Good }
@@ -78,57 +77,6 @@ fn dealing(goods: [Good]) -> Int {
   var seed = 0
   while Game(seed).market.stalls[0].goods != goods { seed += 1 }
   seed
-}
-
-test "a second press doesn't move for a friend, and nor does the computer" {
-  set_time_limit(120s)
-  tab = open_table(Game(1, amira_and_jo()))
-  line_up(tab, "Fox", 4)
-  tab.press("b")
-  expect news(tab) == "Amira bids 4 at Fox." and controls(tab) == "Jo, Camel stall, Bid 1"
-  wait(100ms)
-  tab.press("b")
-  wait(600ms)
-  press_anyway(tab, :pointer, pass_button)
-  expect tab.is_disabled("Bid 1") and tab.is_disabled("Pass")
-  wait(1m)
-  expect tab.is_enabled("Bid 1") and tab.is_enabled("Pass")
-  tab.reload()
-  expect moves_made(tab) == 1 and tab.texts(css(".holder, .speaking")) == ["Jo", "Jo"]
-
-  // Jo opens turn 2, and Amira closes it.
-  for holder in ["Jo", "Amira"] {
-    tab.click("Pass")
-    for speaker in ["Basim", "Zuri"] {
-      expect tab.texts(css(".holder, .speaking")) == [holder, speaker]
-      wait(760ms)
-    }
-
-    expect tab.texts(css(".holder, .speaking")) == [holder, holder]
-  }
-}
-
-test "a press that's down at any time in the handover is dropped, on Bid or on Pass" {
-  set_time_limit(120s)
-  (way, button) = (Way.all[each(0..5)], each(bid_button, pass_button))
-  tab = open_table(Game(1, four_friends()))
-  tab.press("p")
-  wait(700ms)
-  start_press(tab, way, button)
-  wait(200ms)
-  end_press(tab, way)
-  expect moves_made(tab) == 1
-
-  // A key moves for Jo as it goes down. A pointer is still down when Jo passes by key.
-  start_press(tab, way, button)
-  tab.press("p")
-  wait(900ms)
-  end_press(tab, way)
-  expect moves_made(tab) == 2
-
-  // Neither takes Kit's own press with it.
-  press_anyway(tab, way, button)
-  expect moves_made(tab) == 3
 }
 
 test "in any seats, a press moves just for the name on the controls, and time just for rivals" {

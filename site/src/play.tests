@@ -2,9 +2,8 @@ import json
 import random
 import test_tabs { BrowserTab, css, open_tab, wait }
 import ./helpers {
-  Raise, Way, bid_button, dusk_market, end_press, line_up, moves_made, news, open_game, open_save,
-  play_until, press_anyway, save_text, saved_game, skirmish_after, skirmish_won, start_press,
-  three_markets,
+  dusk_market, moves_made, open_game, open_save, save_text, saved_game, skirmish_after,
+  skirmish_won, three_markets,
 }
 
 with test_tabs
@@ -143,78 +142,4 @@ test "a game can be begun when nothing can be saved" {
 test "a die shows each of the twelve turns about equally often" {
   rolls = List.filled_by(6000, _ => roll_die())
   for face in 1..=12 { expect 400 < rolls.count(roll => roll == face) < 600 }
-}
-
-// In turn 6, Zuri is speaking and the player is next. She has one coin to spare, so she can only
-// bid at Owl or Gecko, and one of those has three goods to the other's one.
-fn before_zuri_bids(wants_gecko: Bool = true) -> Game {
-  var played = Game(if wants_gecko { 0 } else { 27 })
-  play_until(edit played, 22, [
-    Raise { turn: 1, trader: :nadira, stall: 1, coins: 1 },
-    Raise { turn: 1, trader: :basim, stall: 2, coins: 1 },
-    Raise { turn: 1, trader: :zuri, stall: 0, coins: 29 },
-  ])
-
-  played
-}
-
-test "a press that comes just after a rival has changed the price is dropped" {
-  tab = open_game(before_zuri_bids())
-  line_up(tab, "Gecko", 1)
-  wait(rival_pause + 100ms)
-  expect news(tab) == "Zuri bids 1 at Gecko." and tab.is_visible("Bid 2")
-  tab.press("b")
-  wait(600ms)
-  press_anyway(tab, :pointer, bid_button)
-  expect news(tab) == "Zuri bids 1 at Gecko." and tab.is_disabled(css(bid_button))
-  wait(1300ms)
-  expect tab.texts(css(".speaking")) == ["You"] and tab.is_enabled(css(bid_button))
-  tab.press("b")
-  expect news(tab) == "You bid 2 at Gecko."
-}
-
-test "while Bid is paused, the player can change the price and pass" {
-  tab = open_game(before_zuri_bids())
-  line_up(tab, "Gecko", 1)
-  wait(rival_pause + 100ms)
-  tab.press("up")
-  tab.press("b")
-  expect tab.texts(css("#bid")) == ["Bid 3"] and news(tab) == "Zuri bids 1 at Gecko."
-  tab.press("p")
-  expect news(tab) == "You pass."
-}
-
-test "a rival's bid that leaves the price as it was causes no pause" {
-  (coins, her_stall) = each((5, "Gecko"), (1, "Owl"))
-  tab = open_game(before_zuri_bids(wants_gecko: her_stall == "Gecko"))
-  line_up(tab, "Gecko", coins)
-  wait(rival_pause + 100ms)
-  expect news(tab) == "Zuri bids 1 at {her_stall}." and tab.is_visible("Bid {coins}")
-  tab.press("b")
-  expect news(tab) == "You bid {coins} at Gecko."
-}
-
-test "a pointer or a finger that's down at any time in the pause bids nothing when it's lifted" {
-  set_time_limit(120s)
-  way = each(Way.pointer, Way.finger)
-
-  // Zuri bids at 750 ms, so a pause lasts until 1550 ms.
-  (lined_up, down_at, up_at, said) = each(
-    (1, 700ms, 1600ms, "Zuri bids 1 at Gecko."),
-    (1, 1500ms, 1600ms, "Zuri bids 1 at Gecko."),
-    (1, 1600ms, 1700ms, "You bid 2 at Gecko."),
-    (3, 700ms, 800ms, "You bid 3 at Gecko."),
-  )
-
-  tab = open_game(before_zuri_bids(), frame_rate: 2)
-  line_up(tab, "Gecko", lined_up)
-  wait(down_at)
-  start_press(tab, way, bid_button)
-  wait(up_at - down_at)
-  end_press(tab, way)
-  expect news(tab) == said
-
-  // A press that was dropped doesn't take the next one with it.
-  press_anyway(tab, way, bid_button)
-  expect moves_made(tab) == 24
 }

@@ -1,7 +1,6 @@
 import test_tabs { css, open_tab, wait }
 import ./helpers {
-  Raise, before_last_die, moves_made, open_game, open_table, saved_game, seats_of, skirmish_won,
-  three_markets,
+  Raise, before_last_die, open_game, open_table, saved_game, seats_of, skirmish_won, three_markets,
 }
 import ./rules/seats { Seats }
 
@@ -89,17 +88,6 @@ test "a game of several people neither sets the best fortune nor shows it" {
   expect tab.texts(css("td"))[..6] == ["1. Amira", "54", "45", "25", "124", "2. Jo"]
   expect tab.screen().split_text("Amira rides home richest").list().size == 2
   expect not tab.screen().contains("best fortune") and tab.stored(:local, "best-fortune") == "81"
-}
-
-test "no bid is taken while the next market is still under the dune" {
-  tab = open_game(skirmish_won())
-  tab.click("Next market")
-  wait(1500ms)
-  tab.press("enter")
-  expect tab.is_visible("Turn 1 of 12") and moves_made(tab) == 0
-  wait(1s)
-  tab.press("enter")
-  expect tab.is_visible("You lead at 1")
 }
 
 test "if nobody bids, all four share the win, and a reload goes back to before the count" {

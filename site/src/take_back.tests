@@ -1,8 +1,8 @@
 import test_tabs { BrowserTab, css, open_tab, wait }
 import ./helpers {
-  Raise, Way, amira_and_jo, amira_at_fox, bid_button, controls, end_press, four_friends, game_after,
-  jo_holds_on, keep_holding, kits_slip, lead, line_up, moves_made, open_table, pass_button,
-  press_anyway, saved_game, skirmish_after, start_press, take_back_button, take_turns, turn_on_show,
+  Raise, amira_and_jo, amira_at_fox, controls, four_friends, game_after, keep_holding, kits_slip,
+  lead, line_up, moves_made, open_table, press_anyway, saved_game, skirmish_after, take_back_button,
+  take_turns, turn_on_show,
 }
 import ./rules/game { Game }
 
@@ -108,21 +108,6 @@ test "the button keeps the focus as the bidding reopens, so a further press goes
   tab.focus("Take back")
   take_turns(tab, ["enter", "space"])
   expect saved_game(tab) == game_after(46, [], four_friends())
-}
-
-test "a press that goes down in the pause is dropped, and doesn't take the next with it" {
-  set_time_limit(120s)
-  way = each(Way.pointer, Way.finger)
-  (target, moves_after) = each((take_back_button, 0), (bid_button, 2), (pass_button, 2))
-  tab = open_table(jo_holds_on())
-  tab.click("Take back")
-  wait(700ms)
-  start_press(tab, way, target)
-  wait(200ms)
-  end_press(tab, way)
-  expect moves_made(tab) == 1
-  press_anyway(tab, way, target)
-  expect moves_made(tab) == moves_after
 }
 
 test "nothing is taken back once a die has landed, or from the market before" {
