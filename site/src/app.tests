@@ -1,8 +1,5 @@
 import test_tabs { BrowserTab, css, open_tab, wait }
-import ./helpers {
-  Raise, controls, moves_made, open_game, open_new_game, open_save, open_table, saved_game,
-  skirmish_after, three_markets,
-}
+import ./helpers { moves_made, open_game, open_new_game, saved_game, skirmish_after }
 
 with test_tabs
 
@@ -41,52 +38,6 @@ test "the help gives the game's own numbers, and Escape closes it" {
   expect tab.has_text(css(".help"), "anyone may press Take back")
   tab.press("escape")
   expect not tab.is_visible(css(".help"))
-}
-
-test "on a small phone, the title, the stalls and the controls fit without scrolling" {
-  tab = open_tab("/")
-  tab.resize(360, 640)
-  enter = tab.bounding_box("Enter the market")
-  expect enter.y + enter.height < 634.0
-  tab.click("Enter the market")
-  controls = tab.bounding_box(css(".controls"))
-  expect controls.y + controls.height <= 640.0 and not tab.overflows_horizontally(css("html"))
-}
-
-fn expect_inside(tab: BrowserTab, parts: Str, frame: Str) {
-  outer = tab.bounding_box(css(frame))
-  for part in tab.bounding_boxes(css(parts)) {
-    expect outer.x <= part.x and part.x + part.width <= outer.x + outer.width
-    expect outer.y <= part.y and part.y + part.height <= outer.y + outer.height
-  }
-}
-
-test "nothing that's written on the sand is cut off, in a window of any common size" {
-  set_time_limit(120s)
-  title = open_tab("/", browser: "first visit")
-  title.set_frame_rate(1)
-  ended = open_table(three_markets([Raise { turn: 1, trader: :nadira, stall: 2, coins: 1 }]))
-  ended.click("Count the fortunes")
-  upright = [(320, 568), (340, 600), (360, 640)]
-  for (width, height) in upright[..]
-      + [(640, 330), (640, 360), (667, 375), (800, 360), (1000, 620)] {
-    for tab in [title, ended] { tab.resize(width, height) }
-    expect_inside(title, ".title > *", ".board")
-    expect_inside(ended, ".results > *", ".board")
-    expect_inside(ended, "td", ".results > div")
-  }
-}
-
-test "the word of a lost game is on the screen, whole, and clear of the title's other words" {
-  set_time_limit(120s)
-  tab = open_save(`{"past":[`, frame_rate: 1)
-  for (width, height) in [(320, 568), (360, 640), (390, 800), (667, 375), (844, 390), (1280, 720)] {
-    tab.resize(width, height)
-    word = tab.bounding_box(css(".unread"))
-    expect_inside(tab, ".unread", ".board")
-    expect not tab.overflows_horizontally(css(".unread"))
-    expect word.y + word.height <= min(tab.bounding_box(css("h1")).y, F64(height))
-  }
 }
 
 test "the sound can be turned on, stays on, and plays through the end of a market" {

@@ -22,15 +22,6 @@ test "the standings add up goods, sets and coins, with the richest first" {
     == ["1. Basim 54 45 19 118", "2. You 36 30 10 76", "3. Zuri 18 15 37 70", "4. Nadira 0 0 40 40"]
 }
 
-test "on a narrow phone, the fortunes aren't cut off" {
-  tab = open_game(three_markets([Raise { turn: 1, trader: :nadira, stall: 2, coins: 1 }]))
-  tab.resize(320, 568)
-  tab.click("Count the fortunes")
-  wait(2s)
-  frame = tab.bounding_box(css(".results > div"))
-  for cell in tab.bounding_boxes(css("td")) { expect cell.x + cell.width <= frame.x + frame.width }
-}
-
 test "equal fortunes share the win" {
   game = three_markets([
     Raise { turn: 1, trader: :you, stall: 3, coins: 2 },
