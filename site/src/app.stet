@@ -7,10 +7,12 @@ import ./board { Board }
 import ./closing { Closing }
 import ./dialogs
 import ./help { Help }
+import ./journey
 import ./keys
 import ./last_move
 import ./look { cloth, ink, market_names }
 import ./play
+import ./rolling
 import ./roster { Holdings, Roster }
 import ./rules/game { Game, market_count }
 import ./rules/rivals { choose_move }
@@ -50,21 +52,21 @@ claim before play.save(seen, step) {
 }
 
 // A stall only closes on a die that was drawn for that stall, and only `land_die` can draw one.
-claim never uses play.roll_die except [play.die_for]
-claim never uses play.die_for except [play.land_die]
+claim never uses rolling.roll_die except [rolling.die_for]
+claim never uses rolling.die_for except [rolling.land_die]
 
 claim before play.save(_, step) {
-  if step is :die(at, face) { play.die_for(at) returned some(face) }
+  if step is :die(at, face) { rolling.die_for(at) returned some(face) }
 }
 
 // Every die comes from a press on Roll the dice, and not from one in a pause. It's for the game,
 // the market and the bids that were on show at that press.
-claim never uses play.game_to_roll except [play.roll]
-claim never uses play.roll except [Closing]
+claim never uses rolling.catch_up_to_roll except [rolling.roll]
+claim never uses rolling.roll except [Closing]
 
 claim before play.save(seen, step) {
   if step is :die(_, _) {
-    any play.game_to_roll() returned some(shown) { is_as_shown(seen, shown) }
+    any rolling.catch_up_to_roll() returned some(shown) { is_as_shown(seen, shown) }
   }
 }
 
@@ -107,11 +109,9 @@ claim never uses dialog.confirm except [game_to_leave]
 claim before choose_move(seen, trader) { not seen.seats.is_person(trader) }
 
 view Page() {
-  live has_begun = play.stage != :title
-
   <div
     class="game dark"
-    class.unbegun={not @has_begun}
+    class.unbegun={not play.has_begun}
     class.company={not play.seats.is_solo()}
     on.pointerup={sounds.wake()}
     on.keydown={
@@ -119,12 +119,12 @@ view Page() {
       keys.hear(event)
     }
   >
-    if @has_begun { <Header/> }
+    if play.has_begun { <Header/> }
     <main>
       <Board/>
-      if @has_begun { <Controls/> }
+      if play.has_begun { <Controls/> }
     </main>
-    if @has_begun { <Roster/> }
+    if play.has_begun { <Roster/> }
     if dialogs.open == :help { <Help on.close={dialogs.close()}/> }
     if dialogs.open == :seats {
       <Seating last={play.seats} on.start={start_game(value)} on.close={dialogs.close()}/>
@@ -169,7 +169,7 @@ view Controls() {
   >
     if play.market.speaker() is some(speaker) { <Bidding speaker={speaker}/> } else { <Closing/> }
     <p class="news" role="status">
-      if play.stage != :results { {news_text(play.seats, play.market)} }
+      if journey.stage != :results { {news_text(play.seats, play.market)} }
     </p>
     <div class="own-goods">
       <span>{subject(play.seats, play.holder, "have", "has")}</span>
@@ -184,12 +184,13 @@ action start_game(seats: Seats) {
   skip if running
 
   dialogs.close()
-  if play.stage == :title {
-    play.begin(seats)
+  if journey.stage == :title {
+    journey.begin(seats)
   } else if play.game.is_over() {
-    play.cross_desert(play.game, :next_game(seats))
-  } else if await game_to_leave() is some(asked) and play.is_still_played(asked) {
-    play.cross_desert(asked, :new_game(seats))
+    journey.cross_desert(play.game, :play_again(seats))
+  } else if await game_to_leave() is some(asked) {
+    play.catch_up()
+    if play.game.is_same_game(asked) { journey.cross_desert(asked, :abandon_game(seats)) }
   }
 }
 

@@ -1,7 +1,9 @@
 // The canvas, and the loop that paints it.
 import browser
+import ./journey
 import ./play
 import ./results { Results }
+import ./rolling
 import ./scene/layout { Layout }
 import ./scene/motion { Burial, Motion, Scene }
 import ./scene/scene { draw_scene }
@@ -10,12 +12,12 @@ import ./title { Title }
 
 live scene = Scene {
   game: play.game,
-  chosen: if play.stage == :title { none } else { play.market.speaker().map(_ => play.chosen) },
-  rolling: play.rolling,
-  burial: burial_at(play.stage),
+  chosen: if journey.stage == :title { none } else { play.market.speaker().map(_ => play.chosen) },
+  rolling: rolling.tumbling,
+  burial: burial_at(journey.stage),
 }
 
-table burial_at(stage: play.Stage) -> Burial {
+table burial_at(stage: journey.Stage) -> Burial {
   :title    => :rugs
   :market   => :nothing
   :crossing => :everything
@@ -29,7 +31,7 @@ pub view Board() {
       aria-label="Five stalls in the desert"
       on.mount={await animate(element)}
     ></canvas>
-    match play.stage {
+    match journey.stage {
       :title => <Title/>
       :market => <StallButtons/>
       :crossing => {}

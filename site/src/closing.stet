@@ -1,9 +1,11 @@
 // The controls from the end of a market's bidding until the next market, or the next game.
 import ./best
 import ./dialogs
+import ./journey
 import ./look { market_names }
 import ./move_button { MoveButton }
 import ./play
+import ./rolling
 import ./rules/game { allowance }
 import ./take_back
 import ./wording { luck_text, odds_text }
@@ -16,14 +18,16 @@ live step: Step = if not play.market.is_settled() {
   :roll
 } else if not play.game.is_over() {
   :next_market
-} else if play.wants_results {
+} else if journey.wants_results {
   :play_again
 } else {
   :count_fortunes
 }
 
-live is_busy =
-  play.is_rolling or play.count_fortunes.running or play.stage == :crossing or play.is_arriving
+live is_busy = rolling.is_under_way
+  or journey.count_fortunes.running
+  or journey.stage == :crossing
+  or play.is_arriving
 
 live is_paused = @step == :roll and play.is_roll_paused
 
@@ -53,9 +57,9 @@ pub view Closing() {
 fn take_step() {
   if @is_busy { return }
   match @step {
-    :roll => play.roll()
-    :next_market => play.cross_desert(play.game, :next_market)
-    :count_fortunes => play.count_fortunes()
+    :roll => rolling.roll()
+    :next_market => journey.cross_desert(play.game, :next_market)
+    :count_fortunes => journey.count_fortunes()
     :play_again => dialogs.show(:seats)
   }
 }

@@ -1,5 +1,6 @@
 // The keys for bidding. One list feeds both the listener and the help, so they can't disagree.
 import widgets/shortcuts { Command }
+import ./journey
 import ./play
 import ./rules/market { stall_count }
 
@@ -17,7 +18,7 @@ pub const commands: List<Command<Key>> = [
 var listener = shortcuts.Listener()
 
 pub fn hear(event: KeyEvent) {
-  if play.stage != :market or play.market.speaker() is none { return }
+  if journey.stage != :market or play.market.speaker() is none { return }
   key = key_for(event) else return
   match key {
     :left => play.choose(max(play.chosen - 1, 0))

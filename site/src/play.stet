@@ -1,13 +1,11 @@
 // The game that's being played, and everything that changes it.
 import storage
-import ./best
 import ./dialogs
+import ./journey
 import ./last_move
 import ./rules/game { Game }
 import ./rules/market { Move, StallIndex }
 import ./rules/rivals { choose_move }
-import ./rules/seats { Seats }
-import ./rules/stall { Turn, turn_count }
 import ./rules/steps { Step }
 import ./rules/traders { Trader, trader_count }
 import ./sounds
@@ -17,18 +15,11 @@ const handover_pause = 800ms
 const price_pause = 800ms
 const take_back_pause = 800ms
 const rival_pause = 750ms
-const tumble_time = 800ms
-const sale_pause = 1300ms
-const burial_time = 1400ms
-
-pub type Stage = title | market | crossing | results
-
-// `next_game` only follows a game that's over, and `new_game` leaves one that may not be.
-pub type Destination = next_market | next_game(Seats) | new_game(Seats)
 
 // Every move is saved as it's made, so a reload can't take one back.
-var first_seed = new_seed()
+pub var first_seed = new_seed()
 live saved = storage.slot("game", Game(@first_seed))
+pub live has_begun = @saved.found is not none
 pub live is_save_lost = @saved.is_unreadable and @saved.found is none
 pub live game = @saved.value
 pub live market = @game.market
@@ -36,7 +27,7 @@ pub live seats = @game.seats
 pub live holder = @game.holder()
 
 pub live is_arriving = arrive.running
-live takes_presses = @stage == :market and not @is_arriving and not @is_rewinding
+live takes_presses = journey.stage == :market and not @is_arriving and not @is_rewinding
 pub live can_move = @takes_presses and @market.speaker() == @holder and not @is_move_paused
 pub live can_take_back = @takes_presses and @game.can_take_back()
 pub live is_move_paused = @is_handing_over or @is_rewinding or dialogs.pause.running
@@ -49,18 +40,6 @@ live is_rewinding = @game.has_lost_move_of(@known_game) or pause_for_take_back.r
 // The person who has had the controls for long enough to use them.
 var settled_holder: Trader? = @holder
 live is_handing_over = @settled_holder != @holder
-
-pub var wants_results = false
-
-pub live stage: Stage = if @saved.found is none {
-  :title
-} else if cross_desert.running {
-  :crossing
-} else if @wants_results and @game.is_over() {
-  :results
-} else {
-  :market
-}
 
 // Each person's own stall and price, by seat. They start at Camel.
 data Choice { stall: StallIndex = 2, price: Int = 0 }
@@ -78,11 +57,14 @@ pub live is_too_dear = @offer > @market.bid_limit(@holder, @chosen)
 var known_offer = @offer
 pub live is_bid_paused = pause_bid.running
 
-fn new_seed() -> Int { Random.below(1_000_000_000) }
+pub fn new_seed() -> Int { Random.below(1_000_000_000) }
+
+// Reads the save again, since a tab isn't always told what others have saved.
+pub fn catch_up() { @saved.read_again() }
 
 // This is the only way to the saved game, as app.stet claims. `seen` is the game that the step was
 // chosen for. If a newer one has been saved, this tab just catches up, and the result is false.
-fn save(seen: Game, step: Step) -> ignorable Bool {
+pub fn save(seen: Game, step: Step) -> ignorable Bool {
   // A person only moves in the game on show, while the controls are theirs, and not in the pause
   // after they got them.
   proved require if step is :move(trader, _) and seen.seats.is_person(trader) {
@@ -106,29 +88,15 @@ fn save(seen: Game, step: Step) -> ignorable Bool {
   @saved.change(it => it.apply_to_seen(seen, step))
 }
 
-// Saving the first game is what leaves the title behind. The slot only writes over unreadable text
-// if its value changes, so that takes a new deal.
-pub fn begin(seats: Seats) {
-  seed = if @is_save_lost { new_seed() } else { @first_seed }
-  if is_stand_in(@game) { save(@game, :new_game(seed, seats)) }
-  arrive()
-}
-
 // Whether this is just the game behind the title, because none that can be read is saved.
-fn is_stand_in(seen: Game) -> Bool {
+pub fn is_stand_in(seen: Game) -> Bool {
   claim if result { @saved.found is none and seen == @game }
 
   @saved.found is none and seen == @game
 }
 
-// Catches up, and says whether no other game has begun since this one.
-pub fn is_still_played(seen: Game) -> Bool {
-  @saved.read_again()
-  @game.is_same_game(seen)
-}
-
 // Nobody can move for a moment, so that a second press doesn't bid on a market unseen.
-action arrive() {
+pub action arrive() {
   restart if running
 
   await sleep(arrival_pause)
@@ -155,6 +123,11 @@ pub fn change_offer(step: Int) {
   if @lowest_offer <= @offer + step <= @highest_offer { want_price(@offer + step) }
 }
 
+pub fn drop_prices() {
+  for edit choice in @choices { choice.price = 0 }
+  @known_offer = @offer
+}
+
 fn want_price(coins: Int) {
   @choices[Int(@holder)].price = coins
   @known_offer = @offer
@@ -165,10 +138,7 @@ fn want_price(coins: Int) {
 task watch_game {
   restart on @game
 
-  if not @game.has_bids_of(@known_game) {
-    stop_dice()
-    if @market.speaker() is none { last_move.note_seen() }
-  }
+  if not @game.has_bids_of(@known_game) and @market.speaker() is none { last_move.note_seen() }
 
   if @game.has_lost_move_of(@known_game) {
     pause_for_take_back()
@@ -259,7 +229,7 @@ pub fn take_back() {
 fn presses_take_back() -> Bool { @can_take_back }
 
 task play_rivals {
-  run while @stage == :market
+  run while journey.stage == :market
     and @market.speaker() is some(speaker)
     and not @seats.is_person(speaker)
   restart on @game
@@ -269,103 +239,4 @@ task play_rivals {
   if not @seats.is_person(rival) {
     make_move(@game, rival, choose_move(@game, rival, new_seed()))
   }
-}
-
-// The stall whose die is in the air.
-pub var rolling: StallIndex? = none
-
-pub live is_rolling = roll_dice.running
-
-pub fn roll() {
-  if game_to_roll() is some(shown) { roll_dice(shown) }
-}
-
-// The game on show, if a press on Roll the dice counts. app.stet claims that every die starts here.
-fn game_to_roll() -> Game? {
-  claim if result is some(shown) {
-    shown == old @game and not last_move.pause.running and not dialogs.pause.running
-  }
-
-  shown = @game
-  @saved.read_again()
-  last_move.catch_up()
-  if @game != shown { arrive() }
-  if @game.has_bids_of(shown) and not @is_roll_paused { shown } else { none }
-}
-
-// A die is drawn from the browser's own randomness as it stops, and is saved in the same moment.
-action roll_dice(shown: Game) {
-  skip if running
-
-  @wants_results = false
-  while @market.next_to_close() is some(at) {
-    @rolling = at
-    sounds.tumble()
-    await sleep(tumble_time)
-    land_die(shown, at)
-    @rolling = none
-    sounds.sale(@seats, @market.stalls[at].sale()?.trader)
-    if @game.is_over() and @seats.is_solo() { best.note(@game.fortune(:you)) }
-    await sleep(sale_pause)
-  }
-}
-
-fn stop_dice() {
-  roll_dice.stop()
-  @rolling = none
-}
-
-fn land_die(shown: Game, at: StallIndex) {
-  // Nothing waits between drawing the die and saving it.
-  claim never uses Timer
-
-  if @game.has_bids_of(shown) { save(@game, :die(at, die_for(at) else return)) }
-}
-
-// There's none if another tab has closed the stall while the die tumbled.
-fn die_for(at: StallIndex) -> Turn? {
-  claim (result is none) == (@market.next_to_close() != at)
-  claim before roll_die() { old @market.speaker() is none }
-  claim roll_die.calls.size <= 1
-  claim if result is some(face) { roll_die returned face }
-
-  if @market.next_to_close() == at { roll_die() } else { none }
-}
-
-fn roll_die() -> Turn {
-  // Each of twelve equally likely draws gives a turn of its own.
-  claim Random.below.calls.size == 1
-  claim any Random.below(faces) returned drawn { faces == 12 and result == drawn + 1 }
-
-  1 + Random.below(turn_count)
-}
-
-// It runs on while the standings appear, so that a double click doesn't start the next game.
-pub action count_fortunes() {
-  skip if running
-
-  @wants_results = true
-  sounds.gust(2.0)
-  await sleep(burial_time)
-}
-
-// The dune covers everything, and the wind uncovers another market. `seen` is the game that was on
-// show at the press, or at the question.
-pub action cross_desert(seen: Game, destination: Destination) {
-  restart if running
-
-  stop_dice()
-  sounds.gust(3.0)
-  await sleep(burial_time)
-  seed = new_seed()
-  match destination {
-    :next_market => save(seen, :next_market(seed))
-    :next_game(seats) => if seen.is_over() { save(seen, :new_game(seed, seats)) }
-    :new_game(seats) => if is_still_played(seen) { save(@game, :new_game(seed, seats)) }
-  }
-
-  @wants_results = false
-  for edit choice in @choices { choice.price = 0 }
-  @known_offer = @offer
-  arrive()
 }

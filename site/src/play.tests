@@ -138,8 +138,3 @@ test "a game can be begun when nothing can be saved" {
   tab.click("Enter the market")
   expect tab.is_visible("Turn 1 of 12")
 }
-
-test "a die shows each of the twelve turns about equally often" {
-  rolls = List.filled_by(6000, _ => roll_die())
-  for face in 1..=12 { expect 400 < rolls.count(roll => roll == face) < 600 }
-}

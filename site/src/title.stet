@@ -1,5 +1,6 @@
 // What a first visitor sees, written on the sand that still covers the rugs.
 import ./dialogs
+import ./journey
 import ./look { cloth }
 import ./pictures { Portrait }
 import ./play
@@ -29,7 +30,7 @@ pub view Title() {
       </li>
     </ol>
     <div class="ways-in">
-      <button class="primary" autofocus on.click={play.begin(play.seats)}>
+      <button class="primary" autofocus on.click={journey.begin(play.seats)}>
         "Enter the market"
       </button>
       <button class="choose-seats" on.click={dialogs.show(:seats)}>
