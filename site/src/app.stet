@@ -11,12 +11,15 @@ import ./journey
 import ./keys
 import ./last_move
 import ./look { cloth, ink, market_names }
+import ./moves
+import ./pauses
 import ./play
 import ./rolling
 import ./roster { Holdings, Roster }
 import ./rules/game { Game, market_count }
 import ./rules/rivals { choose_move }
 import ./rules/seats { Seats }
+import ./saving
 import ./seating { Seating }
 import ./sounds
 import ./take_back { TakeBack }
@@ -26,11 +29,13 @@ import ./wording { news_text, subject }
 
 // Only `save` can write the game. The rest keep the best fortune, the muting and a move's time.
 claim never uses Storage.set except [
-  play.save,
+  saving.save,
   best.note,
   sounds.toggle_muting,
   last_move.note_made,
 ]
+
+claim never uses play.write except [saving.save]
 
 // A step is only taken in the game that it was chosen for, whatever other tabs have saved since.
 claim never uses Game.apply except [Game.apply_to_seen]
@@ -43,7 +48,7 @@ claim never uses Game.open_next_market except [Game.apply]
 
 // A game that isn't over is only thrown away once the player has agreed to leave that very game.
 // The stand-in behind the title has never been played.
-claim before play.save(seen, step) {
+claim before saving.save(seen, step) {
   if step is :new_game(_, _) {
     seen.is_over()
       or play.is_stand_in(seen) returned true
@@ -55,7 +60,7 @@ claim before play.save(seen, step) {
 claim never uses rolling.roll_die except [rolling.die_for]
 claim never uses rolling.die_for except [rolling.land_die]
 
-claim before play.save(_, step) {
+claim before saving.save(_, step) {
   if step is :die(at, face) { rolling.die_for(at) returned some(face) }
 }
 
@@ -64,7 +69,7 @@ claim before play.save(_, step) {
 claim never uses rolling.catch_up_to_roll except [rolling.roll]
 claim never uses rolling.roll except [Closing]
 
-claim before play.save(seen, step) {
+claim before saving.save(seen, step) {
   if step is :die(_, _) {
     any rolling.catch_up_to_roll() returned some(shown) { is_as_shown(seen, shown) }
   }
@@ -77,29 +82,29 @@ spec fn is_as_shown(seen: Game, shown: Game) -> Bool {
 }
 
 // A rival only makes a move that was chosen for them in that game, so no button or key can.
-claim before play.save(seen, step) {
+claim before saving.save(seen, step) {
   if step is :move(trader, move) {
     seen.seats.is_person(trader) or choose_move(seen, trader) returned move
   }
 }
 
 // A person's move only comes from Bid or Pass, or from their keys.
-claim never uses play.presser except [play.bid, play.pass]
-claim never uses play.bid except [Bidding, keys.hear]
-claim never uses play.pass except [Bidding, keys.hear]
+claim never uses moves.presser except [moves.bid, moves.pass]
+claim never uses moves.bid except [Bidding, keys.hear]
+claim never uses moves.pass except [Bidding, keys.hear]
 
-claim before play.save(seen, step) {
+claim before saving.save(seen, step) {
   if step is :move(trader, _) and seen.seats.is_person(trader) {
-    play.presser returned some(trader)
+    moves.presser returned some(trader)
   }
 }
 
 // A take-back only comes from its button.
-claim never uses play.presses_take_back except [play.take_back]
-claim never uses play.take_back except [TakeBack]
+claim never uses moves.presses_take_back except [moves.take_back]
+claim never uses moves.take_back except [TakeBack]
 
-claim before play.save(_, step) {
-  if step is :take_back { play.presses_take_back returned true }
+claim before saving.save(_, step) {
+  if step is :take_back { moves.presses_take_back returned true }
 }
 
 // Any other question would have to start the pause after a dialog, as this one does.
@@ -208,6 +213,6 @@ fn game_to_leave() -> Game? {
     decline: "Keep playing",
   )
 
-  dialogs.pause()
+  pauses.start(:dialog)
   if is_sure { asked } else { none }
 }

@@ -1,7 +1,10 @@
 // The controls for the twelve turns of bidding.
 import icons { Icon }
+import ./choices
 import ./look { cloth, ink, stall_names }
 import ./move_button { MoveButton }
+import ./moves
+import ./pauses
 import ./pictures { Portrait }
 import ./play
 import ./rules/stall { turn_count }
@@ -19,8 +22,8 @@ pub view Bidding(speaker: Trader) {
     <SpeakingOrder speaker={speaker}/>
   </div>
   <div class="choice">
-    <strong>"{stall_names[play.chosen]} stall"</strong>
-    <span class="lead">{lead_text(play.seats, play.market.stalls[play.chosen])}</span>
+    <strong>"{stall_names[choices.stall]} stall"</strong>
+    <span class="lead">{lead_text(play.seats, play.market.stalls[choices.stall])}</span>
   </div>
   <div class="moves">
     <Stepper/>
@@ -28,22 +31,22 @@ pub view Bidding(speaker: Trader) {
       class="primary"
       id="bid"
       autofocus={@takes_focus}
-      aria-disabled={not play.can_move or play.is_too_dear or play.is_bid_paused}
-      is_paused={play.is_bid_paused or play.is_move_paused}
-      on.press={play.bid()}
+      aria-disabled={not moves.can_move(:bid) or choices.is_too_dear}
+      is_paused={pauses.drops_press(:bid)}
+      on.press={moves.bid()}
     >
-      "Bid {play.offer}"
+      "Bid {choices.offer}"
     </MoveButton>
     <MoveButton
-      aria-disabled={not play.can_move}
-      is_paused={play.is_move_paused}
-      on.press={play.pass()}
+      aria-disabled={not moves.can_move(:pass)}
+      is_paused={pauses.drops_press(:pass)}
+      on.press={moves.pass()}
     >
       "Pass"
     </MoveButton>
   </div>
-  <p class="note" class.refused={play.is_too_dear}>
-    {bid_note(play.game, play.chosen, play.offer)}
+  <p class="note" class.refused={choices.is_too_dear}>
+    {bid_note(play.game, choices.stall, choices.offer)}
   </p>
 }
 
@@ -73,15 +76,15 @@ view Stepper() {
   <div class="stepper">
     <button
       aria-label="Offer less"
-      aria-disabled={play.offer == play.lowest_offer}
-      on.click={play.change_offer(-1)}
+      aria-disabled={choices.offer == choices.lowest_offer}
+      on.click={choices.change_offer(-1)}
     >
       <Icon name={icons.minus}/>
     </button>
     <button
       aria-label="Offer more"
-      aria-disabled={play.offer == play.highest_offer}
-      on.click={play.change_offer(1)}
+      aria-disabled={choices.offer == choices.highest_offer}
+      on.click={choices.change_offer(1)}
     >
       <Icon name={icons.plus}/>
     </button>

@@ -1,5 +1,6 @@
 // The canvas, and the loop that paints it.
 import browser
+import ./choices
 import ./journey
 import ./play
 import ./results { Results }
@@ -12,7 +13,11 @@ import ./title { Title }
 
 live scene = Scene {
   game: play.game,
-  chosen: if journey.stage == :title { none } else { play.market.speaker().map(_ => play.chosen) },
+  chosen: if journey.stage == :title {
+    none
+  } else {
+    play.market.speaker().map(_ => choices.stall)
+  },
   rolling: rolling.tumbling,
   burial: burial_at(journey.stage),
 }

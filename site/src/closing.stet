@@ -4,6 +4,7 @@ import ./dialogs
 import ./journey
 import ./look { market_names }
 import ./move_button { MoveButton }
+import ./pauses
 import ./play
 import ./rolling
 import ./rules/game { allowance }
@@ -24,12 +25,9 @@ live step: Step = if not play.market.is_settled() {
   :count_fortunes
 }
 
-live is_busy = rolling.is_under_way
-  or journey.count_fortunes.running
-  or journey.stage == :crossing
-  or play.is_arriving
+live is_busy = rolling.is_under_way or journey.count_fortunes.running or journey.stage == :crossing
 
-live is_paused = @step == :roll and play.is_roll_paused
+live button: pauses.Button = if @step == :roll { :roll } else { :go_on }
 
 // One button takes each step in turn, so that it keeps the keyboard's focus.
 pub view Closing() {
@@ -40,8 +38,8 @@ pub view Closing() {
     <MoveButton
       class="primary"
       autofocus={@takes_focus}
-      aria-disabled={@is_busy or @is_paused}
-      is_paused={@is_paused}
+      aria-disabled={@is_busy or pauses.is_resting(@button)}
+      is_paused={pauses.drops_press(@button)}
       on.press={take_step()}
     >
       match @step {
@@ -55,7 +53,8 @@ pub view Closing() {
 }
 
 fn take_step() {
-  if @is_busy { return }
+  // A roll minds its own pauses, once the tab has caught up.
+  if @is_busy or pauses.is_resting(:go_on) { return }
   match @step {
     :roll => rolling.roll()
     :next_market => journey.cross_desert(play.game, :next_market)

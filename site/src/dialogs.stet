@@ -1,5 +1,5 @@
-// The page's own dialogs, and the pause after any dialog closes.
-const pause_time = 800ms
+// Which of the page's own dialogs is open.
+import ./pauses
 
 pub type Kind = help | seats
 
@@ -9,12 +9,5 @@ pub fn show(kind: Kind) { @open = kind }
 
 pub fn close() {
   @open = none
-  pause()
-}
-
-// A press that comes now may be a second one on the dialog's button.
-pub action pause() {
-  restart if running
-
-  await sleep(pause_time)
+  pauses.start(:dialog)
 }

@@ -1,8 +1,11 @@
 // The way from the title through the markets to the standings, and on to another game.
-import ./play { save }
+import ./choices
+import ./pauses
+import ./play
 import ./rolling
 import ./rules/game { Game }
 import ./rules/seats { Seats }
+import ./saving { save }
 import ./sounds
 
 const burial_time = 1400ms
@@ -27,9 +30,9 @@ pub live stage: Stage = if not play.has_begun {
 // Saving the first game is what leaves the title behind. The slot only writes over unreadable text
 // if its value changes, so that takes a new deal.
 pub fn begin(seats: Seats) {
-  seed = if play.is_save_lost { play.new_seed() } else { play.first_seed }
+  seed = if play.is_save_lost { play.new_seed() } else { play.stand_in_seed }
   if play.is_stand_in(play.game) { save(play.game, :new_game(seed, seats)) }
-  play.arrive()
+  pauses.start(:arrival)
 }
 
 // It runs on while the standings appear, so that a double click doesn't start the next game.
@@ -63,6 +66,6 @@ pub action cross_desert(seen: Game, departure: Departure) {
   }
 
   put_away_results()
-  play.drop_prices()
-  play.arrive()
+  choices.drop_prices()
+  pauses.start(:arrival)
 }

@@ -1,6 +1,8 @@
 // The keys for bidding. One list feeds both the listener and the help, so they can't disagree.
 import widgets/shortcuts { Command }
+import ./choices
 import ./journey
+import ./moves
 import ./play
 import ./rules/market { stall_count }
 
@@ -21,12 +23,12 @@ pub fn hear(event: KeyEvent) {
   if journey.stage != :market or play.market.speaker() is none { return }
   key = key_for(event) else return
   match key {
-    :left => play.choose(max(play.chosen - 1, 0))
-    :right => play.choose(min(play.chosen + 1, stall_count - 1))
-    :more => play.change_offer(1)
-    :less => play.change_offer(-1)
-    :bid => if not event.repeat { play.bid() }
-    :pass => if not event.repeat { play.pass() }
+    :left => choices.choose(max(choices.stall - 1, 0))
+    :right => choices.choose(min(choices.stall + 1, stall_count - 1))
+    :more => choices.change_offer(1)
+    :less => choices.change_offer(-1)
+    :bid => if not event.repeat { moves.bid() }
+    :pass => if not event.repeat { moves.pass() }
   }
 }
 

@@ -1,12 +1,12 @@
 // The rolling of a market's dice, one stall after another.
 import ./best
-import ./dialogs
 import ./journey
-import ./last_move
-import ./play { save }
+import ./pauses
+import ./play
 import ./rules/game { Game }
 import ./rules/market { StallIndex }
 import ./rules/stall { Turn, turn_count }
+import ./saving { save }
 import ./sounds
 
 const tumble_time = 800ms
@@ -21,21 +21,27 @@ var rolled_for: Game? = none
 pub live is_under_way = roll_dice.running
 
 pub fn roll() {
+  before = play.game
   if catch_up_to_roll() is some(shown) { roll_dice(shown) }
+
+  // This comes last, since a press still counts if all that the tab had missed was some dice.
+  if play.game != before { pauses.start(:catch_up) }
 }
 
-// Catches up with other tabs, which can start a pause. If the press on Roll the dice still counts,
-// this gives the game that was on show at it. app.stet claims that every die starts here.
+// Reads what other tabs have saved, and joins any pause after their last move. If the press on Roll
+// the dice still counts, this gives the game that was on show at it. app.stet claims that every die
+// starts here.
 fn catch_up_to_roll() -> Game? {
   claim if result is some(shown) {
-    shown == old play.game and not last_move.pause.running and not dialogs.pause.running
+    shown == old play.game
+      and not pauses.under_way.has(:last_move)
+      and not pauses.under_way.has(:dialog)
   }
 
   shown = play.game
   play.catch_up()
-  last_move.catch_up()
-  if play.game != shown { play.arrive() }
-  if play.game.has_bids_of(shown) and not play.is_roll_paused { shown } else { none }
+  pauses.join_last_move()
+  if play.game.has_bids_of(shown) and not pauses.is_resting(:roll) { shown } else { none }
 }
 
 // A die is drawn from the browser's own randomness as it stops, and is saved in the same moment.

@@ -1,4 +1,5 @@
 // A clear button lies over each stall and its rug, so that keys and screen readers can choose one.
+import ./choices
 import ./look { stall_names }
 import ./play
 import ./rules/goods { added_worth, coins_per_good }
@@ -18,9 +19,9 @@ view StallButton(at: StallIndex, stall: Stall) {
     class="plain"
     aria-label="{stall_names[at]} stall"
     aria-describedby="goods-{at} caption-{at}"
-    aria-pressed={at == play.chosen and play.market.speaker() is not none}
+    aria-pressed={at == choices.stall and play.market.speaker() is not none}
     disabled={play.market.speaker() is none}
-    on.click={play.choose(at)}
+    on.click={choices.choose(at)}
   >
     <span id="goods-{at}" class="sr-only">
       "Sells {goods_text(stall.goods)}. {lead_text(play.seats, stall)}."

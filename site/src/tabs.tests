@@ -10,6 +10,7 @@ import ./helpers {
 }
 import ./rules/game { Game }
 import ./rules/market { Move, StallIndex }
+import ./rules/seats { Seats }
 import ./wording { news_text }
 
 with test_tabs
@@ -237,6 +238,14 @@ test "Bid is paused for just 0.8 seconds after the rivals change its price, from
   }
 
   expect dropped > 0
+}
+
+test "another tab's new game only pauses Bid for its price if one person is playing" {
+  seats = each(four_friends(), Seats())
+  tab = open_table(skirmish_after(16, seats))
+  expect tab.is_enabled("Bid 12")
+  save_elsewhere(tab, Game(2, seats))
+  expect tab.is_disabled("Bid 1") == seats.is_solo()
 }
 
 test "the controls pass in every tab, and each pauses" {

@@ -2,6 +2,7 @@
 // stays put when the bidding ends.
 import icons { Icon }
 import ./move_button { MoveButton }
+import ./moves
 import ./play
 
 // A button that appears mustn't take the focus from this one, or it would get the press.
@@ -9,14 +10,15 @@ pub fn has_focus() -> Bool {
   Window.find("#take-back", "id").any(((_, is_focused)) => is_focused)
 }
 
+// A held press is dropped if the button was unavailable on the way, whether or not for a pause.
 pub view TakeBack() {
   <MoveButton
     class="small"
     id="take-back"
-    aria-disabled={not play.can_take_back}
-    is_paused={not play.can_take_back}
+    aria-disabled={not moves.can_take_back}
+    is_paused={not moves.can_take_back}
     on.press={
-      play.take_back()
+      moves.take_back()
 
       // Not every browser gives the focus to a button that's clicked.
       Window.focus("take-back")
