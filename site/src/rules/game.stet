@@ -201,34 +201,31 @@ pub fn Game.take_back(edit self) {
   @market = earlier
 }
 
-// Whether this is the same market as in `earlier`, but a move that was made there has been taken
-// back. Other moves may have been made since.
-pub fn Game.has_lost_move_of(self, earlier: Game) -> Bool {
-  (now, was) = (@market, earlier.market)
-  if @seats.is_solo() or @seats != earlier.seats or @past != earlier.past { return false }
-  if now.stalls.map(stall => stall.goods) != was.stalls.map(stall => stall.goods) { return false }
-  now.moves_made < was.moves_made
-    or now.stalls.map(stall => stall.bids.filter(bid => was.has_spoken(bid.trader, bid.turn)))
-      != was.stalls.map(stall => stall.bids)
-}
-
 // Whether this and `other` are one game, at any two points in it. The seats and the first deal tell
 // games apart whose serials began again, as they do in an older save or after one is lost.
 pub fn Game.is_same_game(self, other: Game) -> Bool {
-  @serial == other.serial and @seats == other.seats and @first_deal() == other.first_deal()
+  @serial == other.serial
+    and @seats == other.seats
+    and @first_market().wares() == other.first_market().wares()
 }
 
-fn Game.first_deal(self) -> List<List<Good>> {
-  (@past.first() else @market).stalls.map(stall => stall.goods)
+fn Game.first_market(self) -> read Market { @past.first() else @market }
+
+// Whether this looks like the same market as in `other`, whatever its bids and dice. It ignores the
+// serial, so a new game's first market passes if that has the same seats and deal.
+fn Game.has_market_like(self, other: Game) -> Bool {
+  @seats == other.seats and @past == other.past and @market.wares() == other.market.wares()
 }
 
-// Whether this is the same market as in `other`, after the same moves. Its dice may differ.
+// Whether this is the same market of the same game, after the same moves. Its dice may differ.
 pub fn Game.has_bids_of(self, other: Game) -> Bool {
-  @is_same_game(other)
-    and @past == other.past
-    and @market.moves_made == other.market.moves_made
-    and @market.stalls.map(stall => (stall.goods, stall.bids))
-      == other.market.stalls.map(stall => (stall.goods, stall.bids))
+  @is_same_game(other) and @has_market_like(other) and @market.has_same_moves(other.market)
+}
+
+// Whether this looks like `earlier` after a take-back, and perhaps other moves since. This doesn't
+// compare the serials, so a new game can pass for a take-back, as README.md's Limits say.
+pub fn Game.has_lost_move_of(self, earlier: Game) -> Bool {
+  not @seats.is_solo() and @has_market_like(earlier) and not @market.has_every_move(earlier.market)
 }
 
 pub fn Game.close_next(edit self, die: Turn) {

@@ -162,3 +162,13 @@ test "in any seats, the controls are with the next person to speak, and then sta
 
   expect holders_since.all(holder => holder == last) and game.holder() == last
 }
+
+test "a new game with the same seats and deal is another game, but looks like a take-back" {
+  var game = Game(1, amira_and_jo())
+  fresh = game
+  game.play(:you, :pass)
+  (played, seed) = (game, each(1, 2))
+  game.apply(:new_game(seed, amira_and_jo()))
+  expect not game.is_same_game(played) and not game.has_bids_of(fresh)
+  expect game.has_lost_move_of(played) == (seed == 1)
+}

@@ -120,6 +120,22 @@ pub fn Market.last_raise(self) -> (Int, Bid)? {
   if moves_before(bid.trader, bid.turn) == @moves_made - 1 { (at, bid) } else { none }
 }
 
+// What each stall sells.
+pub fn Market.wares(self) -> List<List<Good>> { @stalls.map(stall => stall.goods) }
+
+// Whether just the same moves have been made here as in `other`.
+pub fn Market.has_same_moves(self, other: Market) -> Bool {
+  @moves_made == other.moves_made
+    and @stalls.map(stall => stall.bids) == other.stalls.map(stall => stall.bids)
+}
+
+// Whether each move in `earlier` has been made here too. Others may have followed.
+pub fn Market.has_every_move(self, earlier: Market) -> Bool {
+  @moves_made >= earlier.moves_made
+    and @stalls.map(stall => stall.bids.filter(bid => earlier.has_spoken(bid.trader, bid.turn)))
+      == earlier.stalls.map(stall => stall.bids)
+}
+
 pub fn Market.purse(self, trader: Trader) -> Int { @purses[Int(trader)] }
 
 // The most that any combination of closings could cost the trader. Each stall has its own die, so
