@@ -148,13 +148,11 @@ pub fn Game.apply(edit self, step: Step) {
   claim fails == (step is :move(trader, move) and old @market.refusal(trader, move) is not none)
   claim if fails { identical(self, old self) } else { is_after(self, old self, step) }
 
-  // The seats never change during a game.
-  claim @seats == old @seats or (@past.is_empty() and @market.moves_made == 0)
-
   // A game stays the same game through every other step, and a new one is never taken for it.
   claim @is_same_game(old self) == (step is not :new_game(_, _))
 
-  // Nothing is ever taken back in a game with one person, or by anyone who has seen a die.
+  // Nothing is ever taken back in a game with one person, or by anyone who has seen a die. This
+  // stays beside `is_after`, which trusts `taken_back` to say when there can be a take-back.
   claim if step is :take_back
       and old (@seats.is_solo() or any stall in @market.stalls { stall.closed_at is not none }) {
     identical(self, old self)

@@ -181,20 +181,7 @@ pub fn Market.refusal(self, trader: Trader, move: Move) -> Refusal? {
 
 pub fn Market.play(edit self, trader: Trader, move: Move) {
   claim succeeds == (old @refusal(trader, move) is none)
-  claim if fails { identical(self, old self) } else { @moves_made == old @moves_made + 1 }
-
-  // An accepted raise is added to its stall as it was made, and no other bid changes.
-  claim every at, stall in old @stalls {
-    @stalls[at].bids
-      == if succeeds and move is :raise(chosen, coins) and chosen == at {
-        stall.bids + [Bid { turn: old @turn(), trader, coins }]
-      } else {
-        stall.bids
-      }
-  }
-
-  claim @purses == old @purses
-  claim if succeeds { is_after_move(self, old self, trader, move) }
+  claim if fails { identical(self, old self) } else { is_after_move(self, old self, trader, move) }
 
   if @refusal(trader, move) is some(refusal) { fail refusal }
   if move is :raise(at, coins) {
@@ -279,19 +266,13 @@ pub fn Market.next_to_close(self) -> StallIndex? {
 
 pub fn Market.close_next(edit self, die: Turn) {
   // The die closes one open stall, and changes nothing else.
-  claim every at, stall in old @stalls {
-    @stalls[at].bids == stall.bids
-      and @stalls[at].goods == stall.goods
-      and @stalls[at].closed_at
-        == if old @next_to_close() == at { some(die) } else { stall.closed_at }
-  }
+  claim is_after_die(self, old self, die)
 
+  // No die changes an earlier one. This stays beside `is_after_die`, which trusts `next_to_close`
+  // to pick an open stall.
   claim every at, stall in old @stalls {
     stall.closed_at is none or @stalls[at].closed_at == stall.closed_at
   }
-
-  claim @purses == old @purses
-  claim is_after_die(self, old self, die)
 
   at = @next_to_close() else return
   @stalls[at].close(die)

@@ -12,7 +12,8 @@ pub type Step =
   | next_market(seed: Int)
   | new_game(seed: Int, seats: Seats)
 
-// A market with no moves has no bids or dice, and Game's own claims fix its purses and its goods.
+// Only a new game changes the seats or the serial. A market with no moves has no bids or dice, and
+// Game's own claims fix its purses and its goods.
 pub spec fn is_after(now: Game, was: Game, step: Step) -> Bool {
   if now.seats != if step is :new_game(_, seats) { seats } else { was.seats } { return false }
   if (now.serial == was.serial) == (step is :new_game(_, _)) { return false }
