@@ -13,9 +13,10 @@ import ./wording { luck_text, odds_text }
 
 const dice_rule = "Each stall's die picks the turn that counts."
 
-type Step = roll | next_market | count_fortunes | play_again
+// What the button asks for next.
+type Prompt = roll | next_market | count_fortunes | play_again
 
-live step: Step = if not play.market.is_settled() {
+live prompt: Prompt = if not play.market.is_settled() {
   :roll
 } else if not play.game.is_over() {
   :next_market
@@ -27,9 +28,9 @@ live step: Step = if not play.market.is_settled() {
 
 live is_busy = rolling.is_under_way or journey.count_fortunes.running or journey.stage == :crossing
 
-live button: pauses.Button = if @step == :roll { :roll } else { :go_on }
+live button: pauses.Button = if @prompt == :roll { :roll } else { :go_on }
 
-// One button takes each step in turn, so that it keeps the keyboard's focus.
+// One button shows each prompt in turn, so that it keeps the keyboard's focus.
 pub view Closing() {
   var takes_focus = not take_back.has_focus()
 
@@ -40,9 +41,9 @@ pub view Closing() {
       autofocus={@takes_focus}
       aria-disabled={@is_busy or pauses.is_resting(@button)}
       is_paused={pauses.drops_press(@button)}
-      on.press={take_step()}
+      on.press={follow_prompt()}
     >
-      match @step {
+      match @prompt {
         :roll => "Roll the dice"
         :next_market => "Next market"
         :count_fortunes => "Count the fortunes"
@@ -52,10 +53,10 @@ pub view Closing() {
   </div>
 }
 
-fn take_step() {
+fn follow_prompt() {
   // A roll minds its own pauses, once the tab has caught up.
   if @is_busy or pauses.is_resting(:go_on) { return }
-  match @step {
+  match @prompt {
     :roll => rolling.roll()
     :next_market => journey.cross_desert(play.game, :next_market)
     :count_fortunes => journey.count_fortunes()
@@ -66,7 +67,7 @@ fn take_step() {
 view Summary() {
   live luck = play.seats.people().map(person => luck_text(play.game, person))
 
-  match @step {
+  match @prompt {
     :roll => {
       <h2>"The sand returns"</h2>
       if play.seats.is_solo() {

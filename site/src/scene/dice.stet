@@ -2,6 +2,7 @@
 import browser
 import math { tau }
 import ./layout { Layout }
+import ./motion { die_pause, die_ride }
 import ./paint { Pen, fill_oval, mixed, placed, scatter, smoothed, write }
 
 const resting_turn = 10
@@ -22,7 +23,7 @@ pub fn draw_tumbling_die(pen: Pen, layout: Layout, at: Int, seconds: F64) {
 pub fn draw_stopped_die(pen: Pen, layout: Layout, at: Int, face: Int, age: F64) {
   (start, end) = (layout.stripe(at, resting_turn), layout.stripe(at, face))
   radius = die_radius(layout)
-  moved = smoothed((age - 0.4) / 0.7)
+  moved = smoothed((age - die_pause) / die_ride)
   x = mixed(start.center_x(), end.right() + radius * 0.1, moved)
   y = mixed(start.center_y(), end.center_y(), moved)
   draw_die(pen, x, y, radius * mixed(1.7, 1.0, moved), 0.0, face)

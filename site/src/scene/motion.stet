@@ -8,8 +8,11 @@ import ../rules/traders { Trader }
 const long_ago = 60.0
 const walking_pace = 6.0
 
-// A die shows its number for this many seconds before the dune moves.
-const die_pause = 0.4
+// A die that has stopped shows its number, and then rides the dune up to its turn, whose stripe is
+// outlined just before it gets there. These are in seconds.
+pub const die_pause = 0.4
+pub const die_ride = 0.7
+pub const die_age_at_outline = 0.9
 
 // How much the great dune hides. Its top is a share of the way down the canvas.
 pub table Burial | top: F64 {
@@ -54,7 +57,9 @@ pub fn Motion.new(scene: Scene) -> Motion {
   }
 }
 
-pub fn Motion.is_moving(self) -> Bool { @seconds > 0.0 }
+// This is how the picture learns that reduced motion is off. While that's on, board.stet makes a
+// new Motion for every frame, so no time ever passes in one.
+pub fn Motion.is_animated(self) -> Bool { @seconds > 0.0 }
 
 pub fn Motion.advance(edit self, scene: Scene, seconds: F64) {
   @seconds += seconds

@@ -5,7 +5,7 @@ import ./desert { Light, draw_desert, lights }
 import ./dice { draw_stopped_die, draw_tumbling_die }
 import ./dune { draw_blown_sand, draw_dune, draw_great_dune, draw_turn_numbers }
 import ./layout { Layout }
-import ./motion { Motion, Scene }
+import ./motion { Motion, Scene, die_age_at_outline }
 import ./paint { Pen, glow }
 import ./rugs { draw_rug, outline_stripe, stripe_names }
 import ./walkers { draw_walkers }
@@ -37,9 +37,12 @@ fn draw_auctions(pen: Pen, layout: Layout, light: Light, scene: Scene, motion: M
 fn draw_dice(pen: Pen, layout: Layout, scene: Scene, motion: Motion) {
   for at, stall in scene.game.market.stalls {
     if stall.closed_at is some(turn) {
-      if motion.die_ages[at] > 0.9 { outline_stripe(pen, layout.stripe(at, turn), "#ffd76a") }
+      if motion.die_ages[at] > die_age_at_outline {
+        outline_stripe(pen, layout.stripe(at, turn), "#ffd76a")
+      }
+
       draw_stopped_die(pen, layout, at, turn, motion.die_ages[at])
-    } else if scene.rolling == at and motion.is_moving() {
+    } else if scene.rolling == at and motion.is_animated() {
       draw_tumbling_die(pen, layout, at, motion.seconds)
     }
   }
