@@ -1,5 +1,8 @@
 @import "stet/look";
 
+/* Each part is styled for a large window first. Then each smaller size has one block, with all that
+   changes there. The page has the class `company` when several people are playing. */
+
 @palette { color: #f0b35a; gray: warm }
 
 :root {
@@ -40,6 +43,11 @@ body { background: var(--night); color: var(--cream) }
 
 .game > main { grid-area: main; display: grid; grid-template: 1fr auto / minmax(0, 1fr); gap: 10px }
 
+/* A person's name can be twice as wide as a rival's. One that's wider still than eight Ws is broken
+   or cut short, so that it covers nothing. */
+.company :is(.note, .news, .figures, .results h2, .buyer) { overflow-wrap: anywhere }
+.company :is(.order li, .lead, .own-goods > span, .who span, .trader h2, .caption small span, .buyer) { overflow: hidden; text-overflow: ellipsis }
+
 /* The page grows rather than let the controls take the picture's room. */
 .board { position: relative; min-height: max(280px, 17.5rem); border-radius: 14px; overflow: hidden }
 .board canvas { position: absolute; inset: 0; width: 100%; height: 100% }
@@ -76,13 +84,20 @@ body { background: var(--night); color: var(--cream) }
 .caption strong { font: 700 1rem var(--font-heading) }
 .caption .completes-set { margin-inline: 2px; border-radius: 6px; background: #ffd76a; color: #44260f }
 .caption small { color: inherit; font-size: 0.78rem }
+.company .caption { grid-template-columns: minmax(0, 1fr); width: min(100%, 170px) }
+.company .caption .buyer { padding-inline: 3px; font-size: 0.88rem }
+.company .caption small { display: flex; justify-content: center; white-space: pre }
+.company .caption small span { margin-left: 6px }
 .stalls button:disabled { opacity: 1; cursor: default }
 .stalls button[aria-pressed="false"]:enabled:hover .caption { background: rgb(255 246 230 / 0.55) }
 .stalls button[aria-pressed="true"] .caption { background: var(--night); color: var(--cream) }
 
-/* The bar below the canvas */
+/* The controls, below the canvas */
 
+/* The turn, the choice and the buttons share a row. A window that's too narrow for that switches to
+   --two-rows, and makes .turn a flex box, so that it lies along the upper one. */
 .controls {
+  --two-rows: "turn turn turn" "choice choice moves" "news note note";
   display: grid;
   grid-template: "turn choice moves" auto "news note note" auto / auto minmax(0, 1fr) auto;
   align-content: center;
@@ -96,14 +111,14 @@ body { background: var(--night); color: var(--cream) }
 }
 
 .controls h2 { margin: 0; font: 700 1.25rem var(--font-heading) }
-.turn { grid-area: turn; display: grid; gap: 4px }
+.turn { grid-area: turn; display: grid; flex-wrap: wrap; align-items: center; gap: 4px 10px }
 .turn:has(p) { grid-column: turn / choice }
 .turn p { margin: 0; color: var(--faded); font-size: 0.88rem }
 .figures { display: grid; grid-template-columns: repeat(auto-fit, minmax(min(100%, 340px), 1fr)); column-gap: 18px; width: 100% }
 
 /* With several people, the controls wear the name and the color of whoever holds them. */
-.controls:has(.holder) { box-shadow: inset 0 0 0 3px var(--cloth) }
-.turn:has(.holder) { display: grid; grid-template-columns: auto minmax(0, 1fr); align-items: center; column-gap: 10px }
+.controls:has(.holder) { grid-template-columns: minmax(0, 2fr) minmax(0, 1fr) auto; box-shadow: inset 0 0 0 3px var(--cloth) }
+.turn:has(.holder) { display: grid; grid-template-columns: auto minmax(0, 1fr); column-gap: 10px }
 .turn:has(.holder) .order { grid-column: 1 / -1 }
 .holder { justify-self: start; display: flex; align-items: center; gap: 6px; max-width: 100%; padding: 1px 12px 1px 1px; border-radius: 99px; background: var(--cloth); color: var(--ink) }
 .holder strong { overflow: hidden; font: 700 1.15rem/1.3 var(--font-heading); text-overflow: ellipsis; white-space: nowrap }
@@ -123,9 +138,12 @@ body { background: var(--night); color: var(--cream) }
 
 .order .speaking { background: var(--cloth); color: var(--ink) }
 .order .spoken { opacity: 0.45 }
+.company .order { flex-wrap: wrap }
+.company .order li { max-width: 10em; white-space: nowrap }
 
 .choice { grid-area: choice; display: grid; text-align: end; color: var(--faded); white-space: nowrap }
 .choice strong { font: 700 1.25rem var(--font-heading); color: var(--cream) }
+.company .lead { font-size: 0.88rem }
 
 .moves { grid-area: moves; display: flex; gap: 8px }
 .moves button { height: 46px; min-width: 46px; font-size: 1.05rem; touch-action: manipulation }
@@ -145,6 +163,7 @@ body { background: var(--night); color: var(--cream) }
 .own-goods { display: none; grid-area: 6 / 1 / auto / -1; align-items: center; gap: 10px; padding-top: 4px; border-top: 1px solid var(--line); font-size: 0.88rem; white-space: nowrap }
 .own-goods .holdings { flex: 1 }
 .own-goods .holdings .lacking { opacity: 0.6 }
+.company .own-goods > span { max-width: 10.5em }
 
 /* The traders' cards */
 
@@ -168,6 +187,8 @@ body { background: var(--night); color: var(--cream) }
 .trader p, .trader h2 { margin: 0 }
 .trader h2 { font: 700 1.1rem/1.2 var(--font-heading); white-space: nowrap }
 .trader h2 small { color: var(--faded); font-size: 0.85rem; font-style: italic; font-weight: 400 }
+.company .trader h2 { white-space: normal }
+.company .trader h2 small { white-space: nowrap }
 .portrait { width: 42px; height: 42px; border-radius: 50%; background: color-mix(in srgb, var(--cloth) 30%, #45323a) }
 .latest { color: var(--faded); font-size: 0.8rem; line-height: 1.25 }
 
@@ -208,6 +229,8 @@ body { background: var(--night); color: var(--cream) }
 @keyframes uncover { from { opacity: 0 } }
 
 .results h2 { margin: 0; color: #2a1b3d; font: 700 clamp(1.5rem, 4vw, 2.5rem) / 1.1 var(--font-heading); text-align: center }
+.company .results h2 { font-size: 1.9rem }
+.company .results h2:where(.shared) { font-size: 1.2rem }
 .results > div { margin: 0; border: 0; border-radius: 14px; background: var(--panel); box-shadow: 0 8px 24px rgb(20 10 30 / 0.3) }
 .results table { font-size: 1rem }
 .results :is(tr, th, td) { border-color: var(--line); background: none; color: var(--cream) }
@@ -216,6 +239,7 @@ body { background: var(--night); color: var(--cream) }
 .results td:last-child { color: var(--gold); font: 700 1.35rem var(--font-heading) }
 .who { display: flex; align-items: center; gap: 10px; font: 700 1.05rem var(--font-heading); white-space: nowrap }
 .who .portrait { width: 36px; height: 36px }
+.company .who span { max-width: 11em }
 
 /* The title */
 
@@ -297,18 +321,29 @@ dialog { border-color: var(--line); background: var(--panel); color: var(--cream
 .roles input { position: absolute; inset: 0; width: 100%; height: 100%; margin: 0; border-radius: 0; opacity: 0; cursor: pointer }
 .fault { margin: 0; color: #ffa596; font-size: 0.8rem; line-height: 1.2 }
 
-/* Smaller screens */
+/* A low window with the cards at the side has no room for the prices below them. */
 
-@media (max-height: 700px) and (min-width: 961px) {
+@media (min-width: 961px) and (max-height: 700px) {
   .roster .prices { display: none }
 }
 
-/* Beside the cards, one row is too narrow for the turn, the choice and the buttons. */
+/* The controls take two rows. Beside the cards, the one row of someone alone needs a window about
+   1000px wide at the usual font size. 66em is 1056px there, and grows with the browser's font. */
 
 @media (min-width: 961px) and (max-width: 66em) {
-  .controls:has(.choice) { grid-template-areas: "turn turn turn" "choice choice moves" "news note note" }
-  .turn:has(.order) { display: flex; flex-wrap: wrap; align-items: center; column-gap: 10px }
+  .controls:has(.choice) { grid-template-areas: var(--two-rows) }
+  .turn:has(.order) { display: flex }
 }
+
+/* Several people's row needs about 1200px, or the widest names are cut short. So theirs take two
+   rows in any window up to 1240px that isn't a phone's. */
+
+@media (min-width: 761px) and (max-width: 1240px) and (min-height: 501px), (min-width: 961px) and (max-width: 1240px) {
+  .controls:has(.holder) { grid-template-areas: var(--two-rows); grid-template-columns: minmax(0, 1fr) minmax(0, 1fr) auto }
+  .turn:has(.holder) { display: flex }
+}
+
+/* A tablet or anything smaller has the cards below the market. */
 
 @media (max-width: 960px) {
   .game { grid-template: "header" auto "main" minmax(max(100svh - 64px, 560px), auto) "roster" auto / minmax(0, 1fr); min-height: 620px }
@@ -318,6 +353,15 @@ dialog { border-color: var(--line); background: var(--panel); color: var(--cream
   .trader { padding-block: 8px }
 }
 
+/* The header's other buttons give up their words to make room for Take back. That keeps its own,
+   since New game's icon is so like it. */
+
+@media (max-width: 900px) {
+  .company > header .wide-only { display: none }
+}
+
+/* A phone, either way up, has each part of the controls on a row of its own, and smaller words. */
+
 @media (max-width: 760px), (max-width: 960px) and (max-height: 500px) {
   .game, .game.unbegun { gap: 6px; padding: 6px }
   .game > main { gap: 6px }
@@ -326,6 +370,7 @@ dialog { border-color: var(--line); background: var(--panel); color: var(--cream
 
   .caption strong { font-size: 0.86rem }
   .caption small { font-size: 0.7rem }
+  .company .caption .buyer { max-height: 2.1em; font-size: 0.72rem; line-height: 1; white-space: normal }
 
   .controls {
     grid-template: "turn turn" auto "choice choice" auto "moves moves" auto "note note" auto "news news" auto / minmax(0, 1fr) 0;
@@ -334,64 +379,39 @@ dialog { border-color: var(--line); background: var(--panel); color: var(--cream
     padding: 8px 10px;
   }
 
+  .controls:has(.holder) { grid-template-columns: minmax(0, 1fr) 0 }
   .controls h2 { font-size: 1.05rem }
-  .turn { display: flex; flex-wrap: wrap; align-items: center; justify-content: space-between }
+  .turn { display: flex; justify-content: space-between; column-gap: 4px }
   .turn:has(p) { grid-column: 1 / -1 }
+  .company .figures p { font-size: 0.78rem; line-height: 1.3 }
+  .holder { justify-self: end; padding-right: 8px }
+  .holder strong { font-size: 1rem }
+  .holder .portrait { width: 20px; height: 20px }
   .order { gap: 3px }
   .order li { padding: 0 6px; font-size: 0.75rem }
   .choice { display: flex; align-items: baseline; justify-content: space-between; font-size: 0.9rem }
   .choice strong { font-size: 1.05rem }
+  .company .lead { font-size: 0.8rem }
   .moves .primary { flex: 1 }
   .note { min-height: 2.6em; font-size: 0.78rem; line-height: 1.3; text-align: start }
   .news { font-size: 0.82rem; line-height: 1.3 }
+  .company .own-goods { gap: 0 2px; font-size: 0.78rem }
+  .company .own-goods .holdings li { gap: 1px; padding-inline: 2px }
+
+  .company .results h2 { font-size: 1.2rem }
+  .company .results :is(th, td) { padding: 2px 4px }
+  .company .results th { font-size: 0.7rem }
+  .who { gap: 6px; font-size: 0.95rem }
+  .who .portrait { width: 28px; height: 28px }
+  .company .who span { max-width: 9.2em; font-size: 0.8rem }
 
   .title button { height: 44px }
   .title ol { grid-template-columns: minmax(0, 340px); gap: 1vh; margin: 2vh 0 }
   .title li { font-size: 0.85rem; line-height: 1.3 }
   .title li strong { font-size: 1.05rem }
-  .who { gap: 6px; font-size: 0.95rem }
-  .who .portrait { width: 28px; height: 28px }
 }
 
-@media (max-width: 760px) and (min-height: 700px) {
-  .controls { min-height: 219px }
-  .own-goods { display: flex }
-}
-
-@media (max-width: 560px), (max-height: 500px) {
-  .seating { padding: 8px 10px 10px }
-  .seating, .seats { gap: 6px }
-  .seating h2 { font-size: 1.2rem }
-  .seat { gap: 4px; padding: 6px 6px 2px }
-  .seat .portrait { width: 44px; height: 44px }
-  .sitter { min-height: 36px }
-}
-
-/* An upright phone has a row for each seat. */
-
-@media (max-width: 560px) {
-  .help { width: calc(100% - 12px); max-height: calc(100dvh - 12px); padding: 10px 14px }
-  .help :is(h3, footer) { margin-top: 6px }
-  .help p { font-size: 0.84rem; line-height: 1.26 }
-
-  .title button { padding: 0 14px; font-size: 1.05rem }
-  .title .choose-seats { flex-direction: column-reverse; padding: 0 10px; font-size: 0.8rem; line-height: 1.1 }
-  .faces .portrait { width: 22px; height: 22px }
-
-  .seats { grid-template-columns: minmax(0, 1fr) }
-  .seat { grid-template-columns: auto minmax(0, 1fr); column-gap: 10px; text-align: start }
-  .sitter input { padding-inline: 10px }
-  .roles, .fault { grid-column: 1 / -1 }
-  .roles { grid-auto-flow: column; grid-auto-columns: 1fr }
-}
-
-@media (max-width: 350px) {
-  .title { padding: 0 8px }
-  .title h1 { font-size: 1.55rem }
-  .who .portrait { display: none }
-}
-
-/* A phone on its side has the controls beside the canvas, and the traders' cards below both. */
+/* A phone on its side has the header and the controls beside the canvas, and the cards below. */
 
 @media (min-width: 640px) and (max-width: 960px) and (max-height: 500px) {
   .game {
@@ -402,104 +422,101 @@ dialog { border-color: var(--line); background: var(--panel); color: var(--cream
   .game > main { display: contents }
   .board { grid-area: main }
   .game .wide-only { display: none }
-  .game > header { gap: 0 }
-  .where { padding: 0; font-size: 0.9rem }
   .stalls button { padding-bottom: 2px }
+
+  .game > header { gap: 0 }
+  .company > header .ghost { min-width: 32px; padding-inline: 0 }
+  .where { padding: 0; font-size: 0.9rem }
+  .company .where { line-height: 1.1 }
+  .company .where small { display: block }
+  #take-back { flex: 0 1 auto; margin-inline: 4px; padding-inline: 6px; font-size: 0.78rem; line-height: 1; white-space: normal }
+  #take-back svg { display: none }
 
   /* The note takes the spare room, so that Bid stays put however long that is. */
   .controls { grid-area: controls; grid-template-rows: auto auto auto 1fr auto auto; align-items: start }
+  .company .controls { row-gap: 2px; padding: 6px 8px }
   .turn { display: grid }
+  .turn:has(.holder) { gap: 2px 6px }
+  .holder { padding: 0 8px }
+  .holder strong { font-size: 0.95rem }
+  .holder .portrait { display: none }
+  .company .order { gap: 2px }
   .moves { gap: 4px; margin-block: 2px }
   .moves button { min-width: 42px; padding-inline: 8px }
   .moves .primary { min-width: 0 }
   .own-goods { display: flex; gap: 2px; font-size: 0.78rem }
   .own-goods .holdings li { gap: 1px; padding-inline: 2px }
+  .company .own-goods { flex-wrap: wrap }
+  .company :is(.order li, .lead, .turn p, .note, .news, .own-goods) { font-size: 0.72rem; line-height: 1.2 }
 
-  .title ol { grid-template-columns: repeat(3, minmax(0, 250px)); gap: 12px }
   .results { top: 21%; gap: 6px }
   .results h2 { font-size: 1.3rem }
+  .company .results h2 { font-size: 1rem }
   .results :is(th, td) { padding: 2px 5px }
+
+  .title ol { grid-template-columns: repeat(3, minmax(0, 250px)); gap: 12px }
 }
 
-/* Several people. A name can be twice as wide as a rival's, and each person has a line of figures.
-   A name that's wider still than eight Ws is cut short or broken, so that it covers nothing. */
+/* A tall upright phone shows the holder's goods in the controls. */
 
-.company :is(.note, .news, .figures, .results h2, .buyer) { overflow-wrap: anywhere }
-.company :is(.order li, .lead, .own-goods > span, .who span, .trader h2, .caption small span, .buyer) { overflow: hidden; text-overflow: ellipsis }
-.company .trader h2 { white-space: normal }
-.company .trader h2 small { white-space: nowrap }
-.company .who span { max-width: 11em }
-.company .results h2 { font-size: 1.9rem }
-.company .results h2:where(.shared) { font-size: 1.2rem }
-
-.company .caption { grid-template-columns: minmax(0, 1fr); width: min(100%, 170px) }
-.company .caption .buyer { padding-inline: 3px; font-size: 0.88rem }
-.company .caption small { display: flex; justify-content: center; white-space: pre }
-.company .caption small span { margin-left: 6px }
-
-.company .controls:has(.holder) { grid-template-columns: minmax(0, 2fr) minmax(0, 1fr) auto }
-.company .order { flex-wrap: wrap }
-.company .order li { max-width: 10em; white-space: nowrap }
-.company .lead { font-size: 0.88rem }
-.company .own-goods > span { max-width: 10.5em }
-
-@media (min-width: 761px) and (max-width: 1240px) and (min-height: 501px), (min-width: 961px) and (max-width: 1240px) {
-  .company .controls:has(.holder) { grid-template-areas: "turn turn turn" "choice choice moves" "news note note"; grid-template-columns: minmax(0, 1fr) minmax(0, 1fr) auto }
-  .turn:has(.holder) { display: flex; flex-wrap: wrap }
+@media (max-width: 760px) and (min-height: 700px) {
+  .controls { min-height: 219px }
+  .own-goods { display: flex }
 }
 
-@media (max-width: 760px), (max-width: 960px) and (max-height: 500px) {
-  .company .caption .buyer { max-height: 2.1em; font-size: 0.72rem; line-height: 1; white-space: normal }
-  .company .controls:has(.holder) { grid-template-columns: minmax(0, 1fr) 0 }
-  .holder { justify-self: end; padding-right: 8px }
-  .holder strong { font-size: 1rem }
-  .holder .portrait { width: 20px; height: 20px }
-  .company .lead { font-size: 0.8rem }
-  .company .figures p { font-size: 0.78rem; line-height: 1.3 }
-  .company .own-goods { gap: 0 2px; font-size: 0.78rem }
-  .company .own-goods .holdings li { gap: 1px; padding-inline: 2px }
-  .company .results h2 { font-size: 1.2rem }
-  .company .results :is(th, td) { padding: 2px 4px }
-  .company .results th { font-size: 0.7rem }
-  .company .who span { max-width: 9.2em; font-size: 0.8rem }
+/* The seats are packed closer in a narrow window or a low one. */
+
+@media (max-width: 560px), (max-height: 500px) {
+  .seating { padding: 8px 10px 10px }
+  .seating, .seats { gap: 6px }
+  .seating h2 { font-size: 1.2rem }
+  .seat { gap: 4px; padding: 6px 6px 2px }
+  .seat .portrait { width: 44px; height: 44px }
+  .sitter { min-height: 36px }
 }
 
-/* A narrow header makes room for Take back, which keeps its words, since New game's icon is so like
-   its own. */
+/* An upright phone */
 
-@media (max-width: 900px) {
-  .company > header .wide-only { display: none }
+@media (max-width: 560px) {
+  /* The title's two buttons fit side by side. */
+  .title button { padding: 0 14px; font-size: 1.05rem }
+  .title .choose-seats { flex-direction: column-reverse; padding: 0 10px; font-size: 0.8rem; line-height: 1.1 }
+  .faces .portrait { width: 22px; height: 22px }
+
+  /* The help fills the screen. */
+  .help { width: calc(100% - 12px); max-height: calc(100dvh - 12px); padding: 10px 14px }
+  .help :is(h3, footer) { margin-top: 6px }
+  .help p { font-size: 0.84rem; line-height: 1.26 }
+
+  /* Each seat has a row. */
+  .seats { grid-template-columns: minmax(0, 1fr) }
+  .seat { grid-template-columns: auto minmax(0, 1fr); column-gap: 10px; text-align: start }
+  .sitter input { padding-inline: 10px }
+  .roles, .fault { grid-column: 1 / -1 }
+  .roles { grid-auto-flow: column; grid-auto-columns: 1fr }
 }
 
-@media (max-width: 440px), (min-width: 640px) and (max-width: 960px) and (max-height: 500px) {
+/* The narrowest phones squeeze the header, the standings and the title, in three steps. */
+
+@media (max-width: 440px) {
   .company > header { gap: 0 }
   .company .where { line-height: 1.1 }
   .company .where small { display: block }
   #take-back { margin-inline: 4px; padding-inline: 8px }
 }
 
-@media (max-width: 380px), (min-width: 640px) and (max-width: 960px) and (max-height: 500px) {
+@media (max-width: 380px) {
   .company .where { font-size: 0.9rem }
   #take-back { padding-inline: 6px; font-size: 0.78rem }
   #take-back svg { display: none }
-}
 
-@media (max-width: 380px) {
+  .company .results h2 { font-size: 1rem }
   .company .who .portrait { display: none }
   .company .who span { font-size: 0.72rem }
-  .company .results h2 { font-size: 1rem }
 }
 
-@media (min-width: 640px) and (max-width: 960px) and (max-height: 500px) {
-  .company > header .ghost { min-width: 32px; padding-inline: 0 }
-  #take-back { flex: 0 1 auto; line-height: 1; white-space: normal }
-  .company .controls { row-gap: 2px; padding: 6px 8px }
-  .turn:has(.holder) { gap: 2px 6px }
-  .holder { padding: 0 8px }
-  .holder strong { font-size: 0.95rem }
-  .holder .portrait { display: none }
-  .company .order { gap: 2px }
-  .company :is(.order li, .lead, .turn p, .note, .news, .own-goods) { font-size: 0.72rem; line-height: 1.2 }
-  .company .own-goods { flex-wrap: wrap }
-  .company .results h2 { font-size: 1rem }
+@media (max-width: 350px) {
+  .who .portrait { display: none }
+  .title { padding: 0 8px }
+  .title h1 { font-size: 1.55rem }
 }
