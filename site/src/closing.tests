@@ -1,4 +1,4 @@
-import test_tabs { BrowserTab, css, open_tab, role, wait }
+import test_tabs { css, role, wait }
 import ./rules/game { Game }
 import ./helpers {
   Raise, amira_and_jo, open_game, open_table, play_until, save_elsewhere, saved_dice, saved_game,

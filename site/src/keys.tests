@@ -1,4 +1,4 @@
-import test_tabs { BrowserTab, css, wait }
+import test_tabs { css, wait }
 import ./helpers {
   keep_holding, moves_made, news, open_game, open_table, saved_game, skirmish_after, skirmish_won,
   three_markets,

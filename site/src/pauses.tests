@@ -33,6 +33,22 @@ test "no bid is taken while the next market is still under the dune" {
   expect tab.is_visible("You lead at 1")
 }
 
+test "on arriving, Bid and Pass rest for just 0.8 seconds, but a press that's held past that counts" {
+  set_time_limit(120s)
+  button = each(bid_button, pass_button)
+  tab = open_table(skirmish_won())
+  tab.click("Next market")
+
+  // The crossing takes 1.4 seconds.
+  wait(1400ms + 790ms)
+  expect tab.is_disabled(css(button))
+  start_press(tab, :pointer, button)
+  wait(20ms)
+  expect tab.is_enabled(css(button)) and moves_made(tab) == 0
+  end_press(tab, :pointer)
+  expect moves_made(tab) == 1
+}
+
 // After a handover
 
 test "a second press doesn't move for a friend, and nor does the computer" {

@@ -1,7 +1,7 @@
 // Several people at one screen.
 import json
 import random
-import test_tabs { BrowserTab, css, open_tab, wait }
+import test_tabs { BrowserTab, css, wait }
 import ./helpers {
   Raise, amira_and_jo, controls, four_friends, game_after, line_up, moves_made, news, open_game,
   open_table, play_until, save_elsewhere, saved_game, seats_of, skirmish_after, take_turns,

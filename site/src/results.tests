@@ -1,4 +1,4 @@
-import test_tabs { css, open_tab, wait }
+import test_tabs { css, wait }
 import ./helpers {
   Raise, before_last_die, open_game, open_table, saved_game, seats_of, skirmish_won, three_markets,
 }

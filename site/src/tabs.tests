@@ -337,6 +337,23 @@ test "a tab that has missed a take-back and the same move again doesn't roll jus
   expect saved_dice(asleep).size == dice
 }
 
+test "after a press has caught up, every button rests for just 0.8 seconds" {
+  tab = open_table(skirmish_after(16, four_friends()))
+
+  // After 23 moves it's Amira's move again, at the same price, so no other pause starts.
+  (newer, labels) = each<(Game, List<Text>)>(
+    (skirmish_after(23, four_friends()), ["Bid 12", "Pass", "Take back"]),
+    (skirmish_won(four_friends()), ["Next market"]),
+  )
+
+  save_elsewhere(tab, newer, is_heard: false)
+  tab.press("p")
+  wait(790ms)
+  for label in labels { expect tab.is_disabled(label) }
+  wait(20ms)
+  for label in labels { expect tab.is_enabled(label) }
+}
+
 test "a second press doesn't act on whatever the first one caught up with" {
   var settled = dusk_after(48)
   for _ in 0..5 { settled.close_next(12) }

@@ -1,4 +1,4 @@
-import test_tabs { BrowserTab, css, open_tab, wait }
+import test_tabs { BrowserTab, css, wait }
 import ./helpers {
   Raise, amira_and_jo, amira_at_fox, controls, four_friends, game_after, keep_holding, kits_slip,
   lead, line_up, moves_made, open_table, press_anyway, saved_game, skirmish_after, take_back_button,
