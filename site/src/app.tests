@@ -1,5 +1,5 @@
 import test_tabs { BrowserTab, css, open_tab, wait }
-import ./helpers { moves_made, open_game, open_new_game, saved_game, skirmish_after }
+import ./helpers { moves_made, open_game, open_new_game, open_table, saved_game, skirmish_after }
 
 with test_tabs
 
@@ -52,6 +52,34 @@ test "the sound can be turned on, stays on, and plays through the end of a marke
   tab.click("Roll the dice")
   wait(11s)
   expect tab.is_visible("Next market")
+}
+
+test "README.md's first market runs as it's shown, whatever the deal" {
+  set_time_limit(120s)
+  deal = each(0..4)
+  tab = if deal == 0 { open_new_game() } else { open_table(Game(deal)) }
+  tab.set_frame_rate(1)
+  tab.key_down("up")
+  for _ in 0..40 { tab.key_repeat("up") }
+  tab.key_up("up")
+  tab.click("Bid 30")
+  wait(6s)
+  expect tab.is_disabled("Bid 31")
+  expect tab.is_visible("Too dear. If Camel closed on turn 2, you'd owe 31 and have only 30.")
+  for _ in 2..=12 {
+    tab.click("Pass")
+    wait(6s)
+  }
+
+  expect tab.texts(css("#caption-2 small")) == ["You led 12 of 12"]
+  tab.click("Roll the dice")
+  wait(11s)
+  expect tab.texts(css("#caption-2 > *")) == ["You", "paid 30"]
+  goods = saved_game(tab).market.stalls[2].goods
+  tab.click("Next market")
+  wait(2s)
+  expect tab.texts(css(".where")) == ["The Dusk Market 2 of 3"]
+  expect tab.texts(css(".purse span"))[0] == "5 coins" and saved_game(tab).goods(:you) == goods
 }
 
 fn play_market(tab: BrowserTab) {
