@@ -1,5 +1,5 @@
-// When the latest market's last move was made, for a tab that didn't see it. This may write to
-// storage, so it's kept apart from play.stet, where it could reach the game's slot.
+// When the latest market's last move was made, for a tab that didn't see it. It's kept apart from
+// play.stet so that it can't reach the game's slot.
 import storage
 
 live made_at = storage.slot("last-move-at", Moment.epoch(), shows_notice: false)

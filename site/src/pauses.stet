@@ -1,5 +1,5 @@
 // After something changes, a press may have been meant for what was there before. So some buttons
-// rest for a moment, in which they look unavailable and do nothing, and nor do their keys.
+// rest for a moment, in which they look unavailable, and they and their keys do nothing.
 import ./choices
 import ./last_move
 import ./play
@@ -13,7 +13,8 @@ pub type Button = bid | pass | take_back | roll | go_on
 const every_button: List<Button> = [:bid, :pass, :take_back, :roll, :go_on]
 
 // What starts each pause, and which buttons it stops. Most also drop a press that's down at any
-// time in the pause, even if it's lifted afterward.
+// time in the pause, even if it's lifted afterward. Take back always does that, as take_back.stet
+// says.
 pub table Pause | stops: List<Button>       | drops_held_press: Bool {
   // This tab has left the title, or crossed the desert to another market (journey.stet).
   arrival       | every_button              | false
@@ -44,7 +45,7 @@ fn is_due(pause: Pause) -> Bool {
 
 // An imported file's tasks run first, so a new game's choices have been reset by now.
 task start_those_due {
-  restart on play.game, choices.offer
+  restart on play.game, choices.is_offer_new
 
   for pause in Pause.all {
     if is_due(pause) { start(pause) }

@@ -3,7 +3,6 @@
 import icons { Icon }
 import ./move_button { MoveButton }
 import ./moves
-import ./play
 
 // A button that appears mustn't take the focus from this one, or it would get the press.
 pub fn has_focus() -> Bool {
